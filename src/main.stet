@@ -1,0 +1,2 @@
+// The command, which has nothing to drive yet.
+fn main() {}
