@@ -1,0 +1,68 @@
+// A controller of three replicas, which has elected replica 0 for epoch 1.
+fn started() -> Controller {
+  var controller = Controller(3)
+  _ = controller.events_at(0s)
+  controller
+}
+
+fn Controller.events_at(edit self, now: Time) -> List<Event> {
+  var events = List<Event>()
+  _ = @tick(now, edit events)
+  events
+}
+
+fn Controller.hear(edit self, replica: ReplicaId, ping_sent_at: Time) {
+  is_leading = replica == @assignment.leader
+  @on_heartbeat(Heartbeat { replica, epoch: @assignment.epoch, is_leading, ping_sent_at })
+}
+
+fn Controller.propose(edit self, epoch: Size, version: Size, members: [ReplicaId]) {
+  var events = List<Event>()
+  @on_proposal(Proposal { epoch, version, in_sync: Set.of(members) }, edit events)
+}
+
+test "the first tick elects the first replica, with everyone in sync" {
+  expect started().assignment
+    == Assignment { epoch: 1, leader: 0, version: 0, in_sync: Set.of([0, 1, 2]) }
+}
+
+test "a leader keeps its place for exactly one session" {
+  var controller = started()
+  controller.hear(2, 190ms)
+  expect controller.events_at(200ms).is_empty()
+  expect controller.events_at(201ms) is [:elected(Assignment { epoch: 2, leader: 2, .. })]
+}
+
+test "a replica outside the set isn't elected, even if no member answers" {
+  var controller = started()
+  controller.propose(1, 0, [0, 1])
+  controller.hear(2, 1s)
+  expect controller.events_at(1s) is [:no_candidate(_)]
+  expect controller.events_at(1.1s).is_empty()
+  controller.hear(1, 1.1s)
+  expect controller.events_at(1.2s) is [:elected(Assignment { epoch: 2, leader: 1, .. })]
+}
+
+test "a leader that restarted gets a new epoch" {
+  var controller = started()
+  controller.on_heartbeat(Heartbeat { replica: 0, epoch: 1, is_leading: false, ping_sent_at: 10ms })
+  expect controller.events_at(20ms) is [:elected(Assignment { epoch: 2, leader: 0, .. })]
+}
+
+test "a proposal that's out of date, or leaves out the leader, is ignored" {
+  var controller = started()
+  controller.propose(1, 0, [0, 1])
+  recorded = Assignment { epoch: 1, leader: 0, version: 1, in_sync: Set.of([0, 1]) }
+  expect controller.assignment == recorded
+  controller.propose(1, 0, [0, 2])
+  controller.propose(0, 1, [0, 2])
+  controller.propose(1, 1, [1, 2])
+  expect controller.assignment == recorded
+}
+
+test "a restarted controller keeps its record, and waits a session before it elects" {
+  var controller = started()
+  controller.restart(5s)
+  expect controller.events_at(5.1s).is_empty()
+  expect controller.assignment == started().assignment
+}
