@@ -1,0 +1,123 @@
+// What a leader knows of its followers during one epoch, and what it decides from that. All of it
+// is lost in a crash.
+import ./log { Offset }
+import ./protocol { Assignment, Event, Proposal, ReplicaId, Time }
+
+// A follower is keeping up if it holds all that the leader had this long ago. Measuring that can
+// take four round trips, so this is over four of the controller's sessions. Otherwise a slow leader
+// could blame its followers before the controller replaced it.
+pub const max_lag = 1s
+
+pub data Progress {
+  held: Offset,         // How many of the leader's records the follower is known to hold.
+  caught_up_at: Time?,  // The latest time whose whole log it's known to hold.
+  target: Offset,       // The size of the leader's log at `target_set_at`.
+  target_set_at: Time,
+}
+
+pub type Leader {
+  pub readonly assignment: Assignment,  // The latest that it has heard from the controller.
+  pub readonly start: Offset,  // The size of its log when it began to lead.
+  pub readonly proposed: Set<ReplicaId>? = none,  // A set that may or may not be recorded yet.
+  pub readonly progress: List<Progress>,  // By replica. Its own entry isn't used.
+}
+
+// Members begin as if they had just caught up. Other replicas have to show it.
+pub fn Leader.new(assignment: Assignment, replica_count: Size, start: Offset, now: Time) -> Leader {
+  progress = List.filled_by(replica_count, id => Progress {
+    held: 0,
+    caught_up_at: if assignment.in_sync.has(id) { now } else { none },
+    target: start,
+    target_set_at: now,
+  })
+
+  Leader { assignment, start, progress }
+}
+
+// Takes the controller's record for this epoch. A newer version settles the open proposal.
+pub fn Leader.learn(edit self, assignment: Assignment) {
+  if assignment.version <= @assignment.version { return }
+  @assignment = assignment
+  @proposed = none
+}
+
+// Notes that a follower holds the first `held` records. Under steady writes it may never be level
+// with the log, so it's also credited for reaching where the log ended earlier.
+pub fn Leader.note_fetch(
+  edit self,
+  follower: ReplicaId,
+  held: Offset,
+  log_size: Offset,
+  now: Time,
+) {
+  edit progress = @progress[follower]
+  progress.held = max(progress.held, held)
+  if progress.held < progress.target { return }
+
+  progress.caught_up_at = if progress.held == log_size { now } else { progress.target_set_at }
+  progress.target = log_size
+  progress.target_set_at = now
+}
+
+// The controller may have recorded either set, so both have to be large enough.
+pub fn Leader.takes_writes(self, minimum: Size) -> Bool {
+  if @proposed is some(members) and members.size < minimum { return false }
+  @assignment.in_sync.size >= minimum
+}
+
+// Whether the controller's set may have this replica in it.
+pub fn Leader.may_be_member(self, id: ReplicaId) -> Bool {
+  @assignment.in_sync.has(id) or (@proposed is some(members) and members.has(id))
+}
+
+// How many records can be shown to consumers. It also waits for an outsider that's keeping up,
+// which under steady writes might otherwise never reach the watermark and get back in.
+pub fn Leader.committable(self, log_size: Offset, minimum: Size, now: Time) -> Offset {
+  claim result <= log_size
+  claim every id, progress in @progress {
+    if id != @assignment.leader and @may_be_member(id) { result <= progress.held }
+  }
+
+  if @assignment.in_sync.size < minimum { return 0 }
+  var size = log_size
+  for id, progress in @progress {
+    is_awaited = @may_be_member(id) or is_keeping_up(progress, now)
+    if id != @assignment.leader and is_awaited { size = min(size, progress.held) }
+  }
+
+  size
+}
+
+// Returns the proposal to send, if the set should change. One proposal is repeated until it's
+// settled, since a copy of it may still be on its way.
+pub fn Leader.review(
+  edit self,
+  watermark: Offset,
+  now: Time,
+  edit events: List<Event>,
+) -> Proposal? {
+  if @proposed is none {
+    wanted = @wanted_set(watermark, now)
+    if wanted == @assignment.in_sync { return none }
+    events.push(:proposed(@assignment.leader, wanted))
+    @proposed = wanted
+  }
+
+  Proposal { epoch: @assignment.epoch, version: @assignment.version, in_sync: try @proposed }
+}
+
+// A replica that joins must hold all that consumers may have read. That's everything below the
+// watermark, and whatever earlier leaders showed them, which is below `start`.
+fn Leader.wanted_set(self, watermark: Offset, now: Time) -> Set<ReplicaId> {
+  var wanted = Set<ReplicaId>()
+  for id, progress in @progress {
+    is_eligible = @assignment.in_sync.has(id) or progress.held >= max(watermark, @start)
+    if id == @assignment.leader or (is_eligible and is_keeping_up(progress, now)) { wanted.add(id) }
+  }
+
+  wanted
+}
+
+fn is_keeping_up(progress: Progress, now: Time) -> Bool {
+  progress.caught_up_at is some(time) and now - time <= max_lag
+}
