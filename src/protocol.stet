@@ -29,6 +29,17 @@ pub type FetchOutcome =
   | records(List<Record>, watermark: Offset)
   | diverged(leader_tip: Tip)  // The leader's tip as of the follower's last epoch.
 
+pub type Message =
+  | ping(Ping)
+  | heartbeat(Heartbeat)
+  | proposal(Proposal)
+  | fetch(Fetch)
+  | fetch_reply(FetchReply)
+
+pub type Node = controller | replica(ReplicaId)
+
+pub data Packet { from: Node, to: Node, message: Message }
+
 // What a node reports to whoever is watching. No rule depends on these.
 pub type Event =
   | elected(Assignment)

@@ -1,0 +1,127 @@
+// The rules that each replica follows. It only acts when it's called, and returns what to send.
+import ./leader { Leader }
+import ./log { Epoch, Offset, Record, passes_through, size_to_keep, tip_as_of, tip_of }
+import ./protocol {
+  Event, Fetch, FetchOutcome, FetchReply, Heartbeat, Packet, Ping, ReplicaId, Time, Trim,
+}
+
+// The most records in one reply to a fetch.
+const batch_size = 100
+
+pub data Config { replica_count: Size, minimum: Size } where 1 <= minimum <= replica_count
+
+pub type Role = idle | follower(leader: ReplicaId) | leader(Leader)
+
+pub type Refusal = not_leader | too_few_in_sync
+
+pub type Replica {
+  pub readonly id: ReplicaId,
+  pub readonly config: Config,
+  pub readonly epoch: Epoch = 0,  // The latest that it has heard of.
+  pub readonly log: List<Record> = [],
+  pub readonly watermark: Offset = 0,  // It knows that the records below this are committed.
+  pub readonly role: Role = :idle,     // The only field that's lost in a crash.
+}
+
+pub fn Replica.new(id: ReplicaId, config: Config) -> Replica { Replica { id, config } }
+
+pub fn Replica.restart(edit self) { @role = :idle }
+
+// Appends a record and returns its offset. It's acknowledged once the watermark passes it in this
+// same epoch.
+pub fn Replica.write(edit self, value: Str) -> Offset {
+  claim if fails { identical(self, old self) }
+  claim succeeds == (old @role is :leader(leader) and leader.takes_writes(@config.minimum))
+
+  :leader(leader) = @role else fail Refusal.not_leader
+  if not leader.takes_writes(@config.minimum) { fail Refusal.too_few_in_sync }
+  @log.push(Record { epoch: @epoch, value })
+  @log.size - 1
+}
+
+// The committed records from this offset on, or none if it isn't leading. A new leader's watermark
+// may be behind what a consumer has already read.
+pub fn Replica.read(self, from: Offset) -> [Record]? {
+  if @role is not :leader(_) { return none }
+  @log[min(from, @watermark)..@watermark]
+}
+
+// A follower fetches. A leader commits what it can, and then reviews the in-sync set.
+pub fn Replica.tick(edit self, now: Time, edit events: List<Event>) -> Packet? {
+  match edit @role {
+    :idle => none
+    :follower(leader) => {
+      fetch = Fetch { follower: @id, epoch: @epoch, tip: tip_of(@log) }
+      Packet { from: :replica(@id), to: :replica(leader), message: :fetch(fetch) }
+    }
+    :leader(leader) => {
+      committable = leader.committable(@log.size, @config.minimum, now)
+      if committable > @watermark {
+        @watermark = committable
+        events.push(:committed(@id, @epoch, committable))
+      }
+
+      proposal = try leader.review(@watermark, now, edit events)
+      Packet { from: :replica(@id), to: :controller, message: :proposal(proposal) }
+    }
+  }
+}
+
+// A replica only begins to lead as it enters an epoch, so it never resumes one after a crash.
+pub fn Replica.on_ping(edit self, ping: Ping, now: Time, edit events: List<Event>) -> Heartbeat {
+  assignment = ping.assignment
+  if assignment.epoch > @epoch and assignment.leader == @id {
+    @epoch = assignment.epoch
+    @role = :leader(Leader(assignment, @config.replica_count, @log.size, now))
+    events.push(:leading(@id, @epoch))
+  } else if assignment.epoch > @epoch {
+    @epoch = assignment.epoch
+    @follow(assignment.leader, edit events)
+  } else if assignment.epoch == @epoch {
+    if edit @role is :leader(leader) { leader.learn(assignment) }
+    if @role is :idle and assignment.leader != @id { @follow(assignment.leader, edit events) }
+  }
+
+  Heartbeat {
+    replica: @id,
+    epoch: @epoch,
+    is_leading: @role is :leader(_),
+    ping_sent_at: ping.sent_at,
+  }
+}
+
+fn Replica.follow(edit self, leader: ReplicaId, edit events: List<Event>) {
+  @role = :follower(leader)
+  events.push(:following(@id, leader, @epoch))
+}
+
+// Only a leader answers, and only within its epoch. A fetch from a log that has diverged says
+// nothing about which of the leader's records the follower holds.
+pub fn Replica.on_fetch(edit self, fetch: Fetch, now: Time) -> FetchReply? {
+  if fetch.epoch != @epoch { return none }
+  :leader(leader) = edit @role else return none
+  outcome: FetchOutcome = if passes_through(@log, fetch.tip) {
+    leader.note_fetch(fetch.follower, fetch.tip.size, @log.size, now)
+    :records(@log[fetch.tip.size..].first_items(batch_size), @watermark)
+  } else {
+    :diverged(tip_as_of(@log, fetch.tip.epoch))
+  }
+
+  FetchReply { epoch: @epoch, tip: fetch.tip, outcome }
+}
+
+// A reply only counts if it's from this epoch's leader, and is about the log as it is now.
+pub fn Replica.on_fetch_reply(edit self, reply: FetchReply, edit events: List<Event>) {
+  if @role is not :follower(_) or reply.epoch != @epoch or reply.tip != tip_of(@log) { return }
+
+  match reply.outcome {
+    :records(records, watermark) => {
+      @log.extend(records)
+      @watermark = max(@watermark, min(watermark, @log.size))
+    }
+    :diverged(leader_tip) => {
+      from = size_to_keep(@log, leader_tip)
+      events.push(:trimmed(@id, Trim { from, removed: @log.split_off(from), leader_tip }))
+    }
+  }
+}
