@@ -1,0 +1,173 @@
+// Plays a script's steps on a cluster and a network, in simulated time. It also plays a producer,
+// which waits for its writes to be acknowledged, and a consumer, which reads on from where it was.
+import ./cluster { Cluster, PacketId }
+import ./log { Offset, Record }
+import ./network { Arrival, Network, Transit }
+import ./protocol { Event, Node, ReplicaId, Time }
+import ./replica { Config }
+import ./script { Step }
+
+const tick_interval = 20ms
+
+// Why a replica didn't take a write or a read.
+pub type Rejection = down | not_leader | too_few_in_sync
+
+// The records that one step wrote or read, from offset `from` on.
+pub data Batch { replica: ReplicaId, from: Offset, records: List<Record> }
+
+pub type Happening =
+  | step(Step)
+  | event(Event)
+  | appended(Batch)
+  | acknowledged(Batch)
+  | unconfirmed(Batch)  // Its leader stopped leading first. The records may or may not survive.
+  | write_refused(ReplicaId, values: List<Text>, Rejection)
+  | read(Batch)
+  | read_refused(ReplicaId, Rejection)
+
+pub data Entry { at: Time, happening: Happening }
+
+pub type Simulation {
+  pub readonly cluster: Cluster,
+  pub readonly now: Time = 0s,
+  pub readonly down: Set<Node> = Set(),
+  network: Network,
+  next_tick: Time = 0s,
+  routed_count: PacketId = 0,
+  awaited: List<Deque<Batch>>,  // By replica, the writes that it hasn't acknowledged yet.
+  consumer_offset: Offset = 0,
+  entries: List<Entry> = [],
+}
+
+// Runs the first election, so that a script can begin with a write.
+pub fn Simulation.new(config: Config, seed: u64) -> Simulation {
+  var simulation = Simulation {
+    cluster: Cluster(config),
+    network: Network(seed),
+    awaited: List.filled(config.replica_count, Deque()),
+  }
+
+  simulation.run_until(100ms)
+  simulation
+}
+
+// Returns what has happened since the last call.
+pub fn Simulation.take_entries(edit self) -> List<Entry> { replace(edit @entries, []) }
+
+// Only `wait` takes any time.
+pub fn Simulation.play(edit self, step: Step) {
+  @note(:step(step))
+  match step {
+    :wait(span) => @run_until(@now + span)
+    :write(values, via) => @write(via else @cluster.controller.assignment.leader, values)
+    :read(via) => @read(via else @cluster.controller.assignment.leader)
+    :rewind => @consumer_offset = 0
+    :crash(node) => @crash(node)
+    :restart(node) => {
+      @crash(node)
+      @down.swap_remove(node)
+      @cluster.restart(node, @now)
+    }
+    :fault(fault) => @network.inject(fault)
+    :heal => @network.heal()
+    :show => {}
+  }
+}
+
+fn Simulation.note(edit self, take happening: Happening) {
+  @entries.push(Entry { at: @now, happening })
+}
+
+fn Simulation.crash(edit self, node: Node) {
+  @down.add(node)
+  if node is :replica(id) { @give_up_on(id) }
+}
+
+// No time passes between the values, so a replica that refuses one refuses the first.
+fn Simulation.write(edit self, id: ReplicaId, values: [Text]) {
+  if @down.has(:replica(id)) { return @note(:write_refused(id, values, :down)) }
+
+  from = @cluster.replicas[id].log.size
+  for value in values {
+    _ = @cluster.write(id, value) catch refusal {
+      rejection: Rejection = match refusal {
+        :not_leader => :not_leader
+        :too_few_in_sync => :too_few_in_sync
+      }
+
+      return @note(:write_refused(id, values, rejection))
+    }
+  }
+
+  batch = Batch { replica: id, from, records: @cluster.replicas[id].log[from..] }
+  @awaited[id].push_back(batch)
+  @note(:appended(batch))
+}
+
+fn Simulation.read(edit self, id: ReplicaId) {
+  if @down.has(:replica(id)) { return @note(:read_refused(id, :down)) }
+
+  from = @consumer_offset
+  records = @cluster.read(id, from) else return @note(:read_refused(id, :not_leader))
+  @consumer_offset += records.size
+  @note(:read(Batch { replica: id, from, records }))
+}
+
+fn Simulation.run_until(edit self, end: Time) {
+  loop {
+    while @network.next_arrival(min(@next_tick, end)) is some(arrival) { @receive(arrival) }
+    if @next_tick > end { break }
+
+    @now = @next_tick
+    @next_tick += tick_interval
+    @tick(:controller)
+    for id in 0..@cluster.replicas.size { @tick(:replica(id)) }
+  }
+
+  @now = end
+}
+
+fn Simulation.tick(edit self, node: Node) {
+  if @down.has(node) { return }
+  var events = List<Event>()
+  @cluster.tick(node, @now, edit events)
+  @follow_up(events)
+}
+
+fn Simulation.receive(edit self, arrival: Arrival) {
+  @now = arrival.at
+  if not arrival.is_lost and not @down.has(@cluster.in_flight[arrival.packet_id].to) {
+    var events = List<Event>()
+    @cluster.deliver(arrival.packet_id, @now, edit events)
+    @follow_up(events)
+  }
+
+  if arrival.is_last { @cluster.discard(arrival.packet_id) }
+}
+
+// Hands the network what a node has just sent, and tells the producer what became of its writes.
+fn Simulation.follow_up(edit self, events: [Event]) {
+  for packet_id in @routed_count..@cluster.sent_count {
+    packet = @cluster.in_flight[packet_id]
+    @network.send(Transit { packet_id, from: packet.from, to: packet.to }, @now)
+  }
+
+  @routed_count = @cluster.sent_count
+  for event in events {
+    @note(:event(event))
+    if event is :committed(id, _, watermark) { @acknowledge(id, watermark) }
+    if event is :leading(id, _) | :following(id, _, _) { @give_up_on(id) }
+  }
+}
+
+fn Simulation.acknowledge(edit self, id: ReplicaId, watermark: Offset) {
+  while @awaited[id].first() is some(batch) and batch.from + batch.records.size <= watermark {
+    @note(:acknowledged(batch))
+    _ = @awaited[id].pop_front()
+  }
+}
+
+// A later epoch's watermark says nothing about these writes, since they may have been trimmed.
+fn Simulation.give_up_on(edit self, id: ReplicaId) {
+  while @awaited[id].pop_front() is some(batch) { @note(:unconfirmed(batch)) }
+}

@@ -1,0 +1,127 @@
+import ./network { Span }
+
+const r1 = Node.replica(0)
+const r2 = Node.replica(1)
+const r3 = Node.replica(2)
+
+fn three_replicas() -> Simulation { Simulation(Config { replica_count: 3, minimum: 2 }, 1) }
+
+// Plays the steps, and returns what happened meanwhile.
+fn Simulation.run(edit self, steps: [Step]) -> ignorable List<Happening> {
+  _ = @take_entries()
+  for step in steps { @play(step) }
+  @take_entries().map(entry => entry.happening)
+}
+
+fn write(value: Str) -> Step { :write([value], none) }
+
+fn Simulation.members(self) -> List<ReplicaId> { @cluster.controller.assignment.in_sync.keys() }
+
+fn Simulation.logs(self) -> List<Text> {
+  @cluster.replicas.map(replica => replica.log.map(record => record.value).join(" "))
+}
+
+fn Simulation.visible(edit self) -> Text {
+  [.., :read(batch)] = @run([:rewind, :read(none)]) else panic("the read was refused")
+  batch.records.map(record => record.value).join(" ")
+}
+
+fn acknowledged(happenings: [Happening]) -> Int { happenings.count(it => it is :acknowledged(_)) }
+
+test "a write is copied, acknowledged and then read once" {
+  var simulation = three_replicas()
+  simulation.run([write("a")])
+  expect simulation.visible() == ""
+  expect acknowledged(simulation.run([:wait(100ms)])) == 1
+  expect simulation.visible() == "a" and simulation.logs() == ["a", "a", "a"]
+  expect simulation.run([:read(none)]) is [_, :read(Batch { from: 1, records: [], .. })]
+}
+
+test "a dead follower is dropped, and readmitted once it has caught up" {
+  var simulation = three_replicas()
+  simulation.run([:crash(r3), write("a"), :wait(900ms)])
+  expect simulation.visible() == ""
+  simulation.run([:wait(200ms)])
+  expect simulation.visible() == "a" and simulation.members() == [0, 1]
+  simulation.run([:restart(r3), :wait(200ms)])
+  expect simulation.members() == [0, 1, 2] and simulation.logs() == ["a", "a", "a"]
+}
+
+test "one slow replica, even the leader, holds up no write for long" {
+  var simulation = three_replicas(), written_at = Map<Text, Time>(), last_acknowledged = ""
+  delay = each(20, 60, 85, 89, 90, 95, 130, 200, 250, 330, 400, 490, 600, 1500, 60_000) * 1ms
+  simulation.play(:fault(:slow(each(r1, r3), Span(delay))))
+  for n in 0..200 {
+    written_at["{n}"] = simulation.now
+    simulation.play(write("{n}"))
+    simulation.play(:wait(50ms))
+  }
+
+  simulation.play(:wait(1.5s))
+  var count = 0
+  for entry in simulation.take_entries() {
+    expect entry.happening is not :write_refused(_, _, :too_few_in_sync)
+    if entry.happening is :acknowledged(batch) {
+      last_acknowledged = batch.records[0].value
+      expect entry.at - written_at[last_acknowledged] <= 1.5s
+      count += 1
+    }
+  }
+
+  // Only the writes around a change of leader may fail.
+  expect count >= 190 and last_acknowledged == "199"
+}
+
+test "a replica that's a little slower than the rest gets back in under steady writes" {
+  var simulation = three_replicas()
+  simulation.run([:crash(r3), :wait(2s), :fault(:slow(r3, 60ms)), :restart(r3)])
+  for n in 0..100 { simulation.run([write("{n}"), :wait(20ms)]) }
+  expect simulation.members() == [0, 1, 2]
+}
+
+test "writes are refused below the minimum, and what's committed can still be read" {
+  var simulation = three_replicas()
+  simulation.run([write("a"), :wait(100ms), :crash(r2), :crash(r3), write("b"), :wait(2s)])
+  expect simulation.run([write("c")]) is [_, :write_refused(0, _, :too_few_in_sync)]
+  expect simulation.visible() == "a"
+  expect acknowledged(simulation.run([:restart(r2), :wait(200ms), write("d"), :wait(100ms)])) == 2
+  expect simulation.visible() == "a b d"
+}
+
+test "a leader that was cut off never acknowledges, and trims when it returns" {
+  var simulation = three_replicas()
+  simulation.run([write("a"), :wait(100ms), :fault(:isolate(r1)), :wait(300ms)])
+  expect acknowledged(simulation.run([:write(["lost"], 0), write("b"), :wait(2s)])) == 1
+  expect simulation.logs() == ["a lost", "a b", "a b"]
+  expect simulation.run([:heal, :wait(200ms)]).any(it => it is :unconfirmed(_))
+  expect simulation.logs() == ["a b", "a b", "a b"] and simulation.members() == [0, 1, 2]
+}
+
+test "the stream waits for a member of the set, though another replica is up" {
+  var simulation = three_replicas()
+  simulation.run([:crash(r3), write("a"), :wait(2s), :crash(r1), :crash(r2), :restart(r3)])
+  expect simulation.run([:wait(5s)]).all(it => it is not :event(:elected(_)))
+  expect simulation.run([write("b"), :read(none), :read(2)]) is [
+    _,
+    :write_refused(0, _, :down),
+    _,
+    :read_refused(0, :down),
+    _,
+    :read_refused(2, :not_leader),
+  ]
+  simulation.run([:restart(r2), :wait(2s)])
+  expect simulation.visible() == "a" and simulation.members() == [1, 2]
+}
+
+test "without the controller, writes go on but the set can't change" {
+  var simulation = three_replicas()
+  expect acknowledged(simulation.run([:crash(:controller), write("a"), :wait(1s)])) == 1
+  expect acknowledged(simulation.run([:crash(r3), write("b"), :wait(5s)])) == 0
+  expect acknowledged(simulation.run([:restart(:controller), :wait(100ms)])) == 1
+}
+
+test "packets don't pile up, even if they're lost or duplicated" {
+  var simulation = three_replicas()
+  simulation.run([:fault(:lose(20)), :fault(:duplicate(50)), :crash(r2), :wait(10s)])
+  expect simulation.cluster.in_flight.size <= 20
+}
