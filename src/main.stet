@@ -1,2 +1,60 @@
-// The command, which has nothing to drive yet.
-fn main() {}
+// The command: it plays a script, and prints what happens and then the logs.
+import cli
+import io
+import printf
+import system
+import ./report
+import ./script { Script }
+import ./simulation { Simulation }
+
+// Plays simulated faults on a replicated event log.
+data Options {
+  quiet: Bool,  // print only faults, elections, set changes, truncations and logs
+  command: Command,
+}
+
+type Command =
+  | play(script: cli.FileOrDash)  // play a script, or standard input for -
+
+Options is cli.Cli { quiet as "-q --quiet", command as "COMMAND" }
+
+fn main() -> u8 {
+  options = cli.read<Options>("insync") catch e { return cli.report(e) }
+  match options.command {
+    :play(file) => play_file(file, options.quiet)
+  }
+}
+
+fn play_file(file: cli.FileOrDash, is_quiet: Bool) -> u8 {
+  bytes = io.reader_or_stdin(file.path()).read_all() catch e { return io.report(2, "insync: {e}") }
+  text = bytes.utf8() else return io.report(2, "insync: the script isn't UTF-8")
+  parsed = script.parse(text) catch mistake {
+    message = system.unquoted_line(mistake.message)
+    return io.report(2, "insync: line {mistake.line_number}: {message}")
+  }
+
+  play(parsed, is_quiet)
+  0
+}
+
+fn play(played: Script, is_quiet: Bool) {
+  var running = Simulation(played.config, played.seed)
+  print_entries(edit running, is_quiet)
+  for step in played.steps {
+    running.play(step)
+    print_entries(edit running, is_quiet)
+    if step is :show { print_lines([""] + report.state_lines(running) + [""]) }
+  }
+
+  print_lines([""] + report.state_lines(running))
+}
+
+fn print_entries(edit running: Simulation, is_quiet: Bool) {
+  shown = running.take_entries().filter(entry => not is_quiet or report.is_major(entry.happening))
+  print_lines(shown.filter_map(entry => report.entry_line(entry)))
+}
+
+// A record's value comes from the script, and mustn't be able to control the terminal.
+fn print_lines(lines: [Text]) {
+  for line in lines { Console.print(printf.replace_control_chars(line)) }
+}

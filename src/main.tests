@@ -1,0 +1,70 @@
+// These tests run the real main on a simulated machine.
+import server/scenarios { CommandResult, run_command, write_file }
+
+const examples = embed "../examples/"
+const expected_outputs = embed "../test/expected/"
+
+fn with_tool(scene: fn()) { scenarios.run(main, autostart: false, scene) }
+
+test "each example prints what's expected" with scenarios {
+  expect examples.map(((name, _)) => name) == expected_outputs.map(((name, _)) => name)
+  at = each(0..examples.size)
+  with_tool(() => {
+    write_file("script", examples[at].1)
+    expect run_command("play script")
+      == CommandResult { stdout: expected_outputs[at].1.utf8_lossy() }
+  })
+}
+
+test "a quiet run leaves out the traffic" with scenarios {
+  input = "replicas 2\nminimum 1\ncrash r2\nwrite a\nwait 2s\nread\ncrash controller"
+  expected = """
+       0.000s  controller  elects r1 for epoch 1, from \{r1 r2}
+       0.100s  script      >>> crash r2
+       1.102s  controller  changes the in-sync set from \{r1 r2} to \{r1}
+       2.100s  script      >>> crash controller
+
+    At 2.100s: epoch 1, leader r1, in sync \{r1}, minimum 1 (the controller is down)
+      r1: leading in epoch 1, 1 record, 1 committed
+          offset 0, epoch 1: a
+      r2: down in epoch 1, 0 records, 0 committed
+
+    """
+  with_tool(() => {
+    expect run_command("play - -q", input: input) == CommandResult { stdout: expected }
+  })
+}
+
+test "refusals say why, and a truncation names an epoch that the leader lacks" with scenarios {
+  input = "via r2 write x\nvia r2 read\nwrite a\ncrash r1\nread\nwait 1s\nrestart r1\nwait 1s"
+  with_tool(() => {
+    output = run_command("play -", input: input).stdout
+    expect output.contains("producer    [x] refused: r2 isn't leading\n")
+    expect output.contains("consumer    can't read: r2 isn't leading\n")
+    expect output.contains("consumer    can't read: r1 is down\n")
+    expect output.contains("truncates [a] at offset 0: the leader has nothing from epoch 1\n")
+  })
+}
+
+test "a long log wraps, and a value can't control the terminal" with scenarios {
+  with_tool(() => {
+    output = run_command("play - -q", input: "write{" abcdefghi".repeat(9)} \u{1b}[2J").stdout
+    expect output.contains("\n      offset 7, epoch 1: abcdefghi abcdefghi \u{fffd}[2J\n")
+  })
+}
+
+test "a bad script or command line exits with 2, and plays nothing" with scenarios {
+  with_tool(() => {
+    expect run_command("play -", input: "write a\ncrash r9") == CommandResult {
+      exit_code: 2,
+      stderr: "insync: line 2: expected a replica from r1 to r3, but found `r9`\n",
+    }
+
+    expect run_command("play x")
+      == CommandResult { exit_code: 2, stderr: "insync: \"x\": no such file or folder\n" }
+    write_file("binary", [u8(0xff)])
+    expect run_command("play binary")
+      == CommandResult { exit_code: 2, stderr: "insync: the script isn't UTF-8\n" }
+    expect run_command("").exit_code == 2
+  })
+}
