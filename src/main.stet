@@ -1,10 +1,12 @@
-// The command: it plays a script, and prints what happens and then the logs.
+// The command: it plays a given or a random script, and prints what happens and then the logs.
 import cli
 import io
 import printf
 import system
+import ./chaos
+import ./network { Span }
 import ./report
-import ./script { Script }
+import ./script { Count, Script }
 import ./simulation { Simulation }
 
 // Plays simulated faults on a replicated event log.
@@ -15,13 +17,24 @@ data Options {
 
 type Command =
   | play(script: cli.FileOrDash)  // play a script, or standard input for -
+  | random(RandomOptions)         // play random traffic and faults
+
+data RandomOptions {
+  seed: u64 = script.default_seed,  // the same seed gives the same run
+  duration: Span = 10s,  // how long the faults go on, in simulated time
+  replicas: Count = script.default_replica_count,  // how many replicas there are
+  minimum: Count?,  // the smallest in-sync set that takes writes (2, or 1 for one replica)
+  print_script: Bool,  // print the script, and don't play it
+}
 
 Options is cli.Cli { quiet as "-q --quiet", command as "COMMAND" }
+RandomOptions is cli.Cli
 
 fn main() -> u8 {
   options = cli.read<Options>("insync") catch e { return cli.report(e) }
   match options.command {
     :play(file) => play_file(file, options.quiet)
+    :random(chosen) => play_random(chosen, options.quiet)
   }
 }
 
@@ -34,6 +47,14 @@ fn play_file(file: cli.FileOrDash, is_quiet: Bool) -> u8 {
   }
 
   play(parsed, is_quiet)
+  0
+}
+
+fn play_random(options: RandomOptions, is_quiet: Bool) -> u8 {
+  config = script.config_of(options.replicas, options.minimum)
+    else return cli.report(cli.invalid("insync", "--minimum is above --replicas"))
+  made = chaos.random_script(config, options.seed, options.duration)
+  if options.print_script { print_lines(made.lines()) } else { play(made, is_quiet) }
   0
 }
 

@@ -68,3 +68,20 @@ test "a bad script or command line exits with 2, and plays nothing" with scenari
     expect run_command("").exit_code == 2
   })
 }
+
+test "a random run is the same as playing its script, and depends on its seed" with scenarios {
+  with_tool(() => {
+    options = "--seed 5 --duration 3s --replicas 4 --minimum 3"
+    printed = run_command("random {options} --print-script").stdout
+    expect printed.starts_with("replicas 4\nminimum 3\nseed 5\n")
+    expect run_command("random {options}") == run_command("play -", input: printed)
+    expect run_command("random --seed 1").stdout != run_command("random --seed 2").stdout
+  })
+}
+
+test "random's options are checked" with scenarios {
+  with_tool(() => {
+    options = each("--replicas 0", "--minimum 0", "--minimum 4", "--duration -1s", "--seed -1")
+    expect run_command("random {options}") is CommandResult { exit_code: 2, stdout: "", .. }
+  })
+}

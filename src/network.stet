@@ -7,7 +7,7 @@ import ./protocol { Node, Time }
 const base_delay = 2ms
 
 pub type Percent = Int where 0 <= it <= 100
-pub type Span = Duration where it >= 0s
+pub type Span = Duration where it >= 0s, "can't be negative"
 
 pub type Fault =
   | isolate(Node)     // Nothing reaches this node or leaves it.

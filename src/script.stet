@@ -4,6 +4,9 @@ import ./network { Fault, Percent, Span }
 import ./protocol { Node, ReplicaId }
 import ./replica { Config }
 
+// A number of replicas. The upper limit is the most that a Set can hold.
+pub type Count = Int where 1 <= it <= 0xffff_ffff
+
 pub const default_replica_count = 3
 pub const default_seed: u64 = 1
 
@@ -27,14 +30,14 @@ pub data Mistake { line_number: Int, message: Text }
 type Problem { message: Text }
 
 // Without a minimum, it's 2, or 1 for a single replica. Returns none if the minimum is too large.
-pub fn config_of(replica_count: Size, minimum: Size?) -> Config? {
+pub fn config_of(replica_count: Count, minimum: Count?) -> Config? {
   chosen = minimum else min(2, replica_count)
-  if not (1 <= chosen <= replica_count) { return none }
+  if chosen > replica_count { return none }
   Config { replica_count, minimum: chosen }
 }
 
 pub fn parse(text: Str) -> Script {
-  var replica_count: Size = default_replica_count, minimum: Size? = none, minimum_line = 0
+  var replica_count: Count = default_replica_count, minimum: Count? = none, minimum_line = 0
   var seed = default_seed, steps = List<Step>()
   for index, line in text.lines() {
     words = line.words().list()
@@ -108,12 +111,9 @@ fn expected(what: Str, found: Str) -> Problem {
 
 fn texts(words: [Str]) -> List<Text> { words.map(word => copy word) }
 
-fn parse_count(word: Str) -> Size {
-  if word.parse_digits(10) is some(number) and Size.of(number) is some(count) and count >= 1 {
-    return count
-  }
-
-  fail expected("a count from 1 up", word)
+fn parse_count(word: Str) -> Count {
+  problem = expected("a count from 1 to 2^32 - 1", word)
+  Count.of(word.parse_digits(10) else fail problem) else fail problem
 }
 
 fn parse_span(word: Str) -> Span {

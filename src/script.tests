@@ -50,7 +50,7 @@ test mistake_in {
   "wait -1s"      => "1: expected a time such as 250ms or 2s, but found `-1s`"
   "wait soon"     => "1: expected a time such as 250ms or 2s, but found `soon`"
   "lose 101%"     => "1: expected a percentage from 0% to 100%, but found `101%`"
-  "replicas 0"    => "1: expected a count from 1 up, but found `0`"
+  "replicas 0"    => "1: expected a count from 1 to 2^32 - 1, but found `0`"
   "seed -1"       => "1: expected a seed from 0 to 2^64 - 1, but found `-1`"
   "\nminimum 4"   => "2: the minimum is above the number of replicas, which is 3"
   "read\nseed 2"  => "2: `seed` has to come before the first step"

@@ -1,0 +1,51 @@
+import ./simulation { Happening, Simulation }
+
+type ReplicaCount = Size where 1 <= it <= 5
+
+fn config(replica_count: ReplicaCount, spare: u8) -> Config {
+  Config { replica_count, minimum: Size(replica_count - spare % replica_count) }
+}
+
+test "a random script reads back as itself" (seed: u64, replica_count: ReplicaCount, spare: u8) {
+  made = random_script(config(replica_count, spare), seed, 5s)
+  expect script.parse(made.lines().join("\n")) == made
+}
+
+test "a random script lasts as long as it's asked to, and then settles" (seed: u64, ms: u16) {
+  var total = 0s
+  for step in random_script(config(3, 1), seed, Span(ms * 1ms)).steps {
+    if step is :wait(span) { total += span }
+  }
+
+  expect total == ms * 1ms + settling_time
+}
+
+test "after any faults, every replica is back in sync with all that was read or acknowledged" (
+  seed: u64,
+  replica_count: ReplicaCount,
+  spare: u8,
+) {
+  set_time_limit(120s)
+  made = random_script(config(replica_count, spare), seed, 20s)
+  var running = Simulation(made.config, made.seed)
+  for step in made.steps { running.play(step) }
+
+  happenings = running.take_entries().map(entry => entry.happening)
+  [.., :read(whole)] = happenings else panic("the last read was refused")
+  expect running.cluster.controller.assignment.in_sync.size == replica_count
+  expect running.cluster.replicas.all(replica => replica.log == whole.records)
+  for happening in happenings {
+    if happening is :read(batch) | :acknowledged(batch) {
+      expect whole.records[batch.from..][..batch.records.size] == batch.records
+    }
+
+    if happening is :write_refused(_, values, _) {
+      expect whole.records.all(record => not values.has(record.value))
+    }
+  }
+
+  // No write is stored twice, and the producer hears once about each that was appended.
+  expect Set.of(whole.records.map(record => record.value)).size == whole.records.size
+  expect happenings.count(it => it is :appended(_))
+    == happenings.count(it => it is :acknowledged(_) | :unconfirmed(_))
+}
