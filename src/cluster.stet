@@ -1,9 +1,23 @@
 // The controller, the replicas and the packets between them. Its caller decides what happens next:
 // which node runs or restarts, and which packet arrives, arrives again or is lost.
+//
+// Its claims hold whatever the caller decides. safety/ has their proof, which each method keeps up
+// by noting what its node did in `history`.
 import ./controller { Controller }
 import ./log { Offset, Record }
-import ./protocol { Event, Node, Packet, ReplicaId, Time }
+import ./protocol {
+  Event, Fetch, FetchReply, Heartbeat, Node, Packet, Ping, Proposal, ReplicaId, Time,
+}
 import ./replica { Config, Replica }
+import ./safety/history { History, Placed, holds, members_hold_committed }
+import ./safety/moves { beginning, beginning_is_safe }
+import ./safety/nodes {
+  is_true, is_true_assignment, is_true_fetch, is_true_proposal, is_true_replica, is_true_reply,
+}
+import ./safety/steps {
+  after_election, after_ping, after_proposal, after_reply, after_tick, after_write, fetch_is_true,
+  fetch_is_understood, is_recorded,
+}
 
 // Packets are numbered from 0, in the order that they were sent.
 pub type PacketId = Size
@@ -14,21 +28,91 @@ pub type Cluster {
   pub readonly replicas: List<Replica>,
   pub readonly in_flight: Map<PacketId, Packet> = Map(),
   pub readonly sent_count: Size = 0,
+  history: ProofOnly<History>,
+  ever_read: ProofOnly<List<Placed>> = proof_only([]),
+}
+  claim @history.is_safe() and @history.trails.size == @replicas.size
+  claim is_recorded(@history, @controller.assignment)
+  claim every id, replica in @replicas {
+    replica.id == id and replica.config == @config and is_true_replica(@history, replica)
+  }
+  claim every _, packet in @in_flight { is_true(@history, packet.message) }
+  claim every placed in @ever_read { @history.is_committed(@history.current, placed) }
+
+  // No read is ever forgotten.
+  claim every method { (old @ever_read).is_prefix_of(@ever_read) }
+
+// Every member of the recorded set, and so every future leader, holds each record that any consumer
+// has ever read, at the position where it was read.
+pub proof fn members_hold_what_was_read(cluster: Cluster, placed: Placed, id: ReplicaId) {
+  require cluster.ever_read.has(placed), cluster.controller.assignment.in_sync.has(id)
+  claim id < cluster.replicas.size and holds(cluster.replicas[id].log, placed)
+
+  members_hold_committed(cluster.history, cluster.history.current, placed, id)
+}
+
+// No two reads, by any consumers at any times, find different records at one position.
+pub proof fn reads_agree(cluster: Cluster, a: Placed, b: Placed) {
+  require cluster.ever_read.has(a), cluster.ever_read.has(b), a.offset == b.offset
+  claim a.record == b.record
+
+  members_hold_what_was_read(cluster, a, cluster.controller.assignment.leader)
+  members_hold_what_was_read(cluster, b, cluster.controller.assignment.leader)
+}
+
+// No two replicas lead in one epoch, and the one that leads in the latest is the recorded leader.
+pub proof fn an_epoch_has_one_leader(cluster: Cluster, a: Replica, b: Replica) {
+  spec recorded = cluster.controller.assignment
+
+  require a.id < cluster.replicas.size and identical(cluster.replicas[a.id], a),
+    a.role is :leader(_)
+  require b.id < cluster.replicas.size and identical(cluster.replicas[b.id], b),
+    b.role is :leader(_)
+
+  claim a.epoch != b.epoch or a.id == b.id
+  claim a.epoch < recorded.epoch or (a.epoch == recorded.epoch and a.id == recorded.leader)
 }
 
 pub fn Cluster.new(config: Config) -> Cluster {
-  Cluster {
-    config,
-    controller: Controller(config.replica_count),
-    replicas: List.filled_by(config.replica_count, id => Replica(id, config)),
-  }
+  controller = Controller(config.replica_count)
+  proof beginning_is_safe(config.replica_count, controller.assignment.in_sync)
+  spec history = beginning(config.replica_count, controller.assignment.in_sync)
+  replicas = List.filled_by(config.replica_count, id => Replica(id, config))
+  Cluster { config, controller, replicas, history: proof_only(history) }
 }
 
-pub fn Cluster.write(edit self, id: ReplicaId, value: Str) -> Offset { @replicas[id].write(value) }
+pub fn Cluster.write(edit self, id: ReplicaId, value: Str) -> Offset {
+  require id < @replicas.size
+
+  // While the recorded set is below the minimum, the recorded leader refuses. So does every other
+  // replica, unless it still leads in an epoch that has been replaced.
+  claim if succeeds and @controller.assignment.in_sync.size < @config.minimum {
+    @replicas[id].epoch < @controller.assignment.epoch
+  }
+
+  spec before = @replicas[id]
+  offset = @replicas[id].write(value)
+  @history = proof_only(after_write(@history, before, @replicas[id].log[offset], @replicas[id]))
+  offset
+}
 
 // Returns none if that replica isn't leading.
 pub fn Cluster.read(edit self, id: ReplicaId, from: Offset) -> List<Record>? {
-  try @replicas[id].read(from)
+  // Whatever a consumer is given counts as read.
+  claim if result is some(records) {
+    every i, record in records { @ever_read.has(Placed { offset: from + i, record }) }
+  }
+
+  records: List<Record> = try @replicas[id].read(from)
+  spec given = range_list(0, records.size).map(i => Placed { offset: from + i, record: records[i] })
+  prove every placed in given { holds(@replicas[id].log, placed) }
+  prove every placed in given { @history.is_committed(@replicas[id].epoch, placed) }
+  @ever_read = proof_only(@ever_read + given)
+  prove every i, record in records {
+    @ever_read[old @ever_read.size + i] == Placed { offset: from + i, record }
+  }
+
+  records
 }
 
 // The node comes back from a crash with only what it had on disk.
@@ -41,13 +125,8 @@ pub fn Cluster.restart(edit self, node: Node, now: Time) {
 
 pub fn Cluster.tick(edit self, node: Node, now: Time, edit events: List<Event>) {
   match node {
-    :controller => {
-      ping = @controller.tick(now, edit events)
-      for id in 0..@replicas.size {
-        @send(Packet { from: node, to: :replica(id), message: :ping(ping) })
-      }
-    }
-    :replica(id) => if @replicas[id].tick(now, edit events) is some(packet) { @send(packet) }
+    :controller => @tick_controller(now, edit events)
+    :replica(id) => @tick_replica(id, now, edit events)
   }
 }
 
@@ -56,15 +135,15 @@ pub fn Cluster.deliver(edit self, packet_id: PacketId, now: Time, edit events: L
   Packet { from, to, message } = @in_flight[packet_id]
   match (to, message) {
     (:controller, :heartbeat(heartbeat)) => @controller.on_heartbeat(heartbeat)
-    (:controller, :proposal(proposal)) => @controller.on_proposal(proposal, edit events)
+    (:controller, :proposal(proposal)) => @on_proposal(proposal, edit events)
     (:replica(id), :ping(ping)) => {
-      heartbeat = @replicas[id].on_ping(ping, now, edit events)
+      heartbeat = @on_ping(id, ping, now, edit events)
       @send(Packet { from: to, to: from, message: :heartbeat(heartbeat) })
     }
-    (:replica(id), :fetch(fetch)) => if @replicas[id].on_fetch(fetch, now) is some(reply) {
+    (:replica(id), :fetch(fetch)) => if @on_fetch(id, fetch, now) is some(reply) {
       @send(Packet { from: to, to: from, message: :fetch_reply(reply) })
     }
-    (:replica(id), :fetch_reply(reply)) => @replicas[id].on_fetch_reply(reply, edit events)
+    (:replica(id), :fetch_reply(reply)) => @on_fetch_reply(id, reply, edit events)
     else => panic("a message was sent to the wrong kind of node")
   }
 }
@@ -72,6 +151,72 @@ pub fn Cluster.deliver(edit self, packet_id: PacketId, now: Time, edit events: L
 pub fn Cluster.discard(edit self, packet_id: PacketId) { _ = @in_flight.swap_remove(packet_id) }
 
 fn Cluster.send(edit self, take packet: Packet) {
+  proved require is_true(@history, packet.message)
+  claim identical(@history, old @history)
+
   @in_flight[@sent_count] = packet
   @sent_count += 1
+}
+
+fn Cluster.tick_controller(edit self, now: Time, edit events: List<Event>) {
+  spec before = @controller.assignment
+  ping = @controller.tick(now, edit events)
+  @history = proof_only(after_election(@history, before, @controller.assignment))
+  for id in 0..@replicas.size {
+    invariant is_true_assignment(@history, ping.assignment)
+
+    @send(Packet { from: :controller, to: :replica(id), message: :ping(ping) })
+  }
+}
+
+fn Cluster.tick_replica(edit self, id: ReplicaId, now: Time, edit events: List<Event>) {
+  require id < @replicas.size
+
+  spec before = @replicas[id]
+  outgoing = @replicas[id].tick(now, edit events)
+  @history = proof_only(after_tick(@history, before, @replicas[id]))
+  packet = outgoing else return
+  proof if packet.message is :fetch(fetch) { fetch_is_true(@history, @replicas[id], fetch) }
+  @send(packet)
+}
+
+fn Cluster.on_proposal(edit self, proposal: Proposal, edit events: List<Event>) {
+  proved require is_true_proposal(@history, proposal)
+
+  spec before = @controller.assignment
+  @controller.on_proposal(proposal, edit events)
+  @history = proof_only(after_proposal(@history, before, proposal, @controller.assignment))
+}
+
+fn Cluster.on_ping(
+  edit self,
+  id: ReplicaId,
+  ping: Ping,
+  now: Time,
+  edit events: List<Event>,
+) -> Heartbeat {
+  require id < @replicas.size
+  proved require is_true_assignment(@history, ping.assignment)
+
+  spec before = @replicas[id]
+  heartbeat = @replicas[id].on_ping(ping, now, edit events)
+  @history = proof_only(after_ping(@history, before, ping.assignment, @replicas[id]))
+  heartbeat
+}
+
+fn Cluster.on_fetch(edit self, id: ReplicaId, fetch: Fetch, now: Time) -> FetchReply? {
+  proved require is_true_fetch(@history, fetch)
+  claim if result is some(reply) { is_true_reply(@history, reply) }
+
+  proof fetch_is_understood(@history, fetch)
+  @replicas[id].on_fetch(fetch, now)
+}
+
+fn Cluster.on_fetch_reply(edit self, id: ReplicaId, reply: FetchReply, edit events: List<Event>) {
+  require id < @replicas.size
+  proved require is_true_reply(@history, reply)
+
+  spec before = @replicas[id]
+  @replicas[id].on_fetch_reply(reply, edit events)
+  @history = proof_only(after_reply(@history, before, reply, @replicas[id]))
 }
