@@ -16,7 +16,7 @@ import ./safety/nodes {
 }
 import ./safety/steps {
   after_election, after_ping, after_proposal, after_reply, after_tick, after_write, fetch_is_true,
-  fetch_is_understood, is_recorded,
+  fetch_is_understood, is_recorded, keeps_commits,
 }
 
 // Packets are numbered from 0, in the order that they were sent.
@@ -39,13 +39,30 @@ pub type Cluster {
   claim every _, packet in @in_flight { is_true(@history, packet.message) }
   claim every placed in @ever_read { @history.is_committed(@history.current, placed) }
 
-  // No read is ever forgotten.
+  // No read is ever forgotten, and no commit is ever undone.
   claim every method { (old @ever_read).is_prefix_of(@ever_read) }
+  claim every method { keeps_commits(old @history, @history) }
 
 // Every member of the recorded set, and so every future leader, holds each record that any consumer
 // has ever read, at the position where it was read.
 pub proof fn members_hold_what_was_read(cluster: Cluster, placed: Placed, id: ReplicaId) {
   require cluster.ever_read.has(placed), cluster.controller.assignment.in_sync.has(id)
+  claim id < cluster.replicas.size and holds(cluster.replicas[id].log, placed)
+
+  members_hold_what_was_committed(cluster, placed, id)
+}
+
+// Each record below a replica's watermark counts as committed, and so stays committed.
+pub proof fn watermarks_are_true(cluster: Cluster, id: ReplicaId, placed: Placed) {
+  require id < cluster.replicas.size
+  require placed.offset < cluster.replicas[id].watermark, holds(cluster.replicas[id].log, placed)
+  claim cluster.history.is_committed(cluster.history.current, placed)
+}
+
+// Every member of the recorded set holds each record that was ever committed.
+pub proof fn members_hold_what_was_committed(cluster: Cluster, placed: Placed, id: ReplicaId) {
+  require cluster.history.is_committed(cluster.history.current, placed)
+  require cluster.controller.assignment.in_sync.has(id)
   claim id < cluster.replicas.size and holds(cluster.replicas[id].log, placed)
 
   members_hold_committed(cluster.history, cluster.history.current, placed, id)
@@ -164,6 +181,7 @@ fn Cluster.tick_controller(edit self, now: Time, edit events: List<Event>) {
   @history = proof_only(after_election(@history, before, @controller.assignment))
   for id in 0..@replicas.size {
     invariant is_true_assignment(@history, ping.assignment)
+      and keeps_commits(old @history, @history)
 
     @send(Packet { from: :controller, to: :replica(id), message: :ping(ping) })
   }

@@ -22,15 +22,19 @@ pub spec fn is_recorded(history: History, assignment: Assignment) -> Bool {
     and is_true_assignment(history, assignment)
 }
 
-// The history is still safe, every packet is still true, and nothing is uncommitted.
+pub spec fn keeps_commits(before: History, after: History) -> Bool {
+  every placed: Placed {
+    if before.is_committed(before.current, placed) { after.is_committed(after.current, placed) }
+  }
+}
+
+// The history is still safe, and every packet is still true.
 pub spec fn carries_on(before: History, after: History) -> Bool {
   after.is_safe()
     and after.trails.size == before.trails.size
-    and (every message: Message {
+    and keeps_commits(before, after)
+    and every message: Message {
       if is_true(before, message) { is_true(after, message) }
-    })
-    and every placed: Placed {
-      if before.is_committed(before.current, placed) { after.is_committed(after.current, placed) }
     }
 }
 
