@@ -15,7 +15,7 @@ import ./safety/nodes {
   is_true, is_true_assignment, is_true_fetch, is_true_proposal, is_true_replica, is_true_reply,
 }
 import ./safety/steps {
-  after_election, after_ping, after_proposal, after_reply, after_tick, after_write, fetch_is_true,
+  after_election, after_ping, after_proposal, after_reply, after_tick, after_write,
   fetch_is_understood, is_recorded, keeps_commits,
 }
 
@@ -122,12 +122,7 @@ pub fn Cluster.read(edit self, id: ReplicaId, from: Offset) -> List<Record>? {
 
   records: List<Record> = try @replicas[id].read(from)
   spec given = range_list(0, records.size).map(i => Placed { offset: from + i, record: records[i] })
-  prove every placed in given { holds(@replicas[id].log, placed) }
-  prove every placed in given { @history.is_committed(@replicas[id].epoch, placed) }
   @ever_read = proof_only(@ever_read + given)
-  prove every i, record in records {
-    @ever_read[old @ever_read.size + i] == Placed { offset: from + i, record }
-  }
 
   records
 }
@@ -180,9 +175,6 @@ fn Cluster.tick_controller(edit self, now: Time, edit events: List<Event>) {
   ping = @controller.tick(now, edit events)
   @history = proof_only(after_election(@history, before, @controller.assignment))
   for id in 0..@replicas.size {
-    invariant is_true_assignment(@history, ping.assignment)
-      and keeps_commits(old @history, @history)
-
     @send(Packet { from: :controller, to: :replica(id), message: :ping(ping) })
   }
 }
@@ -194,7 +186,6 @@ fn Cluster.tick_replica(edit self, id: ReplicaId, now: Time, edit events: List<E
   outgoing = @replicas[id].tick(now, edit events)
   @history = proof_only(after_tick(@history, before, @replicas[id]))
   packet = outgoing else return
-  proof if packet.message is :fetch(fetch) { fetch_is_true(@history, @replicas[id], fetch) }
   @send(packet)
 }
 

@@ -172,6 +172,7 @@ pub proof fn members_hold_committed(
   require history.term(history.current).in_sync.has(id)
   claim holds(history.trail(id).log, placed)
 
+  // Every member of that epoch's set copied the record, so `members_inherit` applies to it.
   prove every epoch: Epoch {
     if history.is_committed_in(epoch, placed) { history.could_commit(epoch, placed) }
   }
@@ -182,6 +183,7 @@ pub proof fn leaders_hold_committed(history: History, latest: Epoch, placed: Pla
   require history.is_safe(), history.is_committed(latest, placed), history.term(latest).is_started
   claim holds(history.term(latest).log, placed)
 
+  // Likewise, `leaders_inherit` applies to it.
   prove every epoch: Epoch {
     if history.is_committed_in(epoch, placed) { history.could_commit(epoch, placed) }
   }

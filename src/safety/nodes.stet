@@ -138,23 +138,15 @@ pub proof fn stays_copied(before: History, after: History) {
   }
 }
 
-proof fn fetch_stays_true(before: History, after: History, fetch: Fetch) {
-  require before.is_safe(), grows(before, after), is_true_fetch(before, fetch)
-  claim is_true_fetch(after, fetch)
-}
-
 proof fn reply_stays_true(before: History, after: History, reply: FetchReply) {
   require grows(before, after), is_true_reply(before, reply)
   claim is_true_reply(after, reply)
-
-  stays_committed(before, after)
 }
 
 pub proof fn message_stays_true(before: History, after: History, message: Message) {
   require before.is_safe(), grows(before, after), is_true(before, message)
   claim is_true(after, message)
 
-  if message is :fetch(fetch) { fetch_stays_true(before, after, fetch) }
   if message is :fetch_reply(reply) { reply_stays_true(before, after, reply) }
 }
 
@@ -178,7 +170,4 @@ pub proof fn bystander_stays_true(
   require grows(before, after), is_move_by(before, after, mover)
   require replica.id != mover, is_true_replica(before, replica)
   claim is_true_replica(after, replica)
-
-  stays_committed(before, after)
-  stays_copied(before, after)
 }

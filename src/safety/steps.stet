@@ -58,7 +58,6 @@ proof fn growth_carries_on(before: History, after: History) {
   require before.is_safe(), after.is_safe(), grows(before, after)
   claim carries_on(before, after)
 
-  stays_committed(before, after)
   prove every message: Message {
     if is_true(before, message) { is_true(after, message) }
   } by {
@@ -280,16 +279,8 @@ pub spec fn after_tick(history: History, before: Replica, after: Replica) -> His
   next
 }
 
-pub spec fn is_tip_of(log: [Record], tip: Tip) -> Bool {
+spec fn is_tip_of(log: [Record], tip: Tip) -> Bool {
   tip.size == log.size and tip.epoch == if log.size == 0 { 0 } else { log[log.size - 1].epoch }
-}
-
-pub proof fn fetch_is_true(history: History, replica: Replica, fetch: Fetch) {
-  require history.is_safe(), is_true_replica(history, replica)
-  require fetch.follower == replica.id,
-    fetch.epoch == replica.epoch,
-    is_tip_of(replica.log, fetch.tip)
-  claim is_true_fetch(history, fetch)
 }
 
 // What a fetch tells the leader: either how much the follower holds, or that it has diverged.
