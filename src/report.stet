@@ -105,7 +105,7 @@ pub fn state_lines(simulation: Simulation) -> List<Text> {
     role = if simulation.down.has(:replica(id)) { "down" } else { role_name(replica) }
     lines.push(
       "  {replica_name(id)}: {role} in epoch {replica.epoch}, {replica.log.size.with_noun("record")}"
-        + ", {replica.watermark} committed"
+        + ", {replica.watermark.with_commas()} committed"
     )
     if replica.log.is_empty() { continue }
     if cluster.replicas[..id].find_where(other => other.log == replica.log) is some(twin) {
