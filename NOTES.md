@@ -17,3 +17,27 @@
 5. A write that was acknowledged is never lost.
 6. One slow or dead replica can't stall the stream, as long as the others make up the minimum.
 7. A returning replica trims just the records that diverged, and ends up with the leader's log.
+
+## Other rules
+- A run begins with r1's election and every replica in the set. The first step is played at 0.1s.
+- Every node acts each 20 ms, and a packet takes 2 ms. A follower copies up to 100 records a fetch,
+  so a burst of over some 5,000 records puts even healthy followers out of the set for a while.
+- A follower is dropped when it's more than 1 s behind, and commits wait for it until the controller
+  has recorded that. It's readmitted when it's keeping up and holds all that's committed, so while
+  nothing is written, even a very slow follower gets back in.
+- A leader is replaced when it has answered no ping from the last 200 ms, or has restarted. The
+  member that answered the latest ping wins, and the lowest number wins a tie. If no member answers,
+  the stream waits.
+- An election doesn't change the set. The new leader drops the old one if it lags.
+- A leader refuses writes from when it asks for a set below the minimum until it hears that a large
+  enough one is recorded. Once it hears that the smaller set is recorded, it commits nothing more
+  until then, but what it had committed can still be read.
+- A new leader may briefly show fewer records than the old one did. If the set is below the minimum,
+  that lasts until it recovers.
+- While the controller is down, writes and reads go on, but the leader and the set can't change.
+- The producer and the consumer reach any replica that's up, whatever the network's faults, and
+  always know the recorded leader. Neither of them retries.
+- The values of one `write` are acknowledged together. If their leader stops leading first, they're
+  reported as unconfirmed, and may or may not survive.
+- `restart` of a running node crashes it first.
+- A random run ends by healing everything, waiting 5 s and reading the whole log.

@@ -1,3 +1,75 @@
 # insync
 
-A simulated event log whose leader waits for a changing set of caught-up followers. See SPEC.md.
+A simulated event log that one slow replica can't stall. The leader waits for a changing set of
+caught-up followers, and asks a controller to drop or readmit them. Consumers see only records that
+the whole set holds, and a returning replica compares epochs to trim what diverged. The command
+plays faults in simulated time, and prints set changes, truncations and logs.
+
+## Running it
+`stet build` writes the program to tmp/main.
+
+    tmp/main play examples/divergence.txt           # a script; there are two more in examples/
+    tmp/main random --seed 7 --duration 20s --quiet # random traffic and faults
+    tmp/main random --replicas 5 --minimum 3 --print-script | tmp/main play -
+
+The same script or seed always gives the same output. `--quiet` leaves out the traffic, so that
+`tmp/main play --quiet examples/divergence.txt` begins:
+
+       0.000s  controller  elects r1 for epoch 1, from {r1 r2 r3}
+       0.200s  script      >>> isolate r1
+       0.400s  controller  elects r2 for epoch 2, from {r1 r2 r3}
+       1.422s  controller  changes the in-sync set from {r1 r2 r3} to {r2 r3}
+
+A bad command line, or a script that can't be read or has a mistake, exits with 2 and plays nothing.
+
+## Scripts
+A script has one step on each line, and a word that starts with `#` begins a comment. A NODE is
+`controller` or a replica, from `r1` up. A TIME is written as `250ms` or `2s`.
+
+| Line | What it does |
+|-|-|
+| `replicas N`, `minimum N`, `seed N` | Settings, which come first. The defaults are 3, 2 (1 for a single replica) and 1 |
+| `wait TIME` | Lets time pass. No other step does |
+| `write VALUE...` | Sends one record for each word to the recorded leader |
+| `read`, `rewind` | The consumer reads on from where it was, or goes back to offset 0 |
+| `via REPLICA write VALUE...`, `via REPLICA read` | Uses that replica, as a client that's out of date would |
+| `crash NODE`, `restart NODE` | Stops a node, or starts it again with only what it had on disk |
+| `isolate NODE`, `cut NODE NODE` | Loses all packets to and from a node, or between two |
+| `slow NODE TIME`, `jitter TIME` | Delays a node's packets, or every packet by a random amount |
+| `lose N%`, `duplicate N%` | Loses or repeats that share of the packets |
+| `heal` | Ends every network fault. Crashed nodes stay down |
+| `show` | Prints the logs, as the end of a run does |
+
+## What's proved
+These hold for the nodes' real code, for any number of replicas, however packets are lost, delayed,
+repeated or reordered, and whenever nodes restart. They assume that a crash keeps a node's disk, and
+assume nothing about clocks. The claims are in src/cluster.stet and src/controller.stet.
+- A record that a consumer has read stays at its position, unchanged, on every member of the recorded
+  in-sync set, from the moment of the read on. No two reads find different records at one position.
+- The same goes for every record that was ever below a replica's watermark, its count of committed
+  records.
+- The controller only elects a member of the recorded set. No two replicas lead in one epoch, and
+  only the recorded leader leads in the latest one.
+- While the recorded set is below the minimum, every replica refuses writes, except one that still
+  leads in an epoch that has been replaced (see NOTES.md).
+
+## What's only tested
+- That anything gets done: a slow or dead replica is dropped or replaced, is readmitted once it
+  catches up, and all logs agree after the faults end. A cluster that did nothing would meet the
+  claims above.
+- That a truncation removes no more than what diverged.
+- That a write is acknowledged only once it's committed and at least the minimum of replicas hold
+  it, and never if a replaced leader took it while the recorded set was below the minimum.
+- The network, the scripts and the printed output.
+
+Indexes and counters are checked at run time.
+
+## The code
+| In src/ | |
+|-|-|
+| log, protocol | Comparing epochs, and the messages |
+| controller, replica, leader | The rules that each node follows. They do no input or output |
+| cluster | The nodes and the packets between them, with the claims about the whole |
+| safety/ | The proof. Read history, moves, nodes and steps, in that order |
+| network, simulation | Delays and faults, time, the producer and the consumer |
+| script, chaos, report, main | Reading and making up scripts, and printing |
