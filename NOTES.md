@@ -28,6 +28,8 @@
 - A leader is replaced when it has answered no ping from the last 200 ms, or has restarted. The
   member that answered the latest ping wins, and the lowest number wins a tie. If no member answers,
   the stream waits.
+- Membership counts at the election. A replica that hears of its election late still begins to lead
+  in that epoch, even if it has since been replaced and dropped.
 - An election doesn't change the set. The new leader drops the old one if it lags.
 - A leader refuses writes from when it asks for a set below the minimum until it hears that a large
   enough one is recorded. Once it hears that the smaller set is recorded, it commits nothing more
