@@ -1,22 +1,27 @@
 # Notes
 
 ## Open questions
-- **Must a replaced leader refuse writes too?** A leader that is cut off can't know that it was
-  replaced, or that its successor shrank the set below the minimum. It may still append a write to
-  its own log. We read "refused" as: the recorded leader turns the write away, and a replaced one
-  never acknowledges it or shows it to a consumer. Turning it away as well would need leases, and
-  then a controller outage would stop all writes.
-- **May a crash lose what a replica had appended?** We assume not. If the only member of the set
-  lost its disk, no rule could keep what consumers had read.
+- **May a replaced leader acknowledge a write before its successor has heard of the election?**
+  Until some member hears, the whole set may go on copying from it. It can then acknowledge and show
+  a write that was sent `via` it. Every member holds that record, so it's kept forever, and stopping
+  it would need leases. We read rule 8 as allowing that.
 
 ## Rules that must always hold
 1. A record that any consumer has read keeps its position and its contents forever.
 2. Consumers see only records that the whole in-sync set holds.
 3. Only a member of the recorded in-sync set becomes leader, and an epoch has one leader.
-4. Writes are refused while the in-sync set is below the minimum.
+4. Writes are refused while the in-sync set is below the minimum, except as rule 8 says.
 5. A write that was acknowledged is never lost.
-6. One slow or dead replica can't stall the stream, as long as the others make up the minimum.
+6. One bad replica, even the leader, can't stall the stream while the others make up the minimum. It
+   may be slow by any amount, dead, isolated or cut from any other nodes. If the run begins with
+   every replica in the set and the controller up, and the producer writes up to 100 values every
+   50 ms, then the writes that fail were all made within one stretch of 3 s, every other write is
+   acknowledged within 3 s, and leadership settles.
 7. A returning replica trims just the records that diverged, and ends up with the leader's log.
+8. A replaced leader that can't know it may append a write, but never acknowledges or shows it.
+9. A crash keeps what a replica had appended.
+10. A healthy leader isn't replaced because its followers are dead, or because a burst has put them
+    behind. If no other member of the recorded set can take over, the stream waits.
 
 ## Other rules
 - A run begins with r1's election and every replica in the set. The first step is played at 0.1s.

@@ -8,7 +8,7 @@ plays faults in simulated time, and prints set changes, truncations and logs.
 ## Running it
 `stet build` writes the program to tmp/main.
 
-    tmp/main play examples/divergence.txt           # a script; there are two more in examples/
+    tmp/main play examples/divergence.txt           # a script; there are more in examples/
     tmp/main random --seed 7 --duration 20s --quiet # random traffic and faults
     tmp/main random --replicas 5 --minimum 3 --print-script | tmp/main play -
 
