@@ -4,7 +4,9 @@ const r1 = Node.replica(0)
 const r2 = Node.replica(1)
 const r3 = Node.replica(2)
 
-fn three_replicas() -> Simulation { Simulation(Config { replica_count: 3, minimum: 2 }, 1) }
+const two_of_three = Config { replica_count: 3, minimum: 2 }
+
+fn three_replicas() -> Simulation { Simulation(two_of_three, 1) }
 
 // Plays the steps, and returns what happened meanwhile.
 fn Simulation.run(edit self, steps: [Step]) -> ignorable List<Happening> {
@@ -14,6 +16,12 @@ fn Simulation.run(edit self, steps: [Step]) -> ignorable List<Happening> {
 }
 
 fn write(value: Str) -> Step { :write([value], none) }
+
+fn write_many(count: Size) -> Step { :write(List.filled(count, "x"), none) }
+
+fn cut(a: Node, b: Node) -> Step { :fault(:cut(a, b)) }
+
+fn Simulation.epoch(self) -> Size { @cluster.controller.assignment.epoch }
 
 fn Simulation.members(self) -> List<ReplicaId> { @cluster.controller.assignment.in_sync.keys() }
 
@@ -124,4 +132,40 @@ test "packets don't pile up, even if they're lost or duplicated" {
   var simulation = three_replicas()
   simulation.run([:fault(:lose(20)), :fault(:duplicate(50)), :crash(r2), :wait(10s)])
   expect simulation.cluster.in_flight.size <= 20
+}
+
+test "a burst doesn't cost a healthy leader its place" {
+  var simulation = three_replicas()
+  faults: List<Step> = each(
+    [],
+    [:fault(:slow(r3, 80ms))],
+    [:fault(:slow(:controller, 80ms))],
+    [:fault(:jitter(40ms))],
+    [:fault(:lose(10))],
+    [:fault(:duplicate(100))],
+  )
+  simulation.run(faults)
+  expect acknowledged(simulation.run([write_many(20_000), :wait(20s)])) == 1
+  expect simulation.epoch() == 1
+}
+
+test "a burst of 20,000 is acknowledged within 10 s" {
+  var simulation = three_replicas()
+  expect acknowledged(simulation.run([write_many(20_000), :wait(10s)])) == 1
+}
+
+test "followers that were away don't cost a healthy leader its place, whenever they return" {
+  var simulation = three_replicas()
+  leave: List<Step> = each([:crash(r2), :crash(r3)], [:fault(:isolate(r2)), :fault(:isolate(r3))])
+  simulation.run(leave + [write("a"), :wait(Span(each(90..110) * 10ms)), :heal])
+  for node in simulation.down.keys() { simulation.play(:restart(node)) }
+  expect acknowledged(simulation.run([:wait(3s)])) == 1
+  expect simulation.epoch() == 1
+}
+
+test "elections stop when no leader could do better" {
+  var simulation = three_replicas()
+  simulation.run([cut(r1, r2), cut(r1, r3), cut(r2, r3), :wait(10s)])
+  expect simulation.run([:wait(50s)]).all(it => it is not :event(:elected(_)))
+  expect simulation.run([write("a")]) is [_, :write_refused(_, _, :too_few_in_sync)]
 }
