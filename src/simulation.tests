@@ -169,3 +169,10 @@ test "elections stop when no leader could do better" {
   expect simulation.run([:wait(50s)]).all(it => it is not :event(:elected(_)))
   expect simulation.run([write("a")]) is [_, :write_refused(_, _, :too_few_in_sync)]
 }
+
+test "a write to a leader that's replaced and doesn't know it is unconfirmed after 3 s" {
+  var simulation = three_replicas()
+  simulation.run([write("a"), :wait(10ms), :fault(each(:isolate(r1), :slow(r1, 10s))), :wait(2.9s)])
+  expect simulation.run([:wait(200ms)]) is [_, :unconfirmed(_)]
+  expect simulation.run([:wait(1m)]).all(it => it is not :acknowledged(_) | :unconfirmed(_))
+}
