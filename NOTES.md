@@ -45,6 +45,7 @@
 - The producer and the consumer reach any replica that's up, whatever the network's faults, and
   always know the recorded leader. Neither of them retries.
 - The values of one `write` are acknowledged together. If their leader stops leading first, they're
-  reported as unconfirmed, and may or may not survive.
+  reported as unconfirmed, and may or may not survive. So is a write that has waited 3 s, if its
+  leader has been replaced without hearing of it.
 - `restart` of a running node crashes it first.
 - A random run ends by healing everything, waiting 5 s and reading the whole log.

@@ -9,6 +9,9 @@ import ./script { Step }
 
 const tick_interval = 20ms
 
+// How long after a write the producer still waits for it, if its leader has been replaced.
+const producer_timeout = 3s
+
 // Why a replica didn't take a write or a read.
 pub type Rejection = down | not_leader | too_few_in_sync
 
@@ -27,6 +30,8 @@ pub type Happening =
 
 pub data Entry { at: Time, happening: Happening }
 
+data Awaited { batch: Batch, written_at: Time }
+
 pub type Simulation {
   pub readonly cluster: Cluster,
   pub readonly now: Time = 0s,
@@ -34,7 +39,7 @@ pub type Simulation {
   network: Network,
   next_tick: Time = 0s,
   routed_count: PacketId = 0,
-  awaited: List<Deque<Batch>>,  // By replica, the writes that it hasn't acknowledged yet.
+  awaited: List<Deque<Awaited>>,  // By replica, the writes that it hasn't acknowledged yet.
   consumer_offset: Offset = 0,
   entries: List<Entry> = [],
 }
@@ -100,7 +105,7 @@ fn Simulation.write(edit self, id: ReplicaId, values: [Text]) {
   }
 
   batch = Batch { replica: id, from, records: @cluster.replicas[id].log[from..] }
-  @awaited[id].push_back(batch)
+  @awaited[id].push_back(Awaited { batch, written_at: @now })
   @note(:appended(batch))
 }
 
@@ -121,7 +126,10 @@ fn Simulation.run_until(edit self, end: Time) {
     @now = @next_tick
     @next_tick += tick_interval
     @tick(:controller)
-    for id in 0..@cluster.replicas.size { @tick(:replica(id)) }
+    for id in 0..@cluster.replicas.size {
+      @time_out(id)
+      @tick(:replica(id))
+    }
   }
 
   @now = end
@@ -161,7 +169,8 @@ fn Simulation.follow_up(edit self, events: [Event]) {
 }
 
 fn Simulation.acknowledge(edit self, id: ReplicaId, watermark: Offset) {
-  while @awaited[id].first() is some(batch) and batch.from + batch.records.size <= watermark {
+  while @awaited[id].first() is some(Awaited { batch, .. }) {
+    if batch.from + batch.records.size > watermark { break }
     @note(:acknowledged(batch))
     _ = @awaited[id].pop_front()
   }
@@ -169,5 +178,14 @@ fn Simulation.acknowledge(edit self, id: ReplicaId, watermark: Offset) {
 
 // A later epoch's watermark says nothing about these writes, since they may have been trimmed.
 fn Simulation.give_up_on(edit self, id: ReplicaId) {
-  while @awaited[id].pop_front() is some(batch) { @note(:unconfirmed(batch)) }
+  while @awaited[id].pop_front() is some(write) { @note(:unconfirmed(write.batch)) }
+}
+
+// A leader that's slow or cut off may not hear for a long time that it was replaced.
+fn Simulation.time_out(edit self, id: ReplicaId) {
+  if @cluster.replicas[id].epoch == @cluster.controller.assignment.epoch { return }
+  while @awaited[id].first() is some(write) and @now - write.written_at >= producer_timeout {
+    @note(:unconfirmed(write.batch))
+    _ = @awaited[id].pop_front()
+  }
 }
