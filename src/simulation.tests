@@ -176,3 +176,12 @@ test "a write to a leader that's replaced and doesn't know it is unconfirmed aft
   expect simulation.run([:wait(200ms)]) is [_, :unconfirmed(_)]
   expect simulation.run([:wait(1m)]).all(it => it is not :acknowledged(_) | :unconfirmed(_))
 }
+
+test "a leader that's cut from its followers gives way, and rejoins after the cuts heal" {
+  var simulation = three_replicas()
+  simulation.run([write("a"), :wait(100ms), :read(none), cut(r1, r2), cut(r1, r3), :wait(5s)])
+  expect acknowledged(simulation.run([write("b"), :wait(1s)])) == 1
+  expect simulation.visible() == "a b" and simulation.members() == [1, 2]
+  simulation.run([:heal, :wait(2s)])
+  expect simulation.members() == [0, 1, 2] and simulation.logs() == ["a b", "a b", "a b"]
+}
