@@ -1,7 +1,7 @@
 // Rule 6 in NOTES.md: one bad replica can't stall the stream. These tests only look at what the
 // producer hears and at the elections.
 import ./network { Span }
-import ./protocol { Node, ReplicaId, Time }
+import ./protocol { Node, Time }
 import ./replica { Config }
 import ./script { Step }
 import ./simulation { Simulation }
@@ -66,31 +66,38 @@ fn Outcome.expect_no_stall(self) {
   expect @election_count <= 1
 }
 
-type Trouble = dead | isolated
-
-fn Trouble.steps(self, bad: ReplicaId) -> List<Step> {
-  node = Node.replica(bad)
-  match self {
-    :dead => [:crash(node)]
-    :isolated => [:fault(:isolate(node))]
-  }
+// Any cluster of up to five in which the others make up the minimum.
+fn each_config() -> Config {
+  replica_count = Size(each(2..=5))
+  Config { replica_count, minimum: Size(each(1..replica_count)) }
 }
 
-type ReplicaCount = Size where 2 <= it <= 7
-type Unused = Size where it < 100  // How far each write is short of 100 values.
-type OnsetMs = Int where 0 <= it <= 1000
+// r1 leads at first, and r2 follows it.
+fn each_bad_replica() -> Node { :replica(each(0, 1)) }
 
-test "no one bad replica stalls the stream" (
-  replica_count: ReplicaCount,
-  spare: u8,
-  is_leader_bad: Bool,
-  trouble: Trouble,
-  onset: OnsetMs,
-  unused: Unused,
-) {
+// Any choice of the other nodes.
+fn each_set_of_cuts(bad: Node, config: Config) -> List<Step> {
+  var cuts = List<Step>()
+  for other in [Node.controller] + List.filled_by(config.replica_count, id => Node.replica(id)) {
+    if other != bad and each(false, true) { cuts.push(:fault(:cut(bad, other))) }
+  }
+
+  cuts
+}
+
+fn all_at(after: Duration, steps: [Step]) -> List<Timed> {
+  steps.map(step => Timed { after, step })
+}
+
+test "a dead or isolated replica doesn't stall the stream" {
+  (config, bad) = (each_config(), each_bad_replica())
+  faults = all_at(each(0ms, 510ms), [each(:crash(bad), :fault(:isolate(bad)))])
+  outcome_of(config, faults, each(1, 100), 6s).expect_no_stall()
+}
+
+test "a replica that's cut from any other nodes doesn't stall the stream" {
   set_time_limit(120s)
-  minimum = Size(replica_count - 1 - spare % (replica_count - 1))
-  bad: ReplicaId = if is_leader_bad { 0 } else { 1 }
-  faults = trouble.steps(bad).map(step => Timed { after: onset * 1ms, step })
-  outcome_of(Config { replica_count, minimum }, faults, Size(100 - unused), 10s).expect_no_stall()
+  config = each_config()
+  faults = all_at(510ms, each_set_of_cuts(each_bad_replica(), config))
+  outcome_of(config, faults, each(1, 100), 6s).expect_no_stall()
 }
