@@ -91,7 +91,7 @@ pub proof fn an_epoch_has_one_leader(cluster: Cluster, a: Replica, b: Replica) {
 }
 
 pub fn Cluster.new(config: Config) -> Cluster {
-  controller = Controller(config.replica_count)
+  controller = Controller(config.replica_count, config.minimum)
   proof beginning_is_safe(config.replica_count, controller.assignment.in_sync)
   spec history = beginning(config.replica_count, controller.assignment.in_sync)
   replicas = List.filled_by(config.replica_count, id => Replica(id, config))
@@ -147,7 +147,7 @@ pub fn Cluster.deliver(edit self, packet_id: PacketId, now: Time, edit events: L
   Packet { from, to, message } = @in_flight[packet_id]
   match (to, message) {
     (:controller, :heartbeat(heartbeat)) => @controller.on_heartbeat(heartbeat)
-    (:controller, :proposal(proposal)) => @on_proposal(proposal, edit events)
+    (:controller, :proposal(proposal)) => @on_proposal(proposal, now, edit events)
     (:replica(id), :ping(ping)) => {
       heartbeat = @on_ping(id, ping, now, edit events)
       @send(Packet { from: to, to: from, message: :heartbeat(heartbeat) })
@@ -189,11 +189,11 @@ fn Cluster.tick_replica(edit self, id: ReplicaId, now: Time, edit events: List<E
   @send(packet)
 }
 
-fn Cluster.on_proposal(edit self, proposal: Proposal, edit events: List<Event>) {
+fn Cluster.on_proposal(edit self, proposal: Proposal, now: Time, edit events: List<Event>) {
   proved require is_true_proposal(@history, proposal)
 
   spec before = @controller.assignment
-  @controller.on_proposal(proposal, edit events)
+  @controller.on_proposal(proposal, now, edit events)
   @history = proof_only(after_proposal(@history, before, proposal, @controller.assignment))
 }
 

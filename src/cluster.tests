@@ -35,7 +35,7 @@ fn Audit.observe(edit self, event: Event, members_before: Set<ReplicaId>) {
   if event is :elected(assignment) { expect members_before.has(assignment.leader) }
   if event is :trimmed(id, trim) {
     // The first record to go is one that the leader doesn't have there.
-    :follower(leader) = @cluster.replicas[id].role else panic("only a follower trims")
+    :follower(leader, _) = @cluster.replicas[id].role else panic("only a follower trims")
     if @cluster.replicas[leader].epoch == @cluster.replicas[id].epoch {
       expect @cluster.replicas[leader].log.get(trim.from) != trim.removed[0]
     }

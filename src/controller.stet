@@ -1,13 +1,26 @@
 // The controller records the leader and the in-sync set. It replaces a leader that stops answering,
-// and changes the set only when the current leader asks.
+// or that's to blame for having too few followers. It changes the set only when the leader asks.
+import ./leader { max_lag }
 import ./protocol { Assignment, Event, Heartbeat, Ping, Proposal, ReplicaId, Time }
 
 // A replica is responsive if it has answered a ping that's no older than this.
 pub const session_timeout = 200ms
 
+// A follower is neglected if it has answered pings for this long without being served. That has to
+// show before the leader asks to drop it, and mustn't come about by a few lost packets.
+const patience = max_lag / 2
+
+// A leader that can't reach enough followers finds that out well within this time.
+const trial_period = max_lag * 2
+
 pub type Controller {
   pub readonly assignment: Assignment,  // The only field that survives a crash.
+  minimum: Size,
   last_heard: List<Time>,
+  last_served: List<Time>,        // The latest ping at which it had no complaint about the leader.
+  watching_since: Time = 0s,      // The latest election or restart.
+  is_leader_short: Bool = false,  // Whether it has, or has asked for, a set below the minimum.
+  tried: Set<ReplicaId> = Set(),  // The leaders that have given way since one last did well.
   has_leader_resigned: Bool,
   has_reported_no_candidate: Bool = false,
 }
@@ -20,14 +33,16 @@ pub type Controller {
   }
 
 // Every log starts empty, so every replica is in sync. Nobody leads until the first tick.
-pub fn Controller.new(replica_count: Size) -> Controller {
+pub fn Controller.new(replica_count: Size, minimum: Size) -> Controller {
   require replica_count >= 1
 
   var in_sync = Set<ReplicaId>()
   for id in 0..replica_count { in_sync.add(id) }
   Controller {
     assignment: Assignment { epoch: 0, leader: 0, version: 0, in_sync },
+    minimum,
     last_heard: List.filled(replica_count, 0s),
+    last_served: List.filled(replica_count, 0s),
     has_leader_resigned: true,
   }
 }
@@ -35,19 +50,18 @@ pub fn Controller.new(replica_count: Size) -> Controller {
 // Gives every replica a full session in which to answer, since nothing is known of them.
 pub fn Controller.restart(edit self, now: Time) {
   @last_heard = List.filled(@last_heard.size, now)
-  @has_leader_resigned = false
   @has_reported_no_candidate = false
+  @tried.clear()
+  @watch_afresh(now)
 }
 
 // Holds an election if one is needed, and returns the ping to send to every replica.
 pub fn Controller.tick(edit self, now: Time, edit events: List<Event>) -> Ping {
   if not @has_leader_resigned and @is_responsive(@assignment.leader, now) {
     @has_reported_no_candidate = false
-  } else if @candidate(now) is some(leader) {
-    // The old leader stays in the set until the new one finds it lagging.
-    @assignment = Assignment { ..@assignment, epoch: @assignment.epoch + 1, leader, version: 0 }
-    @has_leader_resigned = false
-    events.push(:elected(@assignment))
+    @review_leader(now, edit events)
+  } else if @candidate(now, except: Set()) is some(leader) {
+    @elect(leader, now, edit events)
   } else if not @has_reported_no_candidate {
     @has_reported_no_candidate = true
     events.push(:no_candidate(@assignment))
@@ -57,16 +71,25 @@ pub fn Controller.tick(edit self, now: Time, edit events: List<Event>) -> Ping {
 }
 
 pub fn Controller.on_heartbeat(edit self, heartbeat: Heartbeat) {
-  @last_heard[heartbeat.replica] = max(@last_heard[heartbeat.replica], heartbeat.ping_sent_at)
+  id = heartbeat.replica
+  if @excuses_leader(heartbeat) {
+    @last_served[id] = max(@last_served[id], heartbeat.ping_sent_at)
+  }
+
+  @last_heard[id] = max(@last_heard[id], heartbeat.ping_sent_at)
 
   // A leader that restarts has forgotten what it proposed, so it never resumes its epoch.
-  is_from_leader = heartbeat.replica == @assignment.leader and heartbeat.epoch == @assignment.epoch
+  is_from_leader = id == @assignment.leader and heartbeat.epoch == @assignment.epoch
   if is_from_leader and not heartbeat.is_leading { @has_leader_resigned = true }
 }
 
 // There's no reply, since the next ping carries the outcome.
-pub fn Controller.on_proposal(edit self, proposal: Proposal, edit events: List<Event>) {
+pub fn Controller.on_proposal(edit self, proposal: Proposal, now: Time, edit events: List<Event>) {
   if not accepts(@assignment, proposal) { return }
+
+  // Recording this set could drop the very members that can take over.
+  @is_leader_short = proposal.in_sync.size < @minimum
+  if @is_leader_short and @is_leader_to_blame(now) and @successor(now) is not none { return }
 
   events.push(:set_changed(@assignment.in_sync, proposal.in_sync))
   @assignment.in_sync = proposal.in_sync
@@ -80,17 +103,68 @@ pub fn accepts(assignment: Assignment, proposal: Proposal) -> Bool {
     and proposal.in_sync.has(assignment.leader)
 }
 
+// Each member gets one try, so that elections end if none of them can do better.
+fn Controller.review_leader(edit self, now: Time, edit events: List<Event>) {
+  if not @is_leader_short {
+    if now - @watching_since > trial_period { @tried.clear() }
+  } else if @is_leader_to_blame(now) and @successor(now) is some(successor) {
+    @tried.add(@assignment.leader)
+    @elect(successor, now, edit events)
+  }
+}
+
+// The old leader stays in the set until the new one finds it lagging.
+fn Controller.elect(edit self, leader: ReplicaId, now: Time, edit events: List<Event>) {
+  proved require @assignment.in_sync.has(leader)
+
+  @assignment = Assignment { ..@assignment, epoch: @assignment.epoch + 1, leader, version: 0 }
+  @watch_afresh(now)
+  events.push(:elected(@assignment))
+}
+
+fn Controller.watch_afresh(edit self, now: Time) {
+  @watching_since = now
+  @last_served = List.filled(@last_served.size, now)
+  @has_leader_resigned = false
+  @is_leader_short = @assignment.in_sync.size < @minimum
+}
+
+// The leader isn't blamed for a follower that it has answered, or one that has been away itself.
+fn Controller.excuses_leader(self, heartbeat: Heartbeat) -> Bool {
+  heartbeat.has_reply or not @is_responsive(heartbeat.replica, heartbeat.ping_sent_at)
+}
+
+// Whether the leader serves too few followers to make up the minimum, however little is written.
+fn Controller.is_leader_to_blame(self, now: Time) -> Bool {
+  served = @responsive_followers(now).count(id => @last_heard[id] - @last_served[id] <= patience)
+  1 + served < @minimum
+}
+
+// A member that could take over, and make up the minimum without the leader.
+fn Controller.successor(self, now: Time) -> ReplicaId? {
+  claim if result is some(id) { @assignment.in_sync.has(id) }
+
+  if @responsive_followers(now).size < @minimum { return none }
+  @candidate(now, except: @tried.union(Set.of([@assignment.leader])))
+}
+
+// These needn't be in the set.
+fn Controller.responsive_followers(self, now: Time) -> List<ReplicaId> {
+  ids = List.filled_by(@last_heard.size, id => ReplicaId(id))
+  ids.filter(id => id != @assignment.leader and @is_responsive(id, now))
+}
+
 fn Controller.is_responsive(self, id: ReplicaId, now: Time) -> Bool {
   now - @last_heard[id] <= session_timeout
 }
 
 // The responsive member of the set that answered last. The lowest number wins a tie.
-fn Controller.candidate(self, now: Time) -> ReplicaId? {
+fn Controller.candidate(self, now: Time, except: Set<ReplicaId>) -> ReplicaId? {
   claim if result is some(id) { @assignment.in_sync.has(id) }
 
   var best: ReplicaId? = none
   for id, heard in @last_heard {
-    if not @assignment.in_sync.has(id) or not @is_responsive(id, now) { continue }
+    if not @assignment.in_sync.has(id) or except.has(id) or not @is_responsive(id, now) { continue }
     if best is some(other) and @last_heard[other] >= heard { continue }
     best = id
   }

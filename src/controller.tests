@@ -1,6 +1,6 @@
 // A controller of three replicas, which has elected replica 0 for epoch 1.
 fn started() -> Controller {
-  var controller = Controller(3)
+  var controller = Controller(3, 2)
   _ = controller.events_at(0s)
   controller
 }
@@ -13,12 +13,18 @@ fn Controller.events_at(edit self, now: Time) -> List<Event> {
 
 fn Controller.hear(edit self, replica: ReplicaId, ping_sent_at: Time) {
   is_leading = replica == @assignment.leader
-  @on_heartbeat(Heartbeat { replica, epoch: @assignment.epoch, is_leading, ping_sent_at })
+  @on_heartbeat(Heartbeat {
+    replica,
+    epoch: @assignment.epoch,
+    is_leading,
+    has_reply: true,
+    ping_sent_at,
+  })
 }
 
 fn Controller.propose(edit self, epoch: Size, version: Size, members: [ReplicaId]) {
   var events = List<Event>()
-  @on_proposal(Proposal { epoch, version, in_sync: Set.of(members) }, edit events)
+  @on_proposal(Proposal { epoch, version, in_sync: Set.of(members) }, 0s, edit events)
 }
 
 test "the first tick elects the first replica, with everyone in sync" {
@@ -45,7 +51,14 @@ test "a replica outside the set isn't elected, even if no member answers" {
 
 test "a leader that restarted gets a new epoch" {
   var controller = started()
-  controller.on_heartbeat(Heartbeat { replica: 0, epoch: 1, is_leading: false, ping_sent_at: 10ms })
+  controller.on_heartbeat(Heartbeat {
+    replica: 0,
+    epoch: 1,
+    is_leading: false,
+    has_reply: false,
+    ping_sent_at: 10ms,
+  })
+
   expect controller.events_at(20ms) is [:elected(Assignment { epoch: 2, leader: 0, .. })]
 }
 

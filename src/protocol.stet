@@ -14,7 +14,13 @@ pub data Assignment { epoch: Epoch, leader: ReplicaId, version: Size, in_sync: S
 pub data Ping { assignment: Assignment, sent_at: Time }
 
 // A replica's answer to a ping. It repeats the ping's time, so that a slow replica looks dead.
-pub data Heartbeat { replica: ReplicaId, epoch: Epoch, is_leading: Bool, ping_sent_at: Time }
+pub data Heartbeat {
+  replica: ReplicaId,
+  epoch: Epoch,
+  is_leading: Bool,
+  has_reply: Bool,  // Whether its leader has answered a fetch since the last ping.
+  ping_sent_at: Time,
+}
 
 // A leader's request to replace this version of the in-sync set.
 pub data Proposal { epoch: Epoch, version: Size, in_sync: Set<ReplicaId> }

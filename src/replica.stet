@@ -10,7 +10,8 @@ const batch_size = 100
 
 pub data Config { replica_count: Size, minimum: Size } where 1 <= minimum <= replica_count
 
-pub type Role = idle | follower(leader: ReplicaId) | leader(Leader)
+// `has_reply` says whether the leader has answered a fetch since the last ping.
+pub type Role = idle | follower(leader: ReplicaId, has_reply: Bool) | leader(Leader)
 
 pub type Refusal = not_leader | too_few_in_sync
 
@@ -50,7 +51,7 @@ pub fn Replica.read(self, from: Offset) -> [Record]? {
 pub fn Replica.tick(edit self, now: Time, edit events: List<Event>) -> Packet? {
   match edit @role {
     :idle => none
-    :follower(leader) => {
+    :follower(leader, _) => {
       fetch = Fetch { follower: @id, epoch: @epoch, tip: tip_of(@log) }
       Packet { from: :replica(@id), to: :replica(leader), message: :fetch(fetch) }
     }
@@ -86,12 +87,18 @@ pub fn Replica.on_ping(edit self, ping: Ping, now: Time, edit events: List<Event
     replica: @id,
     epoch: @epoch,
     is_leading: @role is :leader(_),
+    has_reply: @take_has_reply(),
     ping_sent_at: ping.sent_at,
   }
 }
 
+fn Replica.take_has_reply(edit self) -> Bool {
+  :follower(_, has_reply) = edit @role else return false
+  replace(edit has_reply, false)
+}
+
 fn Replica.follow(edit self, leader: ReplicaId, edit events: List<Event>) {
-  @role = :follower(leader)
+  @role = :follower(leader, false)
   events.push(:following(@id, leader, @epoch))
 }
 
@@ -112,7 +119,10 @@ pub fn Replica.on_fetch(edit self, fetch: Fetch, now: Time) -> FetchReply? {
 
 // A reply only counts if it's from this epoch's leader, and is about the log as it is now.
 pub fn Replica.on_fetch_reply(edit self, reply: FetchReply, edit events: List<Event>) {
-  if @role is not :follower(_) or reply.epoch != @epoch or reply.tip != tip_of(@log) { return }
+  if reply.epoch != @epoch { return }
+  :follower(_, has_reply) = edit @role else return
+  has_reply = true
+  if reply.tip != tip_of(@log) { return }
 
   match reply.outcome {
     :records(records, watermark) => {

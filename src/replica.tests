@@ -104,14 +104,22 @@ test "after a crash, a follower resumes its epoch and a leader doesn't" {
   b.restart()
   expect not a.assign(1, 0).is_leading and a.values() == "x"
   b.assign(1, 0)
-  expect b.role is :follower(0)
+  expect b.role is :follower(0, _)
   expect a.assign(2, 0).is_leading
+}
+
+test "a heartbeat says whether the leader has replied since the last one" {
+  var (a, b) = pair()
+  expect not b.assign(1, 0).has_reply
+  b.pull(edit a)
+  expect b.assign(1, 0).has_reply
+  expect not b.assign(1, 0).has_reply
 }
 
 test "a late ping from an earlier epoch changes nothing" {
   var (a, _) = pair()
   a.assign(2, 1)
-  expect a.assign(1, 0).epoch == 2 and a.role is :follower(1)
+  expect a.assign(1, 0).epoch == 2 and a.role is :follower(1, _)
 }
 
 test "a long backlog comes in batches, and the watermark stays within the follower's log" {

@@ -121,7 +121,7 @@ pub fn state_lines(simulation: Simulation) -> List<Text> {
 fn role_name(replica: Replica) -> Text {
   match replica.role {
     :idle => "idle"
-    :follower(leader) => "following {replica_name(leader)}"
+    :follower(leader, _) => "following {replica_name(leader)}"
     :leader(_) => "leading"
   }
 }

@@ -3,6 +3,7 @@ import ./network { Span }
 const r1 = Node.replica(0)
 const r2 = Node.replica(1)
 const r3 = Node.replica(2)
+const r4 = Node.replica(3)
 
 const two_of_three = Config { replica_count: 3, minimum: 2 }
 
@@ -184,4 +185,30 @@ test "a leader that's cut from its followers gives way, and rejoins after the cu
   expect simulation.visible() == "a b" and simulation.members() == [1, 2]
   simulation.run([:heal, :wait(2s)])
   expect simulation.members() == [0, 1, 2] and simulation.logs() == ["a b", "a b", "a b"]
+}
+
+test "a leader that gave way can take over again when its successor goes bad" {
+  var simulation = three_replicas()
+  nodes = [r1, r2, r3]
+  for round in 0..5 {
+    bad = nodes[simulation.cluster.controller.assignment.leader]
+    simulation.run(nodes[..].filter(node => node != bad).map(node => cut(bad, node)) + [:wait(3s)])
+    expect acknowledged(simulation.run([write("a"), :wait(100ms), :heal, :wait(200ms)])) == 1
+    expect simulation.epoch() == round + 2
+  }
+}
+
+test "a successor that's no better gives way in its turn" {
+  var simulation = Simulation(Config { replica_count: 4, minimum: 2 }, 1)
+  simulation.run([cut(r1, r2), cut(r1, r3), cut(r1, r4), cut(r2, r3), cut(r2, r4), :wait(4s)])
+  expect acknowledged(simulation.run([write("a"), :wait(100ms)])) == 1
+  expect simulation.members() == [2, 3]
+}
+
+test "a leader gives way though its set was below the minimum before it was to blame" {
+  var simulation = Simulation(Config { replica_count: 4, minimum: 3 }, 1)
+  simulation.run([:crash(r3), :crash(r4), :wait(2s), cut(r1, r3), cut(r1, r4)])
+  expect simulation.members() == [0, 1]
+  simulation.run([:restart(r3), :restart(r4), :wait(2s)])
+  expect acknowledged(simulation.run([write("a"), :wait(100ms)])) == 1
 }

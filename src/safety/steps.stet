@@ -319,7 +319,7 @@ pub spec fn after_reply(
   require history.is_safe(), is_true_replica(history, before), is_same_replica(before, after)
   require is_true_reply(history, reply), after.epoch == before.epoch
   require identical(after, before)
-    or (after.role is :follower(_) and has_applied(before, reply, after))
+    or (after.role is :follower(_, _) and has_applied(before, reply, after))
   claim is_replica_step(history, result, after.id), is_true_replica(result, after)
 
   if identical(after, before) { return history }
