@@ -47,7 +47,9 @@
   until then, but what it had committed can still be read.
 - A new leader may briefly show fewer records than the old one did. If the set is below the minimum,
   that lasts until it recovers.
-- While the controller is down, writes and reads go on, but the leader and the set can't change.
+- While the controller is down, writes and reads go on, but the leader and the set can't change. For
+  700 ms after it restarts, it drops nobody from a set that would then be below the minimum, if
+  another member might take over.
 - The producer and the consumer reach any replica that's up, whatever the network's faults, and
   always know the recorded leader. Neither of them retries.
 - The values of one `write` are acknowledged together. If their leader stops leading first, they're

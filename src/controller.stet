@@ -87,9 +87,8 @@ pub fn Controller.on_heartbeat(edit self, heartbeat: Heartbeat) {
 pub fn Controller.on_proposal(edit self, proposal: Proposal, now: Time, edit events: List<Event>) {
   if not accepts(@assignment, proposal) { return }
 
-  // Recording this set could drop the very members that can take over.
   @is_leader_short = proposal.in_sync.size < @minimum
-  if @is_leader_short and @is_leader_to_blame(now) and @successor(now) is not none { return }
+  if @is_leader_short and @should_keep_members(proposal, now) { return }
 
   events.push(:set_changed(@assignment.in_sync, proposal.in_sync))
   @assignment.in_sync = proposal.in_sync
@@ -101,6 +100,13 @@ pub fn accepts(assignment: Assignment, proposal: Proposal) -> Bool {
   proposal.epoch == assignment.epoch
     and proposal.version == assignment.version
     and proposal.in_sync.has(assignment.leader)
+}
+
+// Recording a set below the minimum could drop the very members that can take over. So they stay
+// if the leader is to blame, or if the controller hasn't been watching for long enough to tell.
+fn Controller.should_keep_members(self, proposal: Proposal, now: Time) -> Bool {
+  if proposal.in_sync.has_all(@assignment.in_sync) or @successor(now) is none { return false }
+  now - @watching_since <= patience + session_timeout or @is_leader_to_blame(now)
 }
 
 // Each member gets one try, so that elections end if none of them can do better.

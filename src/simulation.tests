@@ -212,3 +212,11 @@ test "a leader gives way though its set was below the minimum before it was to b
   simulation.run([:restart(r3), :restart(r4), :wait(2s)])
   expect acknowledged(simulation.run([write("a"), :wait(100ms)])) == 1
 }
+
+test "a leader that's cut from its followers gives way though the controller restarts meanwhile" {
+  var simulation = three_replicas()
+  simulation.run([write("a"), :wait(50ms), :crash(:controller), :wait(50ms)])
+  simulation.run([cut(r1, r2), cut(r1, r3), :wait(Span(each(0..20) * 100ms))])
+  simulation.run([:restart(:controller), :wait(3s)])
+  expect acknowledged(simulation.run([write("b"), :wait(100ms)])) == 1
+}
