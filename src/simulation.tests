@@ -220,3 +220,15 @@ test "a leader that's cut from its followers gives way though the controller res
   simulation.run([:restart(:controller), :wait(3s)])
   expect acknowledged(simulation.run([write("b"), :wait(100ms)])) == 1
 }
+
+test "a slightly slow leader under heavy writes gives way" {
+  var simulation = three_replicas(), count = 0
+  simulation.play(:fault(:slow(r1, 80ms)))
+  for _ in 1..600 {
+    count += acknowledged(simulation.run([write_many(80), :wait(50ms)]))
+  }
+
+  count += acknowledged(simulation.run([:write(List.filled(80, "last"), none), :wait(5s)]))
+  expect count >= 539
+  expect simulation.visible().ends_with("last")
+}
