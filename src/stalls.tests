@@ -1,5 +1,6 @@
 // Rule 6 in NOTES.md: one bad replica can't stall the stream. These tests only look at what the
 // producer hears and at the elections.
+import random
 import ./network { Span }
 import ./protocol { Node, Time }
 import ./replica { Config }
@@ -100,4 +101,24 @@ test "a replica that's cut from any other nodes doesn't stall the stream" {
   config = each_config()
   faults = all_at(510ms, each_set_of_cuts(each_bad_replica(), config))
   outcome_of(config, faults, each(1, 100), 6s).expect_no_stall()
+}
+
+// A follower copies 100 records a round trip, and that's counted in ticks of 20 ms. So what matters
+// changes at every 10 ms of delay, until the controller gives up on the replica at 99 ms.
+test "a replica that's slow by any amount doesn't stall the stream" {
+  set_time_limit(120s)
+  delay = each(8, 9, 18, 19, 29, 49, 80, 98, 99, 250, 490, 1500, 60_000) * 1ms
+  faults = all_at(510ms, [:fault(:slow(each_bad_replica(), Span(delay)))])
+  outcome_of(each_config(), faults, each(1, 50, 100), 10s).expect_no_stall()
+}
+
+// Generated numbers lean toward small ones, which would seldom strain a leader, so this has a seed.
+test "a slow leader doesn't stall a larger cluster, whatever the load and timing" (seed: u32) {
+  set_time_limit(120s)
+  var rng = random.new(seed)
+  replica_count = Size(rng.between(3, 9))
+  config = Config { replica_count, minimum: Size(rng.between(1, replica_count - 1)) }
+  slowness = Step.fault(:slow(:replica(0), Span(rng.between(0, 120) * 1ms)))
+  faults = all_at(rng.between(0, 1000) * 1ms, [slowness])
+  outcome_of(config, faults, Size(rng.between(1, 100)), 20s).expect_no_stall()
 }
