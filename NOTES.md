@@ -35,8 +35,10 @@
   the stream waits.
 - A leader also gives way when its set is below the minimum, or it asks for one that is, and it's to
   blame: leaving out the followers that it has neglected for 500 ms, too few replicas answer pings to
-  make up the minimum. It neglects one whose fetches it doesn't answer. The others have to make up
-  the minimum without it, and one of them has to be a member. The smaller set then isn't recorded.
+  make up the minimum. It neglects one whose fetches it doesn't answer, or that answers pings over
+  20 ms sooner than it does. The others have to make up the minimum without it, and one of them has
+  to be a member. The smaller set then isn't recorded. A slow leader that keeps enough followers
+  stays.
 - A leader that gave way doesn't take over in this way again until one has led for 2 s and has
   enough followers. Once every member has had its try, the last stays, and the stream waits.
 - Membership counts at the election. A replica that hears of its election late still begins to lead

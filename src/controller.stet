@@ -135,9 +135,12 @@ fn Controller.watch_afresh(edit self, now: Time) {
   @is_leader_short = @assignment.in_sync.size < @minimum
 }
 
-// The leader isn't blamed for a follower that it has answered, or one that has been away itself.
+// A follower is served if the leader answers it, and is about as quick to answer pings. A burst
+// affects neither. Nor is the leader blamed for a follower that has been away itself.
 fn Controller.excuses_leader(self, heartbeat: Heartbeat) -> Bool {
-  heartbeat.has_reply or not @is_responsive(heartbeat.replica, heartbeat.ping_sent_at)
+  is_as_quick = @last_heard[@assignment.leader] >= @last_heard[heartbeat.replica]
+  (heartbeat.has_reply and is_as_quick)
+    or not @is_responsive(heartbeat.replica, heartbeat.ping_sent_at)
 }
 
 // Whether the leader serves too few followers to make up the minimum, however little is written.

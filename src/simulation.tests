@@ -232,3 +232,10 @@ test "a slightly slow leader under heavy writes gives way" {
   expect count >= 539
   expect simulation.visible().ends_with("last")
 }
+
+test "a slow leader keeps its place for as long as its followers keep up" {
+  var simulation = three_replicas()
+  simulation.play(:fault(:slow(r1, 80ms)))
+  for _ in 0..100 { simulation.run([write("a"), :wait(50ms)]) }
+  expect simulation.epoch() == 1 and simulation.members() == [0, 1, 2]
+}
