@@ -239,3 +239,11 @@ test "a slow leader keeps its place for as long as its followers keep up" {
   for _ in 0..100 { simulation.run([write("a"), :wait(50ms)]) }
   expect simulation.epoch() == 1 and simulation.members() == [0, 1, 2]
 }
+
+test "a follower that a bad leader dropped long ago is soon back in under the next" {
+  var simulation = three_replicas()
+  simulation.play(cut(r1, r2))
+  for _ in 0..600 { simulation.run([write_many(100), :wait(50ms)]) }
+  simulation.run([cut(r1, r3), :wait(3s)])
+  expect acknowledged(simulation.run([write("a"), :wait(100ms)])) == 1
+}
