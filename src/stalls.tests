@@ -122,3 +122,20 @@ test "a slow leader doesn't stall a larger cluster, whatever the load and timing
   faults = all_at(rng.between(0, 1000) * 1ms, [slowness])
   outcome_of(config, faults, Size(rng.between(1, 100)), 20s).expect_no_stall()
 }
+
+test "a leader that has lost a follower and then gets worse doesn't stall the stream" {
+  set_time_limit(120s)
+  replica_count = Size(each(3, 4))
+  config = Config { replica_count, minimum: Size(replica_count - 1) }
+  (bad, gap) = (Node.replica(0), each(300ms, 1.5s, 10s))
+  worse: Step = each(
+    :crash(bad),
+    :fault(:cut(bad, :controller)),
+    :fault(:cut(bad, :replica(2))),
+    :fault(:slow(bad, 20ms)),
+    :fault(:slow(bad, 80ms)),
+    :fault(:slow(bad, 5s)),
+  )
+  faults = all_at(0s, [:fault(:cut(bad, :replica(1)))]) + all_at(gap, [worse])
+  outcome_of(config, faults, each(1, 100), gap + 15s).expect_no_stall()
+}
