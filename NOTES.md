@@ -27,6 +27,7 @@
 - A run begins with r1's election and every replica in the set. The first step is played at 0.1s.
 - Every node acts each 20 ms, and a packet takes 2 ms. A follower copies up to 100 records a fetch,
   so a burst of over some 5,000 records puts even healthy followers out of the set for a while.
+  But a replica outside the set gets what it lacks from earlier epochs in one piece.
 - A follower is dropped when it's more than 1 s behind, and commits wait for it until the controller
   has recorded that. It's readmitted when it's keeping up and holds all that's committed, so while
   nothing is written, even a very slow follower gets back in.

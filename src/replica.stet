@@ -5,7 +5,7 @@ import ./protocol {
   Event, Fetch, FetchOutcome, FetchReply, Heartbeat, Packet, Ping, ReplicaId, Time, Trim,
 }
 
-// The most records in one reply to a fetch.
+// The most records in one reply to a fetch, except as `reply_limit` says.
 const batch_size = 100
 
 pub data Config { replica_count: Size, minimum: Size } where 1 <= minimum <= replica_count
@@ -108,13 +108,22 @@ pub fn Replica.on_fetch(edit self, fetch: Fetch, now: Time) -> FetchReply? {
   if fetch.epoch != @epoch { return none }
   :leader(leader) = edit @role else return none
   outcome: FetchOutcome = if passes_through(@log, fetch.tip) {
+    limit = reply_limit(leader, fetch)
     leader.note_fetch(fetch.follower, fetch.tip.size, @log.size, now)
-    :records(@log[fetch.tip.size..].first_items(batch_size), @watermark)
+    :records(@log[fetch.tip.size..].first_items(limit), @watermark)
   } else {
     :diverged(tip_as_of(@log, fetch.tip.epoch))
   }
 
   FetchReply { epoch: @epoch, tip: fetch.tip, outcome }
+}
+
+// A new leader may soon need a replica that its predecessor dropped, so that one gets all that it
+// lacks from earlier epochs at once. A repeated fetch doesn't, as a slow replica sends many.
+fn reply_limit(leader: Leader, fetch: Fetch) -> Size {
+  is_repeat = fetch.tip.size <= leader.progress[fetch.follower].held
+  if is_repeat or leader.may_be_member(fetch.follower) { return batch_size }
+  max(batch_size, leader.start - fetch.tip.size)
 }
 
 // A reply only counts if it's from this epoch's leader, and is about the log as it is now.

@@ -134,3 +134,15 @@ test "a long backlog comes in batches, and the watermark stays within the follow
   late.pull(edit a)
   expect late.log == a.log
 }
+
+test "a replica outside the set gets the earlier epochs in one piece, but only once" {
+  var (a, b) = pair()
+  for _ in 0..500 { _ = a.write("old") }
+  var events = List<Event>()
+  assignment = Assignment { epoch: 2, leader: 0, version: 0, in_sync: Set.of([0]) }
+  _ = a.on_ping(Ping { assignment, sent_at: 0s }, 0s, edit events)
+  b.assign(2, 0)
+  b.pull(edit a)
+  expect b.ask(edit a)?.outcome is some(:records(first, _)) and first.size == 400
+  expect b.ask(edit a)?.outcome is some(:records(again, _)) and again.size == 100
+}
