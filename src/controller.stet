@@ -85,6 +85,11 @@ pub fn Controller.on_heartbeat(edit self, heartbeat: Heartbeat) {
 
 // There's no reply, since the next ping carries the outcome.
 pub fn Controller.on_proposal(edit self, proposal: Proposal, now: Time, edit events: List<Event>) {
+  // The controller never keeps a leader waiting for a follower that it can do without.
+  claim if accepts(old @assignment, proposal) and proposal.in_sync.size >= @minimum {
+    @assignment.in_sync == proposal.in_sync
+  }
+
   if not accepts(@assignment, proposal) { return }
 
   @is_leader_short = proposal.in_sync.size < @minimum

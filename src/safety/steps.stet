@@ -308,6 +308,10 @@ spec fn has_applied(before: Replica, reply: FetchReply, after: Replica) -> Bool 
   }
 }
 
+spec fn keeps_its_records(before: Replica, after: Replica) -> Bool {
+  after.log == before.log and after.watermark == before.watermark
+}
+
 pub spec fn after_reply(
   history: History,
   before: Replica,
@@ -318,11 +322,11 @@ pub spec fn after_reply(
 
   require history.is_safe(), is_true_replica(history, before), is_same_replica(before, after)
   require is_true_reply(history, reply), after.epoch == before.epoch
-  require identical(after, before)
-    or (after.role is :follower(_, _) and has_applied(before, reply, after))
+  require identical(after, before) or after.role is :follower(_, _)
+  require keeps_its_records(before, after) or has_applied(before, reply, after)
   claim is_replica_step(history, result, after.id), is_true_replica(result, after)
 
-  if identical(after, before) { return history }
+  if keeps_its_records(before, after) { return history }
   leader_log = history.term(after.epoch).log
   if reply.outcome is :records(_, _) { prove after.log.is_prefix_of(leader_log) }
   prove every placed: Placed {
