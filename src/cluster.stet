@@ -197,7 +197,8 @@ fn Cluster.on_proposal(edit self, proposal: Proposal, now: Time, edit events: Li
   @history = proof_only(after_proposal(@history, before, proposal, @controller.assignment))
 }
 
-fn Cluster.on_ping(
+// Unless this is inlined, `deliver` copies each ping's set, which slows a wide cluster by half.
+inline fn Cluster.on_ping(
   edit self,
   id: ReplicaId,
   ping: Ping,
