@@ -18,3 +18,15 @@ expect_twins 199
 "$PROGRAM" play --quiet script > out
 expect_twins 2
 [ "$(grep -c '1,000,000 records, 1,000,000 committed' out)" = 3 ]
+
+# In a wide cluster, a leader that's slow or cut from its followers is replaced just once.
+for fault in 'slow r1 80ms' "$(seq -f 'cut r1 r%g' 2 200)"; do
+  {
+    printf 'replicas 200\nminimum 199\n%s\n' "$fault"
+    for _ in $(seq 200); do printf 'write %s\nwait 50ms\n' "$(seq -s ' ' 100)"; done
+    printf 'write last\nwait 3s\n'
+  } > script
+  "$PROGRAM" play script > out
+  grep -q '\[last\] at offset [0-9]* acknowledged' out
+  grep -q '^At .*: epoch 2, leader r2' out
+done
