@@ -22,9 +22,9 @@ fn Controller.hear(edit self, replica: ReplicaId, ping_sent_at: Time) {
   })
 }
 
-fn Controller.propose(edit self, epoch: Size, version: Size, members: [ReplicaId]) {
+fn Controller.propose(edit self, epoch: Size, version: Size, members: [ReplicaId], now: Time = 0s) {
   var events = List<Event>()
-  @on_proposal(Proposal { epoch, version, in_sync: Set.of(members) }, 0s, edit events)
+  @on_proposal(Proposal { epoch, version, in_sync: Set.of(members) }, now, edit events)
 }
 
 test "the first tick elects the first replica, with everyone in sync" {
@@ -78,4 +78,37 @@ test "a restarted controller keeps its record, and waits a session before it ele
   controller.restart(5s)
   expect controller.events_at(5.1s).is_empty()
   expect controller.assignment == started().assignment
+}
+
+test "a leader that asks for too small a set gives way only after 500 ms of neglect" {
+  var controller = started()
+  neglect = each(500ms, 520ms)
+  for tick in 1..=50 {
+    ping_sent_at = 20ms * tick
+    controller.hear(0, ping_sent_at)
+    has_reply = ping_sent_at <= 1s - neglect
+    for replica in 1..=2 {
+      heartbeat = Heartbeat { replica, epoch: 1, is_leading: false, has_reply, ping_sent_at }
+      controller.on_heartbeat(heartbeat)
+    }
+  }
+
+  controller.propose(1, 0, [0], now: 1s)
+  _ = controller.events_at(1s)
+  expect controller.assignment
+    == if neglect == 500ms {
+      Assignment { epoch: 1, leader: 0, version: 1, in_sync: Set.of([0]) }
+    } else {
+      Assignment { epoch: 2, leader: 1, version: 0, in_sync: Set.of([0, 1, 2]) }
+    }
+}
+
+test "a restarted controller lets a set grow at once, even if it's still below the minimum" {
+  var controller = Controller(5, 4)
+  _ = controller.events_at(0s)
+  controller.propose(1, 0, [0, 1], now: 1s)
+  controller.restart(2s)
+  controller.propose(1, 1, [0], now: 2s)
+  controller.propose(1, 1, [0, 1, 2], now: 2s)
+  expect controller.assignment.in_sync == Set.of([0, 1, 2])
 }

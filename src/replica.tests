@@ -146,3 +146,12 @@ test "a replica outside the set gets the earlier epochs in one piece, but only o
   expect b.ask(edit a)?.outcome is some(:records(first, _)) and first.size == 400
   expect b.ask(edit a)?.outcome is some(:records(again, _)) and again.size == 100
 }
+
+test "a member gets the earlier epochs in batches" {
+  var (a, b) = pair()
+  for _ in 0..500 { _ = a.write("old") }
+  a.assign(2, 0)
+  b.assign(2, 0)
+  for _ in 0..2 { b.pull(edit a) }
+  expect b.log.size == 200
+}
