@@ -34,12 +34,11 @@
 - A leader is replaced when it has answered no ping from the last 200 ms, or has restarted. The
   member that answered the latest ping wins, and the lowest number wins a tie. If no member answers,
   the stream waits.
-- A leader also gives way when its set is below the minimum, or it asks for one that is, and it's to
-  blame: leaving out the followers that it has neglected for 500 ms, too few replicas answer pings to
-  make up the minimum. It neglects one whose fetches it doesn't answer, or that answers pings over
-  20 ms sooner than it does. The others have to make up the minimum without it, and one of them has
-  to be a member. The smaller set then isn't recorded. A slow leader that keeps enough followers
-  stays.
+- A leader neglects a follower if it doesn't answer its fetches, or answers pings over 20 ms later
+  than that follower does. A leader that keeps enough followers stays all the same.
+- A leader gives way to another member when all of these hold, and its smaller set isn't recorded:
+  its set is below the minimum, or it has asked for one that is; the other replicas that answer pings
+  make up the minimum; and with just those that it hasn't neglected for 500 ms, it would fall short.
 - A leader that gave way doesn't take over in this way again until one has led for 2 s and has
   enough followers. Once every member has had its try, the last stays, and the stream waits.
 - Membership counts at the election. A replica that hears of its election late still begins to lead

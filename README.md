@@ -1,9 +1,10 @@
 # insync
 
-A simulated event log that one slow replica can't stall. The leader waits for a changing set of
-caught-up followers, and asks a controller to drop or readmit them. Consumers see only records that
-the whole set holds, and a returning replica compares epochs to trim what diverged. The command
-plays faults in simulated time, and prints set changes, truncations and logs.
+A simulated event log that one bad replica can't stall. The leader waits for a changing set of
+caught-up followers, and asks a controller to drop or readmit them. If the leader is the one that's
+slow or cut off, the controller elects another member instead. Consumers see only records that the
+whole set holds, and a returning replica compares epochs to trim what diverged. The command plays
+faults in simulated time, and prints set changes, truncations and logs.
 
 ## Running it
 `stet build` writes the program to tmp/main.
@@ -52,11 +53,16 @@ assume nothing about clocks. The claims are in src/cluster.stet and src/controll
   only the recorded leader leads in the latest one.
 - While the recorded set is below the minimum, every replica refuses writes, except one that still
   leads in an epoch that has been replaced (see NOTES.md).
+- When the leader's request to change the set arrives, is up to date and meets the minimum, the
+  controller records it. Only a set below the minimum is ever held back.
 
 ## What's only tested
 - That anything gets done: a slow or dead replica is dropped or replaced, is readmitted once it
   catches up, and all logs agree after the faults end. A cluster that did nothing would meet the
   claims above.
+- That one bad replica doesn't stall the stream, within the limits of rule 6 in NOTES.md, and that a
+  healthy leader keeps its place. src/stalls.tests tries every minimum and every set of cuts for up
+  to five replicas, and a range of delays and loads.
 - That a truncation removes no more than what diverged.
 - That a write is acknowledged only once it's committed and at least the minimum of replicas hold
   it, and never if a replaced leader took it while the recorded set was below the minimum.

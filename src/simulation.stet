@@ -23,7 +23,7 @@ pub type Happening =
   | event(Event)
   | appended(Batch)
   | acknowledged(Batch)
-  | unconfirmed(Batch)  // Its leader stopped leading first. The records may or may not survive.
+  | unconfirmed(Batch)  // Its leader stopped leading or was replaced. It may or may not survive.
   | write_refused(ReplicaId, values: List<Text>, Rejection)
   | read(Batch)
   | read_refused(ReplicaId, Rejection)
