@@ -1,30 +1,60 @@
 // An adversary runs the cluster in any order that it likes, while an audit checks the rules in
-// NOTES.md after every step. The audit only looks at logs, reads and the controller's record.
+// NOTES.md after every step. The audit only looks at logs, reads, the controller's record and what
+// the real producer hears.
 import random
-
-data Write { id: ReplicaId, offset: Offset, record: Record, was_below_minimum: Bool }
+import ./producer { Producer }
 
 type Audit {
   cluster: Cluster,
+  producer: Producer,
   now: Time = 0s,
+  asleep: List<Node> = [],                // These neither run nor receive, but their packets wait.
   promised: Map<Offset, Record> = Map(),  // All that was read or acknowledged.
-  unacknowledged: List<Write> = [],
+  unanswered: Set<Text> = Set(),
+  strays: Set<Text> = Set(),  // What was appended while the recorded set was below the minimum.
   write_count: Size = 0,
+  acknowledged_count: Size = 0,
   trim_count: Size = 0,
 }
 
 fn Audit.promise(edit self, offset: Offset, record: Record) {
   expect @promised.get_or_insert(offset, record) == record
+  expect not @strays.has(record.value)
+  holders = Set.of(@cluster.replicas.filter_map(it => if it.log.get(offset) == record {
+    it.id
+  } else {
+    none
+  }))
+
+  expect holders.size >= @cluster.config.minimum
+  expect holders.has_all(@cluster.controller.assignment.in_sync)
 }
 
-fn Audit.write(edit self, id: ReplicaId) {
+fn Audit.write(edit self, id: ReplicaId, count: Size) {
   recorded = copy @cluster.controller.assignment
-  was_below_minimum = recorded.in_sync.size < @cluster.config.minimum
-  @write_count += 1
-  record = Record { epoch: @cluster.replicas[id].epoch, value: "w{@write_count}" }
-  offset = @cluster.write(id, record.value) catch _ { return }
-  expect not was_below_minimum or record.epoch < recorded.epoch
-  @unacknowledged.push(Write { id, offset, record, was_below_minimum })
+  values = List.filled_by(count, n => "w{@write_count + n}")
+  @write_count += count
+  batch = @producer.write(edit @cluster, id, values, @now) catch _ { return }
+  expect batch.records.map(record => record.value) == values
+  @unanswered.extend(values)
+  if recorded.in_sync.size < @cluster.config.minimum {
+    expect @cluster.replicas[id].epoch < recorded.epoch
+    @strays.extend(values)
+  }
+}
+
+// The producer may ask at any time, and not only when a replica has reported something.
+fn Audit.listen(edit self, id: ReplicaId) {
+  while @producer.next_answer(@cluster, id, is_down: false, now: @now) is some(answer) {
+    :acknowledged(batch) | :unconfirmed(batch) = answer
+    for i, record in batch.records {
+      expect @unanswered.swap_remove(record.value)
+      if answer is :acknowledged(_) {
+        @promise(Offset(batch.from + i), record)
+        @acknowledged_count += 1
+      }
+    }
+  }
 }
 
 fn Audit.read(edit self, id: ReplicaId) {
@@ -42,54 +72,78 @@ fn Audit.observe(edit self, event: Event, members_before: Set<ReplicaId>) {
 
     @trim_count += 1
   }
-
-  if event is :committed(id, epoch, watermark) {
-    for write in copy @unacknowledged {
-      if write.id != id or write.record.epoch != epoch or write.offset >= watermark { continue }
-      expect not write.was_below_minimum
-      expect @cluster.replicas.count(replica => replica.log.get(write.offset) == write.record)
-        >= @cluster.config.minimum
-      @promise(write.offset, write.record)
-      @unacknowledged.retain(other => other != write)
-    }
-  }
 }
 
-// Takes one random step. A node that's asleep neither runs nor receives, but its packets wait.
-fn Audit.step(edit self, edit rng: random.Rng, asleep: [Node]) {
+// Lets a node act, unless it's asleep, and then checks the rules.
+fn Audit.wake(edit self, node: Node, action: fn(edit Cluster, edit List<Event>)) {
+  if @asleep.has(node) { return }
   members_before = copy @cluster.controller.assignment.in_sync
-  id = Size(rng.below(@cluster.replicas.size))
-  node: Node = if rng.below(@cluster.replicas.size + 1) == 0 { :controller } else { :replica(id) }
   var events = List<Event>()
-  match rng.below(200) {
-    0 => @cluster.restart(node, @now)
-    1 => @now += 400ms
-    2..=11 => @now += 20ms
-    12..=17 => @write(id)
-    18..=21 => @read(id)
-    22..=69 => if not asleep.has(node) { @cluster.tick(node, @now, edit events) }
-    else => if @cluster.sent_count > 0 {
-      // Mostly a recent packet, but sometimes any that was ever sent.
-      reach = if rng.chance(0.1) { @cluster.sent_count } else { min(@cluster.sent_count, 8) }
-      packet_id = Size(@cluster.sent_count - 1 - rng.below(reach))
-      if not asleep.has(@cluster.in_flight[packet_id].to) {
-        @cluster.deliver(packet_id, @now, edit events)
-      }
-    }
-  }
-
+  action(edit @cluster, edit events)
   for event in events { @observe(event, members_before) }
   for member in @cluster.controller.assignment.in_sync {
     expect @promised.all((offset, record) => @cluster.replicas[member].log.get(offset) == record)
   }
 }
 
+fn Audit.tick(edit self, node: Node) {
+  now = @now
+  @wake(node, (edit cluster, edit events) => cluster.tick(node, now, edit events))
+}
+
+fn Audit.deliver(edit self, packet_id: PacketId) {
+  (node, now) = (@cluster.in_flight[packet_id].to, @now)
+  @wake(node, (edit cluster, edit events) => cluster.deliver(packet_id, now, edit events))
+}
+
+fn Audit.take_random_step(edit self, edit rng: random.Rng) {
+  id = Size(rng.below(@cluster.replicas.size))
+  node: Node = if rng.below(@cluster.replicas.size + 1) == 0 { :controller } else { :replica(id) }
+  match rng.below(200) {
+    0 => @cluster.restart(node, @now)
+    1 => @now += 400ms
+    2..=11 => @now += 20ms
+    12..=17 => @write(id, Size(rng.between(1, 2)))
+    18..=21 => @read(id)
+    22..=69 => @tick(node)
+    else => if @cluster.sent_count > 0 {
+      // Mostly a recent packet, but sometimes any that was ever sent.
+      reach = if rng.chance(0.1) { @cluster.sent_count } else { min(@cluster.sent_count, 8) }
+      @deliver(Size(@cluster.sent_count - 1 - rng.below(reach)))
+    }
+  }
+
+  if rng.chance(0.2) { @listen(id) }
+}
+
+// Every node acts, and what it sends arrives. Random steps alone seldom get as far as replacing a
+// leader and then dropping it while it sleeps.
+fn Audit.take_fair_turn(edit self, edit rng: random.Rng, nodes: [Node]) {
+  var packet_id = @cluster.sent_count
+  @now += 100ms
+  for node in nodes { @tick(node) }
+  while packet_id < @cluster.sent_count {
+    @deliver(packet_id)
+    packet_id += 1
+  }
+
+  id = Size(rng.below(@cluster.replicas.size))
+  @listen(id)
+  @read(id)
+  @write(id, 1)
+}
+
 fn attacked(seed: u32, config: Config) -> Audit {
-  var rng = random.new(seed), audit = Audit { cluster: Cluster(config) }
+  var rng = random.new(seed)
+  var audit = Audit { cluster: Cluster(config), producer: Producer(config.replica_count) }
   nodes = [Node.controller] + List.filled_by(config.replica_count, id => Node.replica(id))
-  for _ in 0..20 {
-    asleep = nodes.filter(_ => rng.chance(0.25))
-    for _ in 0..250 { audit.step(edit rng, asleep) }
+  for _ in 0..30 {
+    audit.asleep = nodes.filter(_ => rng.chance(0.25))
+    if rng.chance(0.33) {
+      for _ in 0..20 { audit.take_fair_turn(edit rng, nodes) }
+    } else {
+      for _ in 0..250 { audit.take_random_step(edit rng) }
+    }
   }
 
   audit
@@ -102,9 +156,11 @@ test "no order of events breaks a rule" (seed: u32, replica_count: ReplicaCount,
   _ = attacked(seed, Config { replica_count, minimum: Size(replica_count - spare % replica_count) })
 }
 
-test "the adversary does cause elections, commits and trims" {
+test "the adversary does cause elections, acknowledgments, strays and trims" {
   runs = List.filled_by(10, seed => attacked(u32(seed), Config { replica_count: 3, minimum: 2 }))
   expect runs.sum(audit => audit.cluster.controller.assignment.epoch) >= 100
   expect runs.sum(audit => audit.promised.size) >= 100
+  expect runs.sum(audit => audit.acknowledged_count) >= 100
+  expect runs.sum(audit => audit.strays.size) >= 10
   expect runs.sum(audit => audit.trim_count) >= 20
 }

@@ -1,36 +1,29 @@
 // Plays a script's steps on a cluster and a network, in simulated time. It also plays a producer,
 // which waits for its writes to be acknowledged, and a consumer, which reads on from where it was.
 import ./cluster { Cluster, PacketId }
-import ./log { Offset, Record }
+import ./log { Offset }
 import ./network { Arrival, Network, Transit }
+import ./producer { Batch, Producer }
 import ./protocol { Event, Node, ReplicaId, Time }
 import ./replica { Config }
 import ./script { Step }
 
 const tick_interval = 20ms
 
-// How long after a write the producer still waits for it, if its leader has been replaced.
-const producer_timeout = 3s
-
 // Why a replica didn't take a write or a read.
 pub type Rejection = down | not_leader | too_few_in_sync
-
-// The records that one step wrote or read, from offset `from` on.
-pub data Batch { replica: ReplicaId, from: Offset, records: List<Record> }
 
 pub type Happening =
   | step(Step)
   | event(Event)
   | appended(Batch)
   | acknowledged(Batch)
-  | unconfirmed(Batch)  // Its leader stopped leading or was replaced. It may or may not survive.
+  | unconfirmed(Batch)
   | write_refused(ReplicaId, values: List<Text>, Rejection)
   | read(Batch)
   | read_refused(ReplicaId, Rejection)
 
 pub data Entry { at: Time, happening: Happening }
-
-data Awaited { batch: Batch, written_at: Time }
 
 pub type Simulation {
   pub readonly cluster: Cluster,
@@ -39,7 +32,7 @@ pub type Simulation {
   network: Network,
   next_tick: Time = 0s,
   routed_count: PacketId = 0,
-  awaited: List<Deque<Awaited>>,  // By replica, the writes that it hasn't acknowledged yet.
+  producer: Producer,
   consumer_offset: Offset = 0,
   entries: List<Entry> = [],
 }
@@ -49,7 +42,7 @@ pub fn Simulation.new(config: Config, seed: u64) -> Simulation {
   var simulation = Simulation {
     cluster: Cluster(config),
     network: Network(seed),
-    awaited: List.filled(config.replica_count, Deque()),
+    producer: Producer(config.replica_count),
   }
 
   simulation.run_until(100ms)
@@ -85,27 +78,21 @@ fn Simulation.note(edit self, take happening: Happening) {
 
 fn Simulation.crash(edit self, node: Node) {
   @down.add(node)
-  if node is :replica(id) { @give_up_on(id) }
+  if node is :replica(id) { @answer_writes(id) }
 }
 
-// No time passes between the values, so a replica that refuses one refuses the first.
 fn Simulation.write(edit self, id: ReplicaId, values: [Text]) {
   if @down.has(:replica(id)) { return @note(:write_refused(id, values, :down)) }
 
-  from = @cluster.replicas[id].log.size
-  for value in values {
-    _ = @cluster.write(id, value) catch refusal {
-      rejection: Rejection = match refusal {
-        :not_leader => :not_leader
-        :too_few_in_sync => :too_few_in_sync
-      }
-
-      return @note(:write_refused(id, values, rejection))
+  batch = @producer.write(edit @cluster, id, values, @now) catch refusal {
+    rejection: Rejection = match refusal {
+      :not_leader => :not_leader
+      :too_few_in_sync => :too_few_in_sync
     }
+
+    return @note(:write_refused(id, values, rejection))
   }
 
-  batch = Batch { replica: id, from, records: @cluster.replicas[id].log[from..] }
-  @awaited[id].push_back(Awaited { batch, written_at: @now })
   @note(:appended(batch))
 }
 
@@ -127,7 +114,7 @@ fn Simulation.run_until(edit self, end: Time) {
     @next_tick += tick_interval
     @tick(:controller)
     for id in 0..@cluster.replicas.size {
-      @time_out(id)
+      @answer_writes(id)  // One may have timed out.
       @tick(:replica(id))
     }
   }
@@ -163,29 +150,16 @@ fn Simulation.follow_up(edit self, events: [Event]) {
   @routed_count = @cluster.sent_count
   for event in events {
     @note(:event(event))
-    if event is :committed(id, _, watermark) { @acknowledge(id, watermark) }
-    if event is :leading(id, _) | :following(id, _, _) { @give_up_on(id) }
+    if event is :committed(id, _, _) | :leading(id, _) | :following(id, _, _) { @answer_writes(id) }
   }
 }
 
-fn Simulation.acknowledge(edit self, id: ReplicaId, watermark: Offset) {
-  while @awaited[id].first() is some(Awaited { batch, .. }) {
-    if batch.from + batch.records.size > watermark { break }
-    @note(:acknowledged(batch))
-    _ = @awaited[id].pop_front()
-  }
-}
-
-// A later epoch's watermark says nothing about these writes, since they may have been trimmed.
-fn Simulation.give_up_on(edit self, id: ReplicaId) {
-  while @awaited[id].pop_front() is some(write) { @note(:unconfirmed(write.batch)) }
-}
-
-// A leader that's slow or cut off may not hear for a long time that it was replaced.
-fn Simulation.time_out(edit self, id: ReplicaId) {
-  if @cluster.replicas[id].epoch == @cluster.controller.assignment.epoch { return }
-  while @awaited[id].first() is some(write) and @now - write.written_at >= producer_timeout {
-    @note(:unconfirmed(write.batch))
-    _ = @awaited[id].pop_front()
+fn Simulation.answer_writes(edit self, id: ReplicaId) {
+  is_down = @down.has(:replica(id))
+  while @producer.next_answer(@cluster, id, is_down, @now) is some(answer) {
+    match take answer {
+      :acknowledged(batch) => @note(:acknowledged(batch))
+      :unconfirmed(batch) => @note(:unconfirmed(batch))
+    }
   }
 }

@@ -1,0 +1,64 @@
+// The producer writes batches of records, and hears once what became of each.
+import ./cluster { Cluster }
+import ./log { Epoch, Offset, Record }
+import ./protocol { ReplicaId, Time }
+
+// How long after a write the producer still waits for it, if its leader has been replaced.
+const timeout = 3s
+
+// The records that one step wrote or read, from offset `from` on.
+pub data Batch { replica: ReplicaId, from: Offset, records: List<Record> }
+
+pub type Answer =
+  | acknowledged(Batch)
+  | unconfirmed(Batch)  // Its leader stopped leading or was replaced. It may or may not survive.
+
+data Awaited { batch: Batch, epoch: Epoch, written_at: Time }
+
+pub type Producer {
+  awaited: List<Deque<Awaited>>,  // By replica, the writes that have no answer yet.
+}
+
+pub fn Producer.new(replica_count: Size) -> Producer {
+  Producer { awaited: List.filled(replica_count, Deque()) }
+}
+
+// No time passes between the values, so a replica that refuses one refuses the first.
+pub fn Producer.write(
+  edit self,
+  edit cluster: Cluster,
+  id: ReplicaId,
+  values: [Text],
+  now: Time,
+) -> Batch {
+  from = cluster.replicas[id].log.size
+  for value in values { _ = cluster.write(id, value) }
+
+  batch = Batch { replica: id, from, records: cluster.replicas[id].log[from..] }
+  @awaited[id].push_back(Awaited { batch, epoch: cluster.replicas[id].epoch, written_at: now })
+  batch
+}
+
+// The answer to the oldest write that's waiting at this replica, if it has one by now.
+pub fn Producer.next_answer(
+  edit self,
+  cluster: Cluster,
+  id: ReplicaId,
+  is_down: Bool,
+  now: Time,
+) -> Answer? {
+  write = try @awaited[id].first()
+  replica = cluster.replicas[id]
+
+  // A later epoch's watermark says nothing about the write, since it may have been trimmed.
+  is_leading = not is_down and replica.role is :leader(_) and replica.epoch == write.epoch
+  is_committed = is_leading and write.batch.from + write.batch.records.size <= replica.watermark
+
+  // A leader that's slow or cut off may not hear for a long time that it was replaced.
+  is_overdue =
+    write.epoch < cluster.controller.assignment.epoch and now - write.written_at >= timeout
+  if is_leading and not is_committed and not is_overdue { return none }
+
+  Awaited { batch, .. } = try @awaited[id].pop_front()
+  if is_committed { :acknowledged(batch) } else { :unconfirmed(batch) }
+}
