@@ -4,7 +4,7 @@
 // Its claims hold whatever the caller decides. safety/ has their proof, which each method keeps up
 // by noting what its node did in `history`.
 import ./controller { Controller }
-import ./log { Offset, Record }
+import ./log { Epoch, Offset, Record }
 import ./protocol {
   Event, Fetch, FetchReply, Heartbeat, Node, Packet, Ping, Proposal, ReplicaId, Time,
 }
@@ -16,7 +16,7 @@ import ./safety/nodes {
 }
 import ./safety/steps {
   after_election, after_ping, after_proposal, after_reply, after_tick, after_write,
-  fetch_is_understood, is_recorded, keeps_commits,
+  fetch_is_understood, is_recorded, keeps_commits, keeps_writes,
 }
 
 // Packets are numbered from 0, in the order that they were sent.
@@ -37,11 +37,27 @@ pub type Cluster {
     replica.id == id and replica.config == @config and is_true_replica(@history, replica)
   }
   claim every _, packet in @in_flight { is_true(@history, packet.message) }
-  claim every placed in @ever_read { @history.is_committed(@history.current, placed) }
+  claim every placed in @ever_read { @has_committed(placed) }
 
   // No read is ever forgotten, and no commit is ever undone.
   claim every method { (old @ever_read).is_prefix_of(@ever_read) }
-  claim every method { keeps_commits(old @history, @history) }
+  claim every method { @continues(old self) }
+
+pub spec fn Cluster.has_committed(self, placed: Placed) -> Bool {
+  @history.is_committed(@history.current, placed)
+}
+
+// Whether that epoch's leader had the record in its log while it led.
+pub spec fn Cluster.has_logged(self, epoch: Epoch, placed: Placed) -> Bool {
+  holds(@history.term(epoch).log, placed)
+}
+
+// What was committed or logged by the earlier state still is.
+pub spec fn Cluster.continues(self, earlier: Cluster) -> Bool {
+  @config == earlier.config
+    and keeps_commits(earlier.history, @history)
+    and keeps_writes(earlier.history, @history)
+}
 
 // Every member of the recorded set, and so every future leader, holds each record that any consumer
 // has ever read, at the position where it was read.
@@ -56,13 +72,21 @@ pub proof fn members_hold_what_was_read(cluster: Cluster, placed: Placed, id: Re
 pub proof fn watermarks_are_true(cluster: Cluster, id: ReplicaId, placed: Placed) {
   require id < cluster.replicas.size
   require placed.offset < cluster.replicas[id].watermark, holds(cluster.replicas[id].log, placed)
-  claim cluster.history.is_committed(cluster.history.current, placed)
+  claim cluster.has_committed(placed)
+}
+
+// While a replica leads, its log has all that was logged in its epoch, and nothing else.
+pub proof fn leaders_keep_their_logs(cluster: Cluster, id: ReplicaId) {
+  require id < cluster.replicas.size, cluster.replicas[id].role is :leader(_)
+  claim every placed: Placed {
+    cluster.has_logged(cluster.replicas[id].epoch, placed)
+      == holds(cluster.replicas[id].log, placed)
+  }
 }
 
 // Every member of the recorded set holds each record that was ever committed.
 pub proof fn members_hold_what_was_committed(cluster: Cluster, placed: Placed, id: ReplicaId) {
-  require cluster.history.is_committed(cluster.history.current, placed)
-  require cluster.controller.assignment.in_sync.has(id)
+  require cluster.has_committed(placed), cluster.controller.assignment.in_sync.has(id)
   claim id < cluster.replicas.size and holds(cluster.replicas[id].log, placed)
 
   members_hold_committed(cluster.history, cluster.history.current, placed, id)
@@ -105,6 +129,14 @@ pub fn Cluster.write(edit self, id: ReplicaId, value: Str) -> Offset {
   // replica, unless it still leads in an epoch that has been replaced.
   claim if succeeds and @controller.assignment.in_sync.size < @config.minimum {
     @replicas[id].epoch < @controller.assignment.epoch
+  }
+
+  claim if fails { identical(self, old self) }
+  claim if succeeds {
+    @replicas[id].role is :leader(_)
+      and result == (old @replicas[id]).log.size
+      and @replicas[id].log
+        == (old @replicas[id]).log + [Record { epoch: @replicas[id].epoch, value }]
   }
 
   spec before = @replicas[id]

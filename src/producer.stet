@@ -1,13 +1,25 @@
 // The producer writes batches of records, and hears once what became of each.
-import ./cluster { Cluster }
+import ./cluster { Cluster, leaders_keep_their_logs, watermarks_are_true }
 import ./log { Epoch, Offset, Record }
 import ./protocol { ReplicaId, Time }
+import ./safety/history { Placed }
 
 // How long after a write the producer still waits for it, if its leader has been replaced.
 const timeout = 3s
 
 // The records that one step wrote or read, from offset `from` on.
 pub data Batch { replica: ReplicaId, from: Offset, records: List<Record> }
+
+pub spec fn Batch.has(self, placed: Placed) -> Bool {
+  @from <= placed.offset < @from + @records.size
+    and @records[placed.offset - @from] == placed.record
+}
+
+pub spec fn Batch.is_committed(self, cluster: Cluster) -> Bool {
+  every placed: Placed {
+    if @has(placed) { cluster.has_committed(placed) }
+  }
+}
 
 pub type Answer =
   | acknowledged(Batch)
@@ -17,6 +29,19 @@ data Awaited { batch: Batch, epoch: Epoch, written_at: Time }
 
 pub type Producer {
   awaited: List<Deque<Awaited>>,  // By replica, the writes that have no answer yet.
+}
+
+spec fn Awaited.was_logged(self, cluster: Cluster) -> Bool {
+  every placed: Placed {
+    if @batch.has(placed) { cluster.has_logged(@epoch, placed) }
+  }
+}
+
+// Each write that's waiting was logged by this cluster, in the epoch that the producer noted.
+pub spec fn Producer.writes_to(self, cluster: Cluster) -> Bool {
+  every queue in @awaited {
+    every write in queue { write.was_logged(cluster) }
+  }
 }
 
 pub fn Producer.new(replica_count: Size) -> Producer {
@@ -31,8 +56,30 @@ pub fn Producer.write(
   values: [Text],
   now: Time,
 ) -> Batch {
+  proved require @writes_to(cluster)
+  claim @writes_to(cluster), cluster.continues(old cluster)
+
+  // The batch is just what was asked for, and no part of one that's refused is stored.
+  claim if fails { identical(cluster, old cluster) }
+  claim if succeeds {
+    result.records.size == values.size
+      and every i, value in values { result.records[i].value == value }
+  }
+
   from = cluster.replicas[id].log.size
-  for value in values { _ = cluster.write(id, value) }
+  for at, value in values {
+    invariant cluster.continues(old cluster) and id < cluster.replicas.size
+    invariant if at == 0 {
+      identical(cluster, old cluster)
+    } else {
+      cluster.replicas[id].role is :leader(leader) and leader.takes_writes(cluster.config.minimum)
+    }
+
+    invariant cluster.replicas[id].log.size == from + at
+    invariant every i in 0..at { cluster.replicas[id].log[from + i].value == values[i] }
+
+    _ = cluster.write(id, value)
+  }
 
   batch = Batch { replica: id, from, records: cluster.replicas[id].log[from..] }
   @awaited[id].push_back(Awaited { batch, epoch: cluster.replicas[id].epoch, written_at: now })
@@ -47,6 +94,10 @@ pub fn Producer.next_answer(
   is_down: Bool,
   now: Time,
 ) -> Answer? {
+  proved require @writes_to(cluster)
+  claim @writes_to(cluster)
+  claim if result is some(:acknowledged(batch)) { batch.is_committed(cluster) }
+
   write = try @awaited[id].first()
   replica = cluster.replicas[id]
 

@@ -1,11 +1,12 @@
 // Plays a script's steps on a cluster and a network, in simulated time. It also plays a producer,
 // which waits for its writes to be acknowledged, and a consumer, which reads on from where it was.
-import ./cluster { Cluster, PacketId }
+import ./cluster { Cluster, PacketId, members_hold_what_was_committed }
 import ./log { Offset }
 import ./network { Arrival, Network, Transit }
 import ./producer { Batch, Producer }
 import ./protocol { Event, Node, ReplicaId, Time }
 import ./replica { Config }
+import ./safety/history { Placed, holds }
 import ./script { Step }
 
 const tick_interval = 20ms
@@ -36,6 +37,31 @@ pub type Simulation {
   consumer_offset: Offset = 0,
   entries: List<Entry> = [],
 }
+  claim @producer.writes_to(@cluster)
+  claim every entry in @entries { @stands_by(entry.happening) }
+  claim every method { @cluster.continues(old @cluster) }
+
+// Whatever is reported as acknowledged or read has been committed, which it then stays.
+pub spec fn Simulation.stands_by(self, happening: Happening) -> Bool {
+  if happening is :acknowledged(batch) | :read(batch) { batch.is_committed(@cluster) } else { true }
+}
+
+// An acknowledged write is never lost. At any later time, every member of the recorded set holds
+// each of its records, at the position that the producer was told. So it is with a read.
+pub proof fn nothing_reported_is_lost(
+  earlier: Simulation,
+  later: Simulation,
+  batch: Batch,
+  placed: Placed,
+  id: ReplicaId,
+) {
+  require earlier.stands_by(:acknowledged(batch)) or earlier.stands_by(:read(batch))
+  require later.cluster.continues(earlier.cluster)
+  require batch.has(placed), later.cluster.controller.assignment.in_sync.has(id)
+  claim id < later.cluster.replicas.size and holds(later.cluster.replicas[id].log, placed)
+
+  members_hold_what_was_committed(later.cluster, placed, id)
+}
 
 // Runs the first election, so that a script can begin with a write.
 pub fn Simulation.new(config: Config, seed: u64) -> Simulation {
@@ -50,7 +76,11 @@ pub fn Simulation.new(config: Config, seed: u64) -> Simulation {
 }
 
 // Returns what has happened since the last call.
-pub fn Simulation.take_entries(edit self) -> List<Entry> { replace(edit @entries, []) }
+pub fn Simulation.take_entries(edit self) -> List<Entry> {
+  claim every entry in result { @stands_by(entry.happening) }
+
+  replace(edit @entries, [])
+}
 
 // Only `wait` takes any time.
 pub fn Simulation.play(edit self, step: Step) {
@@ -73,6 +103,8 @@ pub fn Simulation.play(edit self, step: Step) {
 }
 
 fn Simulation.note(edit self, take happening: Happening) {
+  proved require @stands_by(happening)
+
   @entries.push(Entry { at: @now, happening })
 }
 

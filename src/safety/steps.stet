@@ -28,11 +28,21 @@ pub spec fn keeps_commits(before: History, after: History) -> Bool {
   }
 }
 
+// Whatever a leader has had in its log stays in the history of its epoch.
+pub spec fn keeps_writes(before: History, after: History) -> Bool {
+  every epoch: Epoch {
+    every placed: Placed {
+      if holds(before.term(epoch).log, placed) { holds(after.term(epoch).log, placed) }
+    }
+  }
+}
+
 // The history is still safe, and every packet is still true.
 pub spec fn carries_on(before: History, after: History) -> Bool {
   after.is_safe()
     and after.trails.size == before.trails.size
     and keeps_commits(before, after)
+    and keeps_writes(before, after)
     and every message: Message {
       if is_true(before, message) { is_true(after, message) }
     }
