@@ -9,7 +9,7 @@ import ./protocol {
   Event, Fetch, FetchReply, Heartbeat, Node, Packet, Ping, Proposal, ReplicaId, Time,
 }
 import ./replica { Config, Replica }
-import ./safety/history { History, Placed, holds, members_hold_committed }
+import ./safety/history { History, Placed, enough_hold_committed, holds, members_hold_committed }
 import ./safety/moves { beginning, beginning_is_safe }
 import ./safety/nodes {
   is_true, is_true_assignment, is_true_fetch, is_true_proposal, is_true_replica, is_true_reply,
@@ -32,6 +32,7 @@ pub type Cluster {
   ever_read: ProofOnly<List<Placed>> = proof_only([]),
 }
   claim @history.is_safe() and @history.trails.size == @replicas.size
+  claim @history.minimum == @config.minimum
   claim is_recorded(@history, @controller.assignment)
   claim every id, replica in @replicas {
     replica.id == id and replica.config == @config and is_true_replica(@history, replica)
@@ -92,6 +93,21 @@ pub proof fn members_hold_what_was_committed(cluster: Cluster, placed: Placed, i
   members_hold_committed(cluster.history, cluster.history.current, placed, id)
 }
 
+// A commit needs the minimum of replicas, and that many hold the record from then on.
+pub proof fn enough_hold_what_was_committed(cluster: Cluster, placed: Placed) {
+  require cluster.has_committed(placed)
+  claim cluster.replicas.count(replica => holds(replica.log, placed)) >= cluster.config.minimum
+
+  prove every epoch: Epoch {
+    if cluster.history.is_committed_in(epoch, placed) {
+      range_list(0, cluster.replicas.size).count(id => holds(cluster.replicas[id].log, placed))
+        >= cluster.config.minimum
+    }
+  } by {
+    enough_hold_committed(cluster.history, epoch, placed)
+  }
+}
+
 // No two reads, by any consumers at any times, find different records at one position.
 pub proof fn reads_agree(cluster: Cluster, a: Placed, b: Placed) {
   require cluster.ever_read.has(a), cluster.ever_read.has(b), a.offset == b.offset
@@ -116,8 +132,8 @@ pub proof fn an_epoch_has_one_leader(cluster: Cluster, a: Replica, b: Replica) {
 
 pub fn Cluster.new(config: Config) -> Cluster {
   controller = Controller(config.replica_count, config.minimum)
-  proof beginning_is_safe(config.replica_count, controller.assignment.in_sync)
-  spec history = beginning(config.replica_count, controller.assignment.in_sync)
+  proof beginning_is_safe(config.replica_count, config.minimum, controller.assignment.in_sync)
+  spec history = beginning(config.replica_count, config.minimum, controller.assignment.in_sync)
   replicas = List.filled_by(config.replica_count, id => Replica(id, config))
   Cluster { config, controller, replicas, history: proof_only(history) }
 }

@@ -74,6 +74,7 @@ pub fn Leader.may_be_member(self, id: ReplicaId) -> Bool {
 // which under steady writes might otherwise never reach the watermark and get back in.
 pub fn Leader.committable(self, log_size: Offset, minimum: Size, now: Time) -> Offset {
   claim result <= log_size
+  claim result == 0 or @assignment.in_sync.size >= minimum
   claim every id, progress in @progress {
     if id != @assignment.leader and @may_be_member(id) { result <= progress.held }
   }

@@ -1,6 +1,8 @@
 // Plays a script's steps on a cluster and a network, in simulated time. It also plays a producer,
 // which waits for its writes to be acknowledged, and a consumer, which reads on from where it was.
-import ./cluster { Cluster, PacketId, members_hold_what_was_committed }
+import ./cluster {
+  Cluster, PacketId, enough_hold_what_was_committed, members_hold_what_was_committed,
+}
 import ./log { Offset }
 import ./network { Arrival, Network, Transit }
 import ./producer { Batch, Producer }
@@ -47,7 +49,8 @@ pub spec fn Simulation.stands_by(self, happening: Happening) -> Bool {
 }
 
 // An acknowledged write is never lost. At any later time, every member of the recorded set holds
-// each of its records, at the position that the producer was told. So it is with a read.
+// each of its records, at the position that the producer was told, and so do at least the minimum
+// of replicas. So it is with a read.
 pub proof fn nothing_reported_is_lost(
   earlier: Simulation,
   later: Simulation,
@@ -59,8 +62,11 @@ pub proof fn nothing_reported_is_lost(
   require later.cluster.continues(earlier.cluster)
   require batch.has(placed), later.cluster.controller.assignment.in_sync.has(id)
   claim id < later.cluster.replicas.size and holds(later.cluster.replicas[id].log, placed)
+  claim later.cluster.replicas.count(replica => holds(replica.log, placed))
+    >= later.cluster.config.minimum
 
   members_hold_what_was_committed(later.cluster, placed, id)
+  enough_hold_what_was_committed(later.cluster, placed)
 }
 
 // Runs the first election, so that a script can begin with a write.

@@ -14,17 +14,18 @@ pub spec data Term {
   leader: ReplicaId,
   in_sync: Set<ReplicaId>,
   version: Int = 0,
-  proposed: Set<ReplicaId>? = none,  // What the leader has proposed in place of this version.
-  is_started: Bool = false,          // Whether the leader has heard of its election.
-  start: Int = 0,                    // The size of its log then.
-  log: List<Record> = [],            // Its log, as of the last time that it led in this epoch.
-  committed: Int = 0,                // How far it has moved the watermark itself.
+  proposed: Set<ReplicaId>? = none,   // What the leader has proposed in place of this version.
+  is_started: Bool = false,           // Whether the leader has heard of its election.
+  start: Int = 0,                     // The size of its log then.
+  log: List<Record> = [],             // Its log, as of the last time that it led in this epoch.
+  committed: Int = 0,                 // How far it has moved the watermark itself.
+  witnesses: Set<ReplicaId> = Set(),  // The set that it knew of when it last did so.
 }
 
 // One replica. `past[e]` is the log that it had as it moved on beyond epoch e.
 pub spec data Trail { epoch: Epoch = 0, log: List<Record> = [], past: List<List<Record>> = [] }
 
-pub spec data History { current: Epoch, terms: List<Term>, trails: List<Trail> }
+pub spec data History { minimum: Int, current: Epoch, terms: List<Term>, trails: List<Trail> }
 
 pub spec fn History.term(self, epoch: Epoch) -> Term {
   @terms.get(epoch) else Term { leader: 0, in_sync: Set() }
@@ -144,12 +145,37 @@ pub spec fn History.members_inherit(self) -> Bool {
   }
 }
 
+// At least the minimum of replicas have copied what each epoch committed.
+pub spec fn History.commits_have_witnesses(self) -> Bool {
+  every epoch: Epoch {
+    term = @term(epoch)
+    term.committed == 0
+      or (term.witnesses.size >= @minimum
+        and every id in term.witnesses { @has_copied(id, epoch, term.committed) })
+  }
+}
+
+// Even a replica that has left the set keeps its copy of a record that could be committed.
+pub spec fn History.copies_last(self) -> Bool {
+  every epoch: Epoch {
+    every id: ReplicaId {
+      every placed: Placed {
+        if @held(id, epoch, placed) and @could_commit(epoch, placed) {
+          holds(@trail(id).log, placed)
+        }
+      }
+    }
+  }
+}
+
 pub spec fn History.is_safe(self) -> Bool {
   @is_well_formed()
     and @logs_are_genuine()
     and @commits_are_copied()
     and @leaders_inherit()
     and @members_inherit()
+    and @commits_have_witnesses()
+    and @copies_last()
 }
 
 pub spec fn History.is_committed_in(self, epoch: Epoch, placed: Placed) -> Bool {
@@ -187,4 +213,22 @@ pub proof fn leaders_hold_committed(history: History, latest: Epoch, placed: Pla
   prove every epoch: Epoch {
     if history.is_committed_in(epoch, placed) { history.could_commit(epoch, placed) }
   }
+}
+
+// And so do at least the minimum of replicas, however small the set has become.
+pub proof fn enough_hold_committed(history: History, epoch: Epoch, placed: Placed) {
+  spec holders =
+    range_list(0, history.trails.size).filter(id => holds(history.trails[id].log, placed))
+
+  require history.is_safe(), history.is_committed_in(epoch, placed)
+
+  claim holders.size >= history.minimum
+
+  prove history.could_commit(epoch, placed)
+  witnesses = history.term(epoch).witnesses
+  prove every id in witnesses { holds(history.trail(id).log, placed) }
+  prove every id in witnesses { id < history.trails.size }
+  prove every id in witnesses { range_list(0, history.trails.size)[id] == id }
+  prove every id in witnesses { holders.has(id) }
+  pigeonhole(witnesses.keys(), id => Int(id), holders)
 }

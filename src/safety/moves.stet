@@ -7,6 +7,7 @@ import ./history { History, Placed, Term, Trail, holds }
 // arrives.
 pub spec fn grows(before: History, after: History) -> Bool {
   before.current <= after.current
+    and before.minimum == after.minimum
     and before.trails.size == after.trails.size
     and (every epoch: Epoch { term_grows(before.term(epoch), after.term(epoch), epoch) })
     and (every epoch: Epoch {
@@ -57,7 +58,7 @@ pub spec fn with_term(history: History, epoch: Epoch, term: Term) -> History {
 
   require epoch < history.terms.size
   claim result.current == history.current and result.terms.size == history.terms.size
-  claim identical(result.trails, history.trails)
+  claim result.minimum == history.minimum, identical(result.trails, history.trails)
   claim every id: ReplicaId { identical(result.trail(id), history.trail(id)) }
   claim every other: Epoch {
     identical(result.term(other), if other == epoch { term } else { history.term(other) })
@@ -71,7 +72,7 @@ pub spec fn with_trail(history: History, id: ReplicaId, trail: Trail) -> History
 
   require id < history.trails.size
   claim result.current == history.current and result.trails.size == history.trails.size
-  claim identical(result.terms, history.terms)
+  claim result.minimum == history.minimum, identical(result.terms, history.terms)
   claim every epoch: Epoch { identical(result.term(epoch), history.term(epoch)) }
   claim every other: ReplicaId {
     identical(result.trail(other), if other == id { trail } else { history.trail(other) })
@@ -80,17 +81,18 @@ pub spec fn with_trail(history: History, id: ReplicaId, trail: Trail) -> History
   History { ..history, trails: history.trails.with_item_at(id, trail) }
 }
 
-pub spec fn beginning(replica_count: Int, in_sync: Set<ReplicaId>) -> History {
+pub spec fn beginning(replica_count: Int, minimum: Int, in_sync: Set<ReplicaId>) -> History {
   History {
+    minimum,
     current: 0,
     terms: [Term { leader: 0, in_sync }],
     trails: range_list(0, replica_count).map(_ => Trail {}),
   }
 }
 
-pub proof fn beginning_is_safe(replica_count: Int, in_sync: Set<ReplicaId>) {
+pub proof fn beginning_is_safe(replica_count: Int, minimum: Int, in_sync: Set<ReplicaId>) {
   require in_sync.has(0), every id in in_sync { id < replica_count }
-  claim beginning(replica_count, in_sync).is_safe()
+  claim beginning(replica_count, minimum, in_sync).is_safe()
 }
 
 // The controller elects a member for the next epoch.
@@ -201,21 +203,33 @@ pub proof fn following_is_safe(history: History, id: ReplicaId, log: [Record]) {
 }
 
 // A leader moves its watermark.
-pub spec fn committed(history: History, epoch: Epoch, size: Int) -> History {
+pub spec fn committed(
+  history: History,
+  epoch: Epoch,
+  size: Int,
+  witnesses: Set<ReplicaId>,
+) -> History {
   require epoch < history.terms.size
 
-  with_term(history, epoch, Term { ..history.term(epoch), committed: size })
+  with_term(history, epoch, Term { ..history.term(epoch), committed: size, witnesses })
 }
 
-pub proof fn committing_is_safe(history: History, epoch: Epoch, size: Int) {
+pub proof fn committing_is_safe(
+  history: History,
+  epoch: Epoch,
+  size: Int,
+  witnesses: Set<ReplicaId>,
+) {
   spec term = history.term(epoch)
 
   require history.is_safe(), term.is_started, term.committed <= size <= term.log.size
+  require size == 0 or witnesses.size >= history.minimum
   require every id: ReplicaId {
-    if term.may_have(id) { history.has_copied(id, epoch, size) }
+    if term.may_have(id) or (size > 0 and witnesses.has(id)) { history.has_copied(id, epoch, size) }
   }
 
-  claim grows(history, committed(history, epoch, size)), committed(history, epoch, size).is_safe()
+  spec after = committed(history, epoch, size, witnesses)
+  claim grows(history, after), after.is_safe()
 }
 
 // A leader proposes a set.

@@ -97,6 +97,7 @@ pub spec fn is_true_leader(history: History, replica: Replica, leader: Leader) -
     and term.committed <= replica.watermark
     and knows_the_set(leader, term)
     and leader.progress.size == history.trails.size
+    and (every id in leader.assignment.in_sync { id < history.trails.size })
     and every id: ReplicaId {
       if id < leader.progress.size {
         history.has_copied(id, replica.epoch, leader.progress[id].held)
@@ -108,6 +109,7 @@ pub spec fn is_true_replica(history: History, replica: Replica) -> Bool {
   trail = history.trail(replica.id)
   replica.id < history.trails.size
     and replica.config.replica_count == history.trails.size
+    and replica.config.minimum == history.minimum
     and trail.epoch == replica.epoch
     and trail.log == replica.log
     and is_settled(history, replica.epoch, replica.log, replica.watermark)

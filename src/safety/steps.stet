@@ -41,6 +41,7 @@ pub spec fn keeps_writes(before: History, after: History) -> Bool {
 pub spec fn carries_on(before: History, after: History) -> Bool {
   after.is_safe()
     and after.trails.size == before.trails.size
+    and after.minimum == before.minimum
     and keeps_commits(before, after)
     and keeps_writes(before, after)
     and every message: Message {
@@ -219,14 +220,16 @@ pub spec fn after_ping(
   next
 }
 
-// The watermark only passes what every possible member holds.
+// The watermark only passes what every possible member holds, and only if there are enough.
 spec fn may_commit(leader: Leader, before: Replica, watermark: Offset) -> Bool {
   watermark == before.watermark
-    or (before.watermark < watermark <= before.log.size and every id: ReplicaId {
-      if id < leader.progress.size and id != before.id and leader.may_be_member(id) {
-        watermark <= leader.progress[id].held
-      }
-    })
+    or (before.watermark < watermark <= before.log.size
+      and leader.assignment.in_sync.size >= before.config.minimum
+      and every id: ReplicaId {
+        if id < leader.progress.size and id != before.id and leader.may_be_member(id) {
+          watermark <= leader.progress[id].held
+        }
+      })
 }
 
 spec fn may_propose(before: Leader, replica: Replica, after: Leader) -> Bool {
@@ -261,14 +264,14 @@ pub spec fn after_tick(history: History, before: Replica, after: Replica) -> His
   claim is_replica_step(history, result, after.id), is_true_replica(result, after)
 
   (:leader(earlier), :leader(leader)) = (before.role, after.role) else return history
-  size = if after.watermark > before.watermark {
-    after.watermark
+  (size, witnesses) = if after.watermark > before.watermark {
+    (after.watermark, earlier.assignment.in_sync)
   } else {
-    history.term(after.epoch).committed
+    (history.term(after.epoch).committed, history.term(after.epoch).witnesses)
   }
 
-  moved = committed(history, after.epoch, size)
-  committing_is_safe(history, after.epoch, size)
+  moved = committed(history, after.epoch, size, witnesses)
+  committing_is_safe(history, after.epoch, size, witnesses)
   move_is_step(history, moved, after.id)
   stays_committed(history, moved)
   stays_copied(history, moved)
