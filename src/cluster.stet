@@ -16,7 +16,7 @@ import ./safety/nodes {
 }
 import ./safety/steps {
   after_election, after_ping, after_proposal, after_reply, after_tick, after_write,
-  fetch_is_understood, is_recorded, keeps_commits, keeps_writes,
+  fetch_is_understood, is_answer_to, is_recorded, keeps_commits, keeps_writes,
 }
 
 // Packets are numbered from 0, in the order that they were sent.
@@ -44,6 +44,17 @@ pub type Cluster {
   claim every method { (old @ever_read).is_prefix_of(@ever_read) }
   claim every method { @continues(old self) }
 
+  // Nothing takes a record out of a log, unless that record has diverged.
+  claim every method {
+    @replicas.size == (old @replicas).size and every id, before in old @replicas {
+      every placed: Placed {
+        if holds(before.log, placed) and not holds(@replicas[id].log, placed) {
+          @has_diverged(@replicas[id], placed)
+        }
+      }
+    }
+  }
+
 pub spec fn Cluster.has_committed(self, placed: Placed) -> Bool {
   @history.is_committed(@history.current, placed)
 }
@@ -51,6 +62,22 @@ pub spec fn Cluster.has_committed(self, placed: Placed) -> Bool {
 // Whether that epoch's leader had the record in its log while it led.
 pub spec fn Cluster.has_logged(self, epoch: Epoch, placed: Placed) -> Bool {
   holds(@history.term(epoch).log, placed)
+}
+
+// Whether the replica follows a leader that doesn't have this record there. As the record is from
+// an earlier epoch, that leader never will.
+pub spec fn Cluster.has_diverged(self, replica: Replica, placed: Placed) -> Bool {
+  replica.role is :follower(_, _)
+    and @history.term(replica.epoch).is_started
+    and not @has_logged(replica.epoch, placed)
+    and placed.record.epoch < replica.epoch
+}
+
+// Whether all of the replica's log is in the log of its epoch's leader.
+pub spec fn Cluster.matches_leader(self, replica: Replica) -> Bool {
+  every placed: Placed {
+    if holds(replica.log, placed) { @has_logged(replica.epoch, placed) }
+  }
 }
 
 // What was committed or logged by the earlier state still is.
@@ -177,6 +204,9 @@ pub fn Cluster.read(edit self, id: ReplicaId, from: Offset) -> List<Record>? {
 
 // The node comes back from a crash with only what it had on disk.
 pub fn Cluster.restart(edit self, node: Node, now: Time) {
+  claim identical(@controller.assignment, old @controller.assignment)
+  claim every id, before in old @replicas { @replicas[id].log == before.log }
+
   match node {
     :controller => @controller.restart(now)
     :replica(id) => @replicas[id].restart()
@@ -192,6 +222,16 @@ pub fn Cluster.tick(edit self, node: Node, now: Time, edit events: List<Event>) 
 
 // The packet stays in flight, and can be delivered again, until it's discarded.
 pub fn Cluster.deliver(edit self, packet_id: PacketId, now: Time, edit events: List<Event>) {
+  // A follower that hears its leader's answer about the log that it has now either matches that
+  // leader or trims something. So it can't be left with a record that diverged.
+  claim if (old @in_flight).get(packet_id) is some(packet)
+      and (packet.to, packet.message) is (:replica(id), :fetch_reply(reply)) {
+    before = (old @replicas)[id]
+    if is_answer_to(reply, before) {
+      @matches_leader(@replicas[id]) or @replicas[id].log.size < before.log.size
+    }
+  }
+
   Packet { from, to, message } = @in_flight[packet_id]
   match (to, message) {
     (:controller, :heartbeat(heartbeat)) => @controller.on_heartbeat(heartbeat)
@@ -273,6 +313,9 @@ fn Cluster.on_fetch(edit self, id: ReplicaId, fetch: Fetch, now: Time) -> FetchR
 fn Cluster.on_fetch_reply(edit self, id: ReplicaId, reply: FetchReply, edit events: List<Event>) {
   require id < @replicas.size
   proved require is_true_reply(@history, reply)
+  claim if is_answer_to(reply, (old @replicas)[id]) {
+    @matches_leader(@replicas[id]) or @replicas[id].log.size < (old @replicas)[id].log.size
+  }
 
   spec before = @replicas[id]
   @replicas[id].on_fetch_reply(reply, edit events)

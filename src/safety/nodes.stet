@@ -54,11 +54,14 @@ pub spec fn is_true_reply(history: History, reply: FetchReply) -> Bool {
       and reply.tip.size + records.size <= log.size
       and (every i in 0..records.size { records[i] == log[reply.tip.size + i] })
       and is_settled(history, reply.epoch, log, watermark)
-    :diverged(leader_tip) => reply.tip.epoch < reply.epoch and every i in 0..log.size {
-      if log[i].epoch <= reply.tip.epoch {
-        i < leader_tip.size and log[i].epoch <= leader_tip.epoch
+    :diverged(leader_tip) => reply.tip.epoch < reply.epoch
+      and (leader_tip.size < reply.tip.size or leader_tip.epoch < reply.tip.epoch)
+      and reply.tip.size > 0
+      and every i in 0..log.size {
+        if log[i].epoch <= reply.tip.epoch {
+          i < leader_tip.size and log[i].epoch <= leader_tip.epoch
+        }
       }
-    }
   }
 }
 

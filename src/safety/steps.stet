@@ -296,6 +296,13 @@ spec fn is_tip_of(log: [Record], tip: Tip) -> Bool {
   tip.size == log.size and tip.epoch == if log.size == 0 { 0 } else { log[log.size - 1].epoch }
 }
 
+// Whether this is the answer that a follower is waiting for.
+pub spec fn is_answer_to(reply: FetchReply, replica: Replica) -> Bool {
+  replica.role is :follower(_, _)
+    and reply.epoch == replica.epoch
+    and is_tip_of(replica.log, reply.tip)
+}
+
 // What a fetch tells the leader: either how much the follower holds, or that it has diverged.
 pub proof fn fetch_is_understood(history: History, fetch: Fetch) {
   spec log = history.term(fetch.epoch).log
@@ -305,7 +312,9 @@ pub proof fn fetch_is_understood(history: History, fetch: Fetch) {
   claim if reaches(log, fetch.tip) {
     history.has_copied(fetch.follower, fetch.epoch, fetch.tip.size)
   } else {
-    fetch.tip.epoch < fetch.epoch
+    fetch.tip.epoch < fetch.epoch and every i in 0..log.size {
+      if log[i].epoch == fetch.tip.epoch { i + 1 < fetch.tip.size }
+    }
   }
 }
 
@@ -338,6 +347,12 @@ pub spec fn after_reply(
   require identical(after, before) or after.role is :follower(_, _)
   require keeps_its_records(before, after) or has_applied(before, reply, after)
   claim is_replica_step(history, result, after.id), is_true_replica(result, after)
+  claim identical(result.terms, history.terms)
+  claim every placed: Placed {
+    if holds(before.log, placed) and not holds(after.log, placed) {
+      not holds(history.term(after.epoch).log, placed) and placed.record.epoch < after.epoch
+    }
+  }
 
   if keeps_its_records(before, after) { return history }
   leader_log = history.term(after.epoch).log
