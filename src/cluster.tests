@@ -101,8 +101,9 @@ fn Audit.take_random_step(edit self, edit rng: random.Rng) {
   node: Node = if rng.below(@cluster.replicas.size + 1) == 0 { :controller } else { :replica(id) }
   match rng.below(200) {
     0 => @cluster.restart(node, @now)
-    1 => @now += 400ms
-    2..=11 => @now += 20ms
+    1..=2 => @now += 400ms
+    3 => @now -= 400ms  // No rule about records depends on the clock.
+    4..=11 => @now += 20ms
     12..=17 => @write(id, Size(rng.between(1, 2)))
     18..=21 => @read(id)
     22..=69 => @tick(node)

@@ -17,21 +17,15 @@ pub data Progress {
 
 pub type Leader {
   pub readonly assignment: Assignment,  // The latest that it has heard from the controller.
-  pub readonly start: Offset,  // The size of its log when it began to lead.
+  pub readonly start: Offset,           // The size of its log when it began to lead.
+  started_at: Time,
   pub readonly proposed: Set<ReplicaId>? = none,  // A set that may or may not be recorded yet.
-  pub readonly progress: List<Progress>,  // By replica. Its own entry isn't used.
+  pub readonly progress: List<Progress>,          // By replica. Its own entry isn't used.
 }
 
-// Members begin as if they had just caught up. Other replicas have to show it.
 pub fn Leader.new(assignment: Assignment, replica_count: Size, start: Offset, now: Time) -> Leader {
-  progress = List.filled_by(replica_count, id => Progress {
-    held: 0,
-    caught_up_at: if assignment.in_sync.has(id) { now } else { none },
-    target: start,
-    target_set_at: now,
-  })
-
-  Leader { assignment, start, progress }
+  unheard = Progress { held: 0, caught_up_at: none, target: start, target_set_at: now }
+  Leader { assignment, start, started_at: now, progress: List.filled(replica_count, unheard) }
 }
 
 // Takes the controller's record for this epoch. A newer version settles the open proposal.
@@ -109,11 +103,20 @@ pub fn Leader.review(
 
 // A replica that joins must hold all that consumers may have read. That's everything below the
 // watermark, and whatever earlier leaders showed them, which is below `start`.
+//
+// Members all get the same time to show that they're keeping up. So a set that loses anyone also
+// loses a replaced leader that hasn't heard the news, and may still be taking writes.
 fn Leader.wanted_set(self, watermark: Offset, now: Time) -> Set<ReplicaId> {
+  is_early = now - @started_at <= max_lag
   var wanted = Set<ReplicaId>()
   for id, progress in @progress {
-    is_eligible = @assignment.in_sync.has(id) or progress.held >= max(watermark, @start)
-    if id == @assignment.leader or (is_eligible and is_keeping_up(progress, now)) { wanted.add(id) }
+    is_wanted = if @assignment.in_sync.has(id) {
+      is_early or is_keeping_up(progress, now)
+    } else {
+      progress.held >= max(watermark, @start) and is_keeping_up(progress, now)
+    }
+
+    if id == @assignment.leader or is_wanted { wanted.add(id) }
   }
 
   wanted

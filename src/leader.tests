@@ -90,3 +90,12 @@ test "writes stop when too small a set is proposed, and resume when a larger one
   leader.learn(version(2, [0, 1]))
   expect leader.takes_writes(2) and leader.committable(5, 2, 2s) == 5
 }
+
+test "a member that has never fetched isn't kept while another is dropped, whatever the clock does" {
+  var leader = Leader(version(0, [0, 1, 2]), 3, 0, 5s)
+  leader.note_fetch(1, 0, 0, 3s)
+  expect leader.asks_for(0, 5s) is none
+  expect leader.asks_for(0, 7s) == [0]
+  leader.learn(version(1, [0]))
+  expect leader.asks_for(0, 5s) is none
+}
