@@ -9,6 +9,7 @@ import ./protocol {
   Event, Fetch, FetchReply, Heartbeat, Node, Packet, Ping, Proposal, ReplicaId, Time,
 }
 import ./replica { Config, Replica }
+import ./safety/fence { is_stray, strays_are_uncommitted }
 import ./safety/history { History, Placed, enough_hold_committed, holds, members_hold_committed }
 import ./safety/moves { beginning, beginning_is_safe }
 import ./safety/nodes {
@@ -16,7 +17,7 @@ import ./safety/nodes {
 }
 import ./safety/steps {
   after_election, after_ping, after_proposal, after_reply, after_tick, after_write,
-  fetch_is_understood, is_answer_to, is_recorded, keeps_commits, keeps_writes,
+  fetch_is_understood, is_answer_to, is_recorded, keeps_commits, keeps_strays, keeps_writes,
 }
 
 // Packets are numbered from 0, in the order that they were sent.
@@ -64,6 +65,9 @@ pub spec fn Cluster.has_logged(self, epoch: Epoch, placed: Placed) -> Bool {
   holds(@history.term(epoch).log, placed)
 }
 
+// Whether the record is one that can never be committed.
+pub spec fn Cluster.has_ruled_out(self, placed: Placed) -> Bool { is_stray(@history, placed) }
+
 // Whether the replica follows a leader that doesn't have this record there. As the record is from
 // an earlier epoch, that leader never will.
 pub spec fn Cluster.has_diverged(self, replica: Replica, placed: Placed) -> Bool {
@@ -80,11 +84,12 @@ pub spec fn Cluster.matches_leader(self, replica: Replica) -> Bool {
   }
 }
 
-// What was committed or logged by the earlier state still is.
+// What was committed, logged or ruled out by the earlier state still is.
 pub spec fn Cluster.continues(self, earlier: Cluster) -> Bool {
   @config == earlier.config
     and keeps_commits(earlier.history, @history)
     and keeps_writes(earlier.history, @history)
+    and keeps_strays(earlier.history, @history)
 }
 
 // Every member of the recorded set, and so every future leader, holds each record that any consumer
@@ -135,6 +140,14 @@ pub proof fn enough_hold_what_was_committed(cluster: Cluster, placed: Placed) {
   }
 }
 
+// A record that has been ruled out isn't committed, so it's never read or acknowledged.
+pub proof fn nothing_ruled_out_is_committed(cluster: Cluster, placed: Placed) {
+  require cluster.has_ruled_out(placed)
+  claim not cluster.has_committed(placed), not cluster.ever_read.has(placed)
+
+  strays_are_uncommitted(cluster.history, placed)
+}
+
 // No two reads, by any consumers at any times, find different records at one position.
 pub proof fn reads_agree(cluster: Cluster, a: Placed, b: Placed) {
   require cluster.ever_read.has(a), cluster.ever_read.has(b), a.offset == b.offset
@@ -169,9 +182,13 @@ pub fn Cluster.write(edit self, id: ReplicaId, value: Str) -> Offset {
   require id < @replicas.size
 
   // While the recorded set is below the minimum, the recorded leader refuses. So does every other
-  // replica, unless it still leads in an epoch that has been replaced.
+  // replica, unless it still leads in an epoch that has been replaced. What that one appends
+  // is ruled out.
   claim if succeeds and @controller.assignment.in_sync.size < @config.minimum {
-    @replicas[id].epoch < @controller.assignment.epoch
+    @replicas[id].epoch < @controller.assignment.epoch and @has_ruled_out(Placed {
+      offset: result,
+      record: Record { epoch: @replicas[id].epoch, value },
+    })
   }
 
   claim if fails { identical(self, old self) }

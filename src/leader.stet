@@ -101,15 +101,45 @@ pub fn Leader.review(
   Proposal { epoch: @assignment.epoch, version: @assignment.version, in_sync: try @proposed }
 }
 
+// Whether it has ever caught up with this leader, which takes a fetch from a log that matches.
+pub spec fn Leader.has_caught_up(self, id: ReplicaId) -> Bool {
+  id < @progress.size and @progress[id].caught_up_at is not none
+}
+
 // A replica that joins must hold all that consumers may have read. That's everything below the
 // watermark, and whatever earlier leaders showed them, which is below `start`.
 //
-// Members all get the same time to show that they're keeping up. So a set that loses anyone also
-// loses a replaced leader that hasn't heard the news, and may still be taking writes.
+// A set that loses anyone also loses each member that has never caught up. One of those may be a
+// replaced leader that hasn't heard the news, and is still taking writes.
+pub spec fn Leader.may_ask_for(self, members: Set<ReplicaId>, watermark: Offset) -> Bool {
+  keeps_everyone = every id: ReplicaId {
+    if id < @progress.size and @assignment.in_sync.has(id) { members.has(id) }
+  }
+
+  every id: ReplicaId {
+    if members.has(id) and id != @assignment.leader {
+      if @assignment.in_sync.has(id) {
+        keeps_everyone or @has_caught_up(id)
+      } else {
+        @has_caught_up(id) and @progress[id].held >= max(watermark, @start)
+      }
+    }
+  }
+}
+
+// Members all get the same time to show that they're keeping up.
 fn Leader.wanted_set(self, watermark: Offset, now: Time) -> Set<ReplicaId> {
+  claim @may_ask_for(result, watermark)
+
   is_early = now - @started_at <= max_lag
   var wanted = Set<ReplicaId>()
   for id, progress in @progress {
+    invariant if is_early {
+      every other in 0..id { not @assignment.in_sync.has(other) or wanted.has(other) }
+    } else {
+      every other in wanted { other == @assignment.leader or @has_caught_up(other) }
+    }
+
     is_wanted = if @assignment.in_sync.has(id) {
       is_early or is_keeping_up(progress, now)
     } else {

@@ -2,6 +2,7 @@
 // which waits for its writes to be acknowledged, and a consumer, which reads on from where it was.
 import ./cluster {
   Cluster, PacketId, enough_hold_what_was_committed, members_hold_what_was_committed,
+  nothing_ruled_out_is_committed,
 }
 import ./log { Offset }
 import ./network { Arrival, Network, Transit }
@@ -67,6 +68,21 @@ pub proof fn nothing_reported_is_lost(
 
   members_hold_what_was_committed(later.cluster, placed, id)
   enough_hold_what_was_committed(later.cluster, placed)
+}
+
+// What a replaced leader appends while the recorded set is below the minimum is ruled out, as
+// `Cluster.write` claims. At no later time does any leader acknowledge it or show it.
+pub proof fn nothing_ruled_out_is_reported(
+  earlier: Cluster,
+  later: Simulation,
+  batch: Batch,
+  placed: Placed,
+) {
+  require earlier.has_ruled_out(placed), later.cluster.continues(earlier)
+  require later.stands_by(:acknowledged(batch)) or later.stands_by(:read(batch))
+  claim not batch.has(placed)
+
+  nothing_ruled_out_is_committed(later.cluster, placed)
 }
 
 // Runs the first election, so that a script can begin with a write.

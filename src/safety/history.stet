@@ -5,6 +5,7 @@
 // that each thing a node can do keeps that so.
 import /src/log { Epoch, Record, is_in_epoch_order }
 import /src/protocol { ReplicaId }
+import ./fence { is_fenced }
 
 // A record at its position.
 pub spec data Placed { offset: Int, record: Record }
@@ -25,7 +26,13 @@ pub spec data Term {
 // One replica. `past[e]` is the log that it had as it moved on beyond epoch e.
 pub spec data Trail { epoch: Epoch = 0, log: List<Record> = [], past: List<List<Record>> = [] }
 
-pub spec data History { minimum: Int, current: Epoch, terms: List<Term>, trails: List<Trail> }
+pub spec data History {
+  minimum: Int,
+  current: Epoch,
+  fence: Epoch = 0,  // The latest epoch in which the set lost a member.
+  terms: List<Term>,
+  trails: List<Trail>,
+}
 
 pub spec fn History.term(self, epoch: Epoch) -> Term {
   @terms.get(epoch) else Term { leader: 0, in_sync: Set() }
@@ -176,6 +183,7 @@ pub spec fn History.is_safe(self) -> Bool {
     and @members_inherit()
     and @commits_have_witnesses()
     and @copies_last()
+    and is_fenced(self)
 }
 
 pub spec fn History.is_committed_in(self, epoch: Epoch, placed: Placed) -> Bool {

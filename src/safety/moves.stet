@@ -1,6 +1,7 @@
 // Each way in which a History can change, with a proof that it stays safe.
 import /src/log { Epoch, Record }
 import /src/protocol { ReplicaId }
+import ./fence { is_fenced, is_stray, keeps_strays_out }
 import ./history { History, Placed, Term, Trail, holds }
 
 // What no move undoes. It's why a packet that was true when it was sent is still true when it
@@ -8,6 +9,10 @@ import ./history { History, Placed, Term, Trail, holds }
 pub spec fn grows(before: History, after: History) -> Bool {
   before.current <= after.current
     and before.minimum == after.minimum
+    and (after.fence == before.fence
+      or (after.fence == before.current
+        and after.term(after.fence).log == before.term(after.fence).log))
+    and only_copies(before, after)
     and before.trails.size == after.trails.size
     and (every epoch: Epoch { term_grows(before.term(epoch), after.term(epoch), epoch) })
     and (every epoch: Epoch {
@@ -23,6 +28,18 @@ pub spec fn grows(before: History, after: History) -> Bool {
         }
       }
     }
+}
+
+// Within an epoch, a replica only gains records that its leader has.
+spec fn only_copies(before: History, after: History) -> Bool {
+  every id: ReplicaId {
+    every placed: Placed {
+      trail = after.trail(id)
+      if trail.epoch == before.trail(id).epoch and holds(trail.log, placed) {
+        holds(before.trail(id).log, placed) or holds(after.term(trail.epoch).log, placed)
+      }
+    }
+  }
 }
 
 // A follower only gives up a record that its leader is known not to have.
@@ -58,7 +75,9 @@ pub spec fn with_term(history: History, epoch: Epoch, term: Term) -> History {
 
   require epoch < history.terms.size
   claim result.current == history.current and result.terms.size == history.terms.size
-  claim result.minimum == history.minimum, identical(result.trails, history.trails)
+  claim result.minimum == history.minimum,
+    result.fence == history.fence,
+    identical(result.trails, history.trails)
   claim every id: ReplicaId { identical(result.trail(id), history.trail(id)) }
   claim every other: Epoch {
     identical(result.term(other), if other == epoch { term } else { history.term(other) })
@@ -72,7 +91,9 @@ pub spec fn with_trail(history: History, id: ReplicaId, trail: Trail) -> History
 
   require id < history.trails.size
   claim result.current == history.current and result.trails.size == history.trails.size
-  claim result.minimum == history.minimum, identical(result.terms, history.terms)
+  claim result.minimum == history.minimum,
+    result.fence == history.fence,
+    identical(result.terms, history.terms)
   claim every epoch: Epoch { identical(result.term(epoch), history.term(epoch)) }
   claim every other: ReplicaId {
     identical(result.trail(other), if other == id { trail } else { history.trail(other) })
@@ -114,7 +135,8 @@ pub spec fn recorded(history: History, in_sync: Set<ReplicaId>) -> History {
   require history.current < history.terms.size
 
   term = history.term(history.current)
-  with_term(history, history.current, Term {
+  fence = if in_sync.has_all(term.in_sync) { history.fence } else { history.current }
+  with_term(History { ..history, fence }, history.current, Term {
     ..term,
     in_sync,
     version: term.version + 1,
@@ -161,6 +183,11 @@ pub proof fn starting_is_safe(history: History, epoch: Epoch) {
   require history.is_safe(), not term.is_started, history.trail(term.leader).epoch == epoch
 
   claim grows(history, started(history, epoch)), started(history, epoch).is_safe()
+
+  after = started(history, epoch)
+  prove every placed: Placed { is_stray(after, placed) == is_stray(history, placed) }
+  prove is_fenced(after)
+  prove after.copies_last()
 }
 
 // A leader appends a record.
@@ -196,6 +223,12 @@ pub proof fn following_is_safe(history: History, id: ReplicaId, log: [Record]) {
   require every placed: Placed {
     if holds(trail.log, placed) and holds(history.term(trail.epoch).log, placed) {
       holds(log, placed)
+    }
+  }
+
+  require every placed: Placed {
+    if holds(log, placed) {
+      holds(trail.log, placed) or holds(history.term(trail.epoch).log, placed)
     }
   }
 
@@ -243,6 +276,7 @@ pub proof fn proposing_is_safe(history: History, epoch: Epoch, members: Set<Repl
   spec term = history.term(epoch)
 
   require history.is_safe(), term.is_started, term.proposed is none
+  require keeps_strays_out(history, epoch, members)
   require every id: ReplicaId {
     if members.has(id) and not term.in_sync.has(id) {
       id < history.trails.size and history.has_copied(id, epoch, max(term.committed, term.start))

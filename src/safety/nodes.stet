@@ -3,6 +3,7 @@ import /src/leader { Leader }
 import /src/log { Epoch, Offset, Record, Tip }
 import /src/protocol { Assignment, Fetch, FetchReply, Message, Proposal, ReplicaId }
 import /src/replica { Replica }
+import ./fence { has_matched }
 import ./history { History, Placed, Term, holds }
 import ./moves { grows, is_wanted }
 
@@ -35,16 +36,25 @@ pub spec fn is_true_proposal(history: History, proposal: Proposal) -> Bool {
 }
 
 // A tip stands for a prefix of the log of the leader who wrote its last record. The follower keeps
-// what it can of that prefix for the rest of the epoch.
+// what it can of that prefix for the rest of the epoch, and has nothing else but its leader's.
 pub spec fn is_true_fetch(history: History, fetch: Fetch) -> Bool {
   source = history.term(fetch.tip.epoch).log
-  fetch.tip.epoch <= fetch.epoch and reaches(source, fetch.tip) and every placed: Placed {
-    if placed.offset < fetch.tip.size
-        and holds(source, placed)
-        and is_wanted(history.term(fetch.epoch), placed) {
-      history.held(fetch.follower, fetch.epoch, placed)
+  trail = history.trail(fetch.follower)
+  fetch.tip.epoch <= fetch.epoch <= trail.epoch
+    and reaches(source, fetch.tip)
+    and (every placed: Placed {
+      if trail.epoch == fetch.epoch and holds(trail.log, placed) {
+        (placed.offset < fetch.tip.size and holds(source, placed))
+          or holds(history.term(fetch.epoch).log, placed)
+      }
+    })
+    and every placed: Placed {
+      if placed.offset < fetch.tip.size
+          and holds(source, placed)
+          and is_wanted(history.term(fetch.epoch), placed) {
+        history.held(fetch.follower, fetch.epoch, placed)
+      }
     }
-  }
 }
 
 pub spec fn is_true_reply(history: History, reply: FetchReply) -> Bool {
@@ -104,6 +114,7 @@ pub spec fn is_true_leader(history: History, replica: Replica, leader: Leader) -
     and every id: ReplicaId {
       if id < leader.progress.size {
         history.has_copied(id, replica.epoch, leader.progress[id].held)
+          and (leader.progress[id].caught_up_at is none or has_matched(history, id, replica.epoch))
       }
     }
 }
@@ -143,6 +154,15 @@ pub proof fn stays_copied(before: History, after: History) {
   }
 }
 
+pub proof fn stays_matched(before: History, after: History) {
+  require grows(before, after)
+  claim every id: ReplicaId {
+    every epoch: Epoch {
+      if has_matched(before, id, epoch) { has_matched(after, id, epoch) }
+    }
+  }
+}
+
 proof fn reply_stays_true(before: History, after: History, reply: FetchReply) {
   require grows(before, after), is_true_reply(before, reply)
   claim is_true_reply(after, reply)
@@ -175,4 +195,6 @@ pub proof fn bystander_stays_true(
   require grows(before, after), is_move_by(before, after, mover)
   require replica.id != mover, is_true_replica(before, replica)
   claim is_true_replica(after, replica)
+
+  stays_matched(before, after)
 }

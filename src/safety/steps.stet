@@ -4,6 +4,7 @@ import /src/leader { Leader }
 import /src/log { Epoch, Offset, Record, Tip }
 import /src/protocol { Assignment, Fetch, FetchReply, Message, Proposal, ReplicaId }
 import /src/replica { Replica }
+import ./fence { has_matched, is_stray, larger_sets_are_fenced_off }
 import ./history { History, Placed, holds, leaders_hold_committed }
 import ./moves {
   appended, appending_is_safe, committed, committing_is_safe, elected, electing_is_safe, entered,
@@ -13,7 +14,7 @@ import ./moves {
 import ./nodes {
   bystander_stays_true, is_move_by, is_settled, is_true, is_true_assignment, is_true_fetch,
   is_true_proposal, is_true_replica, is_true_reply, message_stays_true, reaches, stays_committed,
-  stays_copied,
+  stays_copied, stays_matched,
 }
 
 pub spec fn is_recorded(history: History, assignment: Assignment) -> Bool {
@@ -37,6 +38,12 @@ pub spec fn keeps_writes(before: History, after: History) -> Bool {
   }
 }
 
+pub spec fn keeps_strays(before: History, after: History) -> Bool {
+  every placed: Placed {
+    if is_stray(before, placed) { is_stray(after, placed) }
+  }
+}
+
 // The history is still safe, and every packet is still true.
 pub spec fn carries_on(before: History, after: History) -> Bool {
   after.is_safe()
@@ -44,6 +51,7 @@ pub spec fn carries_on(before: History, after: History) -> Bool {
     and after.minimum == before.minimum
     and keeps_commits(before, after)
     and keeps_writes(before, after)
+    and keeps_strays(before, after)
     and every message: Message {
       if is_true(before, message) { is_true(after, message) }
     }
@@ -105,6 +113,7 @@ pub spec fn after_election(history: History, before: Assignment, after: Assignme
   growth_carries_on(history, next)
   stays_committed(history, next)
   stays_copied(history, next)
+  stays_matched(history, next)
   next
 }
 
@@ -133,6 +142,7 @@ pub spec fn after_proposal(
   growth_carries_on(history, next)
   stays_committed(history, next)
   stays_copied(history, next)
+  stays_matched(history, next)
   next
 }
 
@@ -153,12 +163,17 @@ pub spec fn after_write(
   require after.epoch == before.epoch, after.watermark == before.watermark
   require after.log == before.log + [record], record.epoch == before.epoch
   claim is_replica_step(history, result, after.id), is_true_replica(result, after)
+  claim if history.term(history.current).in_sync.size < history.term(after.epoch).in_sync.size {
+    is_stray(result, Placed { offset: before.log.size, record })
+  }
 
+  larger_sets_are_fenced_off(history, after.epoch)
   next = appended(history, after.epoch, record)
   appending_is_safe(history, after.epoch, record)
   move_is_step(history, next, after.id)
   stays_committed(history, next)
   stays_copied(history, next)
+  stays_matched(history, next)
   next
 }
 
@@ -169,7 +184,7 @@ spec fn is_new_leader(leader: Leader, assignment: Assignment, replica: Replica) 
     and leader.start == replica.log.size
     and leader.proposed is none
     and leader.progress.size == replica.config.replica_count
-    and every progress in leader.progress { progress.held == 0 }
+    and every progress in leader.progress { progress.held == 0 and progress.caught_up_at is none }
 }
 
 spec fn has_learned(before: Leader, assignment: Assignment, after: Leader) -> Bool {
@@ -237,12 +252,7 @@ spec fn may_propose(before: Leader, replica: Replica, after: Leader) -> Bool {
     and after.start == before.start
     and after.progress == before.progress
     and if before.proposed is none and after.proposed is some(members) {
-      every id: ReplicaId {
-        if members.has(id) and not before.assignment.in_sync.has(id) and id != replica.id {
-          id < before.progress.size
-            and before.progress[id].held >= max(replica.watermark, before.start)
-        }
-      }
+      before.may_ask_for(members, replica.watermark)
     } else {
       identical(after.proposed, before.proposed)
     }
@@ -275,6 +285,7 @@ pub spec fn after_tick(history: History, before: Replica, after: Replica) -> His
   move_is_step(history, moved, after.id)
   stays_committed(history, moved)
   stays_copied(history, moved)
+  stays_matched(history, moved)
   prove every placed: Placed {
     if placed.offset < size and holds(after.log, placed) {
       moved.is_committed_in(after.epoch, placed)
@@ -289,6 +300,7 @@ pub spec fn after_tick(history: History, before: Replica, after: Replica) -> His
   move_is_step(moved, next, after.id)
   stays_committed(moved, next)
   stays_copied(moved, next)
+  stays_matched(moved, next)
   next
 }
 
@@ -311,6 +323,7 @@ pub proof fn fetch_is_understood(history: History, fetch: Fetch) {
 
   claim if reaches(log, fetch.tip) {
     history.has_copied(fetch.follower, fetch.epoch, fetch.tip.size)
+      and has_matched(history, fetch.follower, fetch.epoch)
   } else {
     fetch.tip.epoch < fetch.epoch and every i in 0..log.size {
       if log[i].epoch == fetch.tip.epoch { i + 1 < fetch.tip.size }
