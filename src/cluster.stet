@@ -33,7 +33,7 @@ pub type Cluster {
   ever_read: ProofOnly<List<Placed>> = proof_only([]),
 }
   claim @history.is_safe() and @history.trails.size == @replicas.size
-  claim @history.minimum == @config.minimum
+  claim @history.minimum == @config.minimum and @controller.minimum == @config.minimum
   claim is_recorded(@history, @controller.assignment)
   claim every id, replica in @replicas {
     replica.id == id and replica.config == @config and is_true_replica(@history, replica)

@@ -15,7 +15,7 @@ const trial_period = max_lag * 2
 
 pub type Controller {
   pub readonly assignment: Assignment,  // The only field that survives a crash.
-  minimum: Size,
+  pub readonly minimum: Size,
   last_heard: List<Time>,
   last_served: List<Time>,        // The latest ping at which it had no complaint about the leader.
   watching_since: Time = 0s,      // The latest election or restart.
@@ -25,12 +25,58 @@ pub type Controller {
   has_reported_no_candidate: Bool = false,
 }
   claim @assignment.in_sync.has(@assignment.leader)
+  claim @last_served.size == @last_heard.size, @assignment.leader < @last_heard.size
 
   // Only a member of the recorded set becomes leader, and only in a new epoch.
   claim every method { (old @assignment).in_sync.has(@assignment.leader) }
   claim every method {
     @assignment.leader == (old @assignment).leader or @assignment.epoch > (old @assignment).epoch
   }
+
+  // Only a tick holds an election, and only a heartbeat can count against the leader.
+  claim every pub method except [tick] { not @has_elected_since(old self) }
+  claim every pub method except [tick, on_heartbeat] { @has_no_new_complaint(old self) }
+
+  // A leader is only taken to be short if its set is, or if it has asked for one that is.
+  claim every pub method except [on_proposal] {
+    if @is_leader_short { old @is_leader_short or @assignment.in_sync.size < @minimum }
+  }
+
+// The claims about a healthy leader use these terms. They give the limits as NOTES.md does, and
+// share nothing with the code that decides.
+pub spec fn Controller.has_elected_since(self, earlier: Controller) -> Bool {
+  @assignment.epoch != earlier.assignment.epoch
+}
+
+pub spec fn Controller.hears_from(self, id: ReplicaId, now: Time) -> Bool {
+  id < @last_heard.size and now - @last_heard[id] <= 200ms
+}
+
+pub spec fn Controller.is_leader_up(self, now: Time) -> Bool {
+  not @has_leader_resigned and @hears_from(@assignment.leader, now)
+}
+
+pub spec fn Controller.is_neglected(self, id: ReplicaId) -> Bool {
+  id != @assignment.leader and id < @last_heard.size and @last_heard[id] - @last_served[id] > 500ms
+}
+
+// Whether the heartbeat is from a leader that still leads, or from a follower that it has answered
+// and that's no quicker than it, or from a follower that has been away.
+pub spec fn Controller.is_good_news(self, heartbeat: Heartbeat) -> Bool {
+  (id, leader) = (heartbeat.replica, @assignment.leader)
+  if id == leader {
+    return heartbeat.is_leading or heartbeat.epoch != @assignment.epoch
+  }
+
+  not @hears_from(id, heartbeat.ping_sent_at)
+    or (heartbeat.has_reply and @last_heard[leader] >= @last_heard[id])
+}
+
+pub spec fn Controller.has_no_new_complaint(self, earlier: Controller) -> Bool {
+  (earlier.has_leader_resigned or not @has_leader_resigned) and every id: ReplicaId {
+    if @is_neglected(id) { earlier.is_neglected(id) }
+  }
+}
 
 // Every log starts empty, so every replica is in sync. Nobody leads until the first tick.
 pub fn Controller.new(replica_count: Size, minimum: Size) -> Controller {
@@ -57,6 +103,30 @@ pub fn Controller.restart(edit self, now: Time) {
 
 // Holds an election if one is needed, and returns the ping to send to every replica.
 pub fn Controller.tick(edit self, now: Time, edit events: List<Event>) -> Ping {
+  spec before = old self
+
+  // A leader that's up keeps its place, unless it's short of the minimum and neglects a follower
+  // that's up too. Followers that are dead, or that are answered but far behind, don't count.
+  claim if @has_elected_since(before) and before.is_leader_up(now) {
+    before.is_leader_short
+      and any id: ReplicaId { before.hears_from(id, now) and before.is_neglected(id) }
+  }
+
+  // One that isn't up is replaced if a member can take over. If none can, the stream waits.
+  claim if @has_elected_since(before) { before.hears_from(@assignment.leader, now) }
+  claim if not @has_elected_since(before) and not before.is_leader_up(now) {
+    every id in @assignment.in_sync { not before.hears_from(id, now) }
+  }
+
+  // A tick adds no complaint, and a new leader isn't blamed for the last one.
+  claim if @has_elected_since(before) {
+    @is_leader_up(now) and every id, heard in @last_heard { heard > now or not @is_neglected(id) }
+  } else {
+    @has_no_new_complaint(before)
+  }
+
+  claim identical(@assignment.in_sync, before.assignment.in_sync)
+
   if not @has_leader_resigned and @is_responsive(@assignment.leader, now) {
     @has_reported_no_candidate = false
     @review_leader(now, edit events)
@@ -71,6 +141,12 @@ pub fn Controller.tick(edit self, now: Time, edit events: List<Event>) -> Ping {
 }
 
 pub fn Controller.on_heartbeat(edit self, heartbeat: Heartbeat) {
+  claim if (old self).is_good_news(heartbeat) { @has_no_new_complaint(old self) }
+  claim every id, heard in old @last_heard {
+    @last_heard[id]
+      == if id == heartbeat.replica { max(heard, heartbeat.ping_sent_at) } else { heard }
+  }
+
   id = heartbeat.replica
   if @excuses_leader(heartbeat) {
     @last_served[id] = max(@last_served[id], heartbeat.ping_sent_at)
@@ -89,6 +165,8 @@ pub fn Controller.on_proposal(edit self, proposal: Proposal, now: Time, edit eve
   claim if accepts(old @assignment, proposal) and proposal.in_sync.size >= @minimum {
     @assignment.in_sync == proposal.in_sync
   }
+
+  claim if @is_leader_short { old @is_leader_short or proposal.in_sync.size < @minimum }
 
   if not accepts(@assignment, proposal) { return }
 
@@ -126,7 +204,7 @@ fn Controller.review_leader(edit self, now: Time, edit events: List<Event>) {
 
 // The old leader stays in the set until the new one finds it lagging.
 fn Controller.elect(edit self, leader: ReplicaId, now: Time, edit events: List<Event>) {
-  proved require @assignment.in_sync.has(leader)
+  proved require @assignment.in_sync.has(leader), leader < @last_heard.size
 
   @assignment = Assignment { ..@assignment, epoch: @assignment.epoch + 1, leader, version: 0 }
   @watch_afresh(now)
@@ -174,10 +252,18 @@ fn Controller.is_responsive(self, id: ReplicaId, now: Time) -> Bool {
 
 // The responsive member of the set that answered last. The lowest number wins a tie.
 fn Controller.candidate(self, now: Time, except: Set<ReplicaId>) -> ReplicaId? {
-  claim if result is some(id) { @assignment.in_sync.has(id) }
+  claim if result is some(id) {
+    @assignment.in_sync.has(id) and not except.has(id) and @hears_from(id, now)
+  } else {
+    every id in @assignment.in_sync { except.has(id) or not @hears_from(id, now) }
+  }
 
   var best: ReplicaId? = none
   for id, heard in @last_heard {
+    invariant best is not none or every other in @assignment.in_sync {
+      other >= id or except.has(other) or not @hears_from(other, now)
+    }
+
     if not @assignment.in_sync.has(id) or except.has(id) or not @is_responsive(id, now) { continue }
     if best is some(other) and @last_heard[other] >= heard { continue }
     best = id

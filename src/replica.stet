@@ -70,6 +70,14 @@ pub fn Replica.tick(edit self, now: Time, edit events: List<Event>) -> Packet? {
 
 // A replica only begins to lead as it enters an epoch, so it never resumes one after a crash.
 pub fn Replica.on_ping(edit self, ping: Ping, now: Time, edit events: List<Event>) -> Heartbeat {
+  // The controller judges the leader by what heartbeats say.
+  claim result.replica == @id and result.epoch == @epoch and result.ping_sent_at == ping.sent_at
+  claim result.is_leading == (@role is :leader(_))
+  claim if @epoch == old @epoch {
+    result.is_leading == (old @role is :leader(_))
+      and result.has_reply == (old @role is :follower(_, true))
+  }
+
   assignment = ping.assignment
   if assignment.epoch > @epoch and assignment.leader == @id {
     @epoch = assignment.epoch
@@ -105,6 +113,10 @@ fn Replica.follow(edit self, leader: ReplicaId, edit events: List<Event>) {
 // Only a leader answers, and only within its epoch. A fetch from a log that has diverged says
 // nothing about which of the leader's records the follower holds.
 pub fn Replica.on_fetch(edit self, fetch: Fetch, now: Time) -> FetchReply? {
+  // It answers however far behind the follower is, so that a burst never looks like neglect.
+  claim (result is not none) == (old @role is :leader(_) and fetch.epoch == @epoch)
+  claim result is none or result?.epoch == @epoch
+
   if fetch.epoch != @epoch { return none }
   :leader(leader) = edit @role else return none
   outcome: FetchOutcome = if passes_through(@log, fetch.tip) {
@@ -128,6 +140,9 @@ fn reply_limit(leader: Leader, fetch: Fetch) -> Size {
 
 // A reply only counts if it's from this epoch's leader, and is about the log as it is now.
 pub fn Replica.on_fetch_reply(edit self, reply: FetchReply, edit events: List<Event>) {
+  // Any reply shows that the leader is answering, even one that's of no use.
+  claim if old @role is :follower(_, _) and reply.epoch == @epoch { @role is :follower(_, true) }
+
   if reply.epoch != @epoch { return }
   :follower(_, has_reply) = edit @role else return
   has_reply = true

@@ -247,3 +247,13 @@ test "a follower that a bad leader dropped long ago is soon back in under the ne
   simulation.run([cut(r1, r3), :wait(3s)])
   expect acknowledged(simulation.run([write("a"), :wait(100ms)])) == 1
 }
+
+test "no mix of dead followers and a burst costs a healthy leader its place, in any small cluster" {
+  set_time_limit(120s)
+  replica_count = Size(each(2..=5))
+  var simulation = Simulation(Config { replica_count, minimum: Size(each(1..=replica_count)) }, 1)
+  dead = List.filled_by(each(0..replica_count), n => Node.replica(Size(n + 1)))
+  simulation.run(dead.map(node => Step.crash(node)) + [write_many(each(1, 8000)), :wait(3s)])
+  simulation.run(dead.map(node => Step.restart(node)) + [:wait(5s)])
+  expect simulation.epoch() == 1 and simulation.members().size == replica_count
+}
