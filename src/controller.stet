@@ -26,6 +26,7 @@ pub type Controller {
 }
   claim @assignment.in_sync.has(@assignment.leader)
   claim @last_served.size == @last_heard.size, @assignment.leader < @last_heard.size
+  claim every method { @last_heard.size == (old @last_heard).size }
 
   // Only a member of the recorded set becomes leader, and only in a new epoch.
   claim every method { (old @assignment).in_sync.has(@assignment.leader) }
@@ -36,6 +37,12 @@ pub type Controller {
   // Only a tick holds an election, and only a heartbeat can count against the leader.
   claim every pub method except [tick] { not @has_elected_since(old self) }
   claim every pub method except [tick, on_heartbeat] { @has_no_new_complaint(old self) }
+  claim every pub method except [restart, on_heartbeat] { @last_heard == old @last_heard }
+
+  // Apart from what `tick` says, only a restart gives any tries back.
+  claim every pub method except [tick, restart] {
+    @tries_left() == (old self).tries_left() and @watching_since == old @watching_since
+  }
 
   // A leader is only taken to be short if its set is, or if it has asked for one that is.
   claim every pub method except [on_proposal] {
@@ -78,6 +85,27 @@ pub spec fn Controller.has_no_new_complaint(self, earlier: Controller) -> Bool {
   }
 }
 
+// How many replicas could still have a try at taking over from a leader that's up.
+pub spec fn Controller.tries_left(self) -> Int {
+  range_list(0, @last_heard.size).count(id => @has_try_left(id))
+}
+
+spec fn Controller.has_try_left(self, id: Int) -> Bool {
+  0 <= id < @last_heard.size and id != @assignment.leader and not @tried.has(ReplicaId(id))
+}
+
+pub proof fn tries_are_limited(controller: Controller) {
+  claim 0 <= controller.tries_left() < controller.last_heard.size
+
+  ids = range_list(0, controller.last_heard.size)
+  count_differs_at(
+    ids,
+    controller.assignment.leader,
+    id => controller.has_try_left(id),
+    id => id == controller.assignment.leader or controller.has_try_left(id),
+  )
+}
+
 // Every log starts empty, so every replica is in sync. Nobody leads until the first tick.
 pub fn Controller.new(replica_count: Size, minimum: Size) -> Controller {
   require replica_count >= 1
@@ -95,6 +123,8 @@ pub fn Controller.new(replica_count: Size, minimum: Size) -> Controller {
 
 // Gives every replica a full session in which to answer, since nothing is known of them.
 pub fn Controller.restart(edit self, now: Time) {
+  claim @is_leader_up(now) and @watching_since == now
+
   @last_heard = List.filled(@last_heard.size, now)
   @has_reported_no_candidate = false
   @tried.clear()
@@ -117,6 +147,18 @@ pub fn Controller.tick(edit self, now: Time, edit events: List<Event>) -> Ping {
   claim if not @has_elected_since(before) and not before.is_leader_up(now) {
     every id in @assignment.in_sync { not before.hears_from(id, now) }
   }
+
+  // Replacing a leader that's up uses a try, so such elections come to an end. No try comes back
+  // until the leader is lost, or has led for 2 s and isn't short.
+  claim if before.is_leader_up(now) {
+    if @has_elected_since(before) {
+      @tries_left() == before.tries_left() - 1
+    } else {
+      @tries_left() == before.tries_left() or (not @is_leader_short and now - @watching_since > 2s)
+    }
+  }
+
+  claim @watching_since == if @has_elected_since(before) { now } else { before.watching_since }
 
   // A tick adds no complaint, and a new leader isn't blamed for the last one.
   claim if @has_elected_since(before) {
@@ -194,11 +236,21 @@ fn Controller.should_keep_members(self, proposal: Proposal, now: Time) -> Bool {
 
 // Each member gets one try, so that elections end if none of them can do better.
 fn Controller.review_leader(edit self, now: Time, edit events: List<Event>) {
+  claim if @has_elected_since(old self) { @tries_left() == (old self).tries_left() - 1 }
+
   if not @is_leader_short {
     if now - @watching_since > trial_period { @tried.clear() }
   } else if @is_leader_to_blame(now) and @successor(now) is some(successor) {
+    spec before = self
     @tried.add(@assignment.leader)
     @elect(successor, now, edit events)
+    proof count_differs_at(
+      range_list(0, @last_heard.size),
+      successor,
+      id => before.has_try_left(id),
+      id => @has_try_left(id),
+    )
+    prove @tries_left() == before.tries_left() - 1
   }
 }
 
@@ -234,7 +286,7 @@ fn Controller.is_leader_to_blame(self, now: Time) -> Bool {
 
 // A member that could take over, and make up the minimum without the leader.
 fn Controller.successor(self, now: Time) -> ReplicaId? {
-  claim if result is some(id) { @assignment.in_sync.has(id) }
+  claim if result is some(id) { @assignment.in_sync.has(id) and @has_try_left(id) }
 
   if @responsive_followers(now).size < @minimum { return none }
   @candidate(now, except: @tried.union(Set.of([@assignment.leader])))

@@ -257,3 +257,17 @@ test "no mix of dead followers and a burst costs a healthy leader its place, in 
   simulation.run(dead.map(node => Step.restart(node)) + [:wait(5s)])
   expect simulation.epoch() == 1 and simulation.members().size == replica_count
 }
+
+test "elections stop, whichever links between up to four replicas are cut" {
+  set_time_limit(120s)
+  replica_count = Size(each(2..=4))
+  var simulation = Simulation(Config { replica_count, minimum: Size(each(1..=replica_count)) }, 1)
+  for a in 0..replica_count {
+    for b in 0..a {
+      if each(false, true) { simulation.play(cut(:replica(a), :replica(b))) }
+    }
+  }
+
+  for _ in 0..40 { simulation.run([write("a"), :wait(500ms)]) }
+  expect simulation.epoch() <= replica_count
+}
