@@ -45,6 +45,12 @@ pub type Cluster {
   claim every method { (old @ever_read).is_prefix_of(@ever_read) }
   claim every method { @continues(old self) }
 
+  claim every method {
+    every id, before in old @replicas {
+      id < @replicas.size and @replicas[id].watermark >= before.watermark
+    }
+  }
+
   // Nothing takes a record out of a log, unless that record has diverged.
   claim every method {
     @replicas.size == (old @replicas).size and every id, before in old @replicas {

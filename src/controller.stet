@@ -123,7 +123,7 @@ pub fn Controller.new(replica_count: Size, minimum: Size) -> Controller {
 
 // Gives every replica a full session in which to answer, since nothing is known of them.
 pub fn Controller.restart(edit self, now: Time) {
-  claim @is_leader_up(now) and @watching_since == now
+  claim @is_leader_up(now) and @watching_since == now and @tried.is_empty()
 
   @last_heard = List.filled(@last_heard.size, now)
   @has_reported_no_candidate = false
@@ -156,6 +156,10 @@ pub fn Controller.tick(edit self, now: Time, edit events: List<Event>) -> Ping {
     } else {
       @tries_left() == before.tries_left() or (not @is_leader_short and now - @watching_since > 2s)
     }
+  }
+
+  claim if before.is_leader_up(now) and not before.is_leader_short and now - @watching_since > 2s {
+    @tried.is_empty()
   }
 
   claim @watching_since == if @has_elected_since(before) { now } else { before.watching_since }

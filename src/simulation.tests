@@ -271,3 +271,16 @@ test "elections stop, whichever links between up to four replicas are cut" {
   for _ in 0..40 { simulation.run([write("a"), :wait(500ms)]) }
   expect simulation.epoch() <= replica_count
 }
+
+test "a write is unconfirmed as soon as its leader crashes or restarts" {
+  var simulation = three_replicas()
+  expect simulation.run([write("a"), each(:crash(r1), :restart(r1))])
+    is [_, :appended(_), _, :unconfirmed(_)]
+}
+
+test "a write to a replaced leader waits for exactly 3 s" {
+  var simulation = three_replicas()
+  expect simulation.run([write("a"), :fault(:isolate(r1)), :wait(2999ms)])
+    .all(it => it is not :unconfirmed(_))
+  expect simulation.run([:wait(1ms)]) is [_, :unconfirmed(_)]
+}
