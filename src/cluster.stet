@@ -4,7 +4,7 @@
 // Its claims hold whatever the caller decides. safety/ has their proof, which each method keeps up
 // by noting what its node did in `history`.
 import ./controller { Controller }
-import ./log { Epoch, Offset, Record }
+import ./log { Epoch, Offset, Record, is_in_epoch_order }
 import ./protocol {
   Event, Fetch, FetchReply, Heartbeat, Node, Packet, Ping, Proposal, ReplicaId, Time,
 }
@@ -342,5 +342,19 @@ fn Cluster.on_fetch_reply(edit self, id: ReplicaId, reply: FetchReply, edit even
 
   spec before = @replicas[id]
   @replicas[id].on_fetch_reply(reply, edit events)
+
+  // Its last record is past the leader's tip, or from a later epoch than that.
+  prove if is_answer_to(reply, before) and reply.outcome is :diverged(_) {
+    @replicas[id].log.size < before.log.size
+  } by {
+    prove is_in_epoch_order(before.log)
+    prove before.log[before.log.size - 1].epoch == reply.tip.epoch
+  }
+
+  // A reply with records is only sent to a log that the leader's passes through.
+  prove if is_answer_to(reply, before) and reply.outcome is :records(_, _) {
+    @replicas[id].log.is_prefix_of(@history.term(before.epoch).log)
+  }
+
   @history = proof_only(after_reply(@history, before, reply, @replicas[id]))
 }

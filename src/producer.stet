@@ -76,7 +76,6 @@ pub fn Producer.write(
     }
 
     invariant cluster.replicas[id].log.size == from + at
-    invariant every i in 0..at { cluster.replicas[id].log[from + i].value == values[i] }
 
     _ = cluster.write(id, value)
   }

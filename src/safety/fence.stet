@@ -70,8 +70,6 @@ pub proof fn larger_sets_are_fenced_off(history: History, epoch: Epoch) {
   require history.is_safe(), epoch <= history.current
 
   claim epoch < history.fence or earlier.size <= latest.size
-
-  if epoch >= history.fence { pigeonhole(earlier.keys(), id => id, latest.keys()) }
 }
 
 pub proof fn strays_are_uncommitted(history: History, placed: Placed) {

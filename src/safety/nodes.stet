@@ -195,6 +195,4 @@ pub proof fn bystander_stays_true(
   require grows(before, after), is_move_by(before, after, mover)
   require replica.id != mover, is_true_replica(before, replica)
   claim is_true_replica(after, replica)
-
-  stays_matched(before, after)
 }
