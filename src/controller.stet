@@ -171,6 +171,7 @@ pub fn Controller.tick(edit self, now: Time, edit events: List<Event>) -> Ping {
     @has_no_new_complaint(before)
   }
 
+  claim if @has_elected_since(before) { @is_leader_short == (@assignment.in_sync.size < @minimum) }
   claim identical(@assignment.in_sync, before.assignment.in_sync)
 
   if not @has_leader_resigned and @is_responsive(@assignment.leader, now) {
@@ -207,12 +208,18 @@ pub fn Controller.on_heartbeat(edit self, heartbeat: Heartbeat) {
 
 // There's no reply, since the next ping carries the outcome.
 pub fn Controller.on_proposal(edit self, proposal: Proposal, now: Time, edit events: List<Event>) {
+  spec was = old @assignment
+  spec is_up_to_date = proposal.epoch == was.epoch
+    and proposal.version == was.version
+    and proposal.in_sync.has(was.leader)
+
   // The controller never keeps a leader waiting for a follower that it can do without.
-  claim if accepts(old @assignment, proposal) and proposal.in_sync.size >= @minimum {
+  claim if is_up_to_date and proposal.in_sync.size >= @minimum {
     @assignment.in_sync == proposal.in_sync
   }
 
-  claim if @is_leader_short { old @is_leader_short or proposal.in_sync.size < @minimum }
+  claim @is_leader_short
+    == if is_up_to_date { proposal.in_sync.size < @minimum } else { old @is_leader_short }
 
   if not accepts(@assignment, proposal) { return }
 

@@ -91,7 +91,7 @@ test "writes stop when too small a set is proposed, and resume when a larger one
   expect leader.takes_writes(2) and leader.committable(5, 2, 2s) == 5
 }
 
-test "a member that has never fetched isn't kept while another is dropped, whatever the clock does" {
+test "a member that has never fetched is dropped with any other, whatever the clock does" {
   var leader = Leader(version(0, [0, 1, 2]), 3, 0, 5s)
   leader.note_fetch(1, 0, 0, 3s)
   expect leader.asks_for(0, 5s) is none
