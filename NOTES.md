@@ -11,7 +11,7 @@
 2. Consumers see only records that the whole in-sync set holds.
 3. Only a member of the recorded in-sync set becomes leader, and an epoch has one leader.
 4. Writes are refused while the in-sync set is below the minimum, except as rule 8 says.
-5. A write that was acknowledged is never lost.
+5. A write that was acknowledged is never lost, and at least the minimum of replicas hold it.
 6. One bad replica, even the leader, can't stall the stream while the others make up the minimum. It
    may be slow by any amount, dead, isolated or cut from any other nodes. If the run begins with
    every replica in the set and the controller up, and the producer writes up to 100 values every
@@ -19,6 +19,7 @@
    acknowledged within 3 s, and leadership settles.
 7. A returning replica trims just the records that diverged, and ends up with the leader's log.
 8. A replaced leader that can't know it may append a write, but never acknowledges or shows it.
+   If the recorded set was below the minimum at the time, no later leader does either.
 9. A crash keeps what a replica had appended.
 10. A healthy leader isn't replaced because its followers are dead, or because a burst has put them
     behind. If no other member of the recorded set can take over, the stream waits.

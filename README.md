@@ -44,29 +44,51 @@ A script has one step on each line, and a word that starts with `#` begins a com
 ## What's proved
 These hold for the nodes' real code, for any number of replicas, however packets are lost, delayed,
 repeated or reordered, and whenever nodes restart. They assume that a crash keeps a node's disk, and
-assume nothing about clocks. The claims are in src/cluster.stet and src/controller.stet.
-- A record that a consumer has read stays at its position, unchanged, on every member of the recorded
-  in-sync set, from the moment of the read on. No two reads find different records at one position.
+assume nothing about clocks. The claims are in src/cluster.stet, src/producer.stet and
+src/simulation.stet. They reach as far as what the simulation reports, but not to how it's printed.
+- A record that a consumer has read, or that the producer has heard acknowledged, stays at its
+  position, unchanged, on every member of the recorded in-sync set, from that moment on. No two
+  reads find different records at one position.
+- At least the minimum of replicas hold it too, at that moment and ever after, even if the set
+  shrinks.
 - The same goes for every record that was ever below a replica's watermark, its count of committed
-  records.
+  records. A watermark never falls.
 - The controller only elects a member of the recorded set. No two replicas lead in one epoch, and
   only the recorded leader leads in the latest one.
 - While the recorded set is below the minimum, every replica refuses writes, except one that still
-  leads in an epoch that has been replaced (see NOTES.md).
+  leads in an epoch that has been replaced (see NOTES.md). What that one appends then is never
+  committed, acknowledged or read, under any leader. No part of a refused write is stored.
+- A replica only ever loses a record that its leader doesn't have at that position, and a restart
+  loses none. When a follower hears its leader's answer about the log that it has now, it either
+  trims something, or is left with only records that the leader has.
+
+These are proved of each call of the controller, in src/controller.stet. A replica is *up* if it has
+answered a ping from the last 200 ms, or the controller restarted within that time. A leader also
+mustn't have said that it stopped leading.
+- A leader that's up is only replaced if its set is below the minimum, or it has asked for one that
+  is, and it has also neglected for over 500 ms a follower that's up. A follower's heartbeat never
+  adds to that if the leader has answered it and is as quick, or if the follower has been away.
+  A leader answers every fetch in its epoch, however far behind the follower is (src/replica.stet).
+- Replacing a leader that's up uses a try, and there are fewer tries than replicas. Tries only come
+  back when the controller restarts, when a leader that isn't up is replaced, or when one has led
+  for 2 s and isn't short of the minimum. So elections can only go on while those keep happening.
+- If the leader isn't up and a member of the set is, the next tick holds an election. Only a replica
+  that's up is elected.
 - When the leader's request to change the set arrives, is up to date and meets the minimum, the
   controller records it. Only a set below the minimum is ever held back.
 
 ## What's only tested
-- That anything gets done: a slow or dead replica is dropped or replaced, is readmitted once it
-  catches up, and all logs agree after the faults end. A cluster that did nothing would meet the
-  claims above.
-- That one bad replica doesn't stall the stream, within the limits of rule 6 in NOTES.md, and that a
-  healthy leader keeps its place. src/stalls.tests tries every minimum and every set of cuts for up
-  to five replicas, and a range of delays and loads.
-- That a truncation removes no more than what diverged.
-- That a write is acknowledged only once it's committed and at least the minimum of replicas hold
-  it, and never if a replaced leader took it while the recorded set was below the minimum.
-- The network, the scripts and the printed output.
+- That anything gets done: a write is acknowledged, a slow or dead follower is dropped, is
+  readmitted once it catches up, and all logs agree after the faults end. A cluster that never
+  committed would meet the claims above.
+- That one bad replica doesn't stall the stream, within the limits of rule 6 in NOTES.md.
+  src/stalls.tests tries every minimum and every set of cuts for up to five replicas, and a range of
+  delays and loads.
+- That a healthy leader's packets arrive in time for the controller to see it as healthy, so that it
+  keeps its place through a whole run with dead followers or a burst. And that elections stop in a
+  whole run, which is tried for every set of cuts between up to four replicas.
+- That the producer hears exactly once about each write, and when one is reported as unconfirmed.
+- The network, the scripts and the printed output, including what it says a truncation removed.
 
 Indexes and counters are checked at run time.
 
@@ -76,6 +98,7 @@ Indexes and counters are checked at run time.
 | log, protocol | Comparing epochs, and the messages |
 | controller, replica, leader | The rules that each node follows. They do no input or output |
 | cluster | The nodes and the packets between them, with the claims about the whole |
-| safety/ | The proof. Read history, moves, nodes and steps, in that order |
-| network, simulation | Delays and faults, time, the producer and the consumer |
+| safety/ | The proof. Read history, fence, moves, nodes and steps, in that order |
+| producer | When a write is acknowledged, and when it's given up on |
+| network, simulation | Delays and faults, time, and the consumer |
 | script, chaos, report, main | Reading and making up scripts, and printing |
