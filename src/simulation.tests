@@ -284,3 +284,12 @@ test "a write to a replaced leader waits for exactly 3 s" {
     .all(it => it is not :unconfirmed(_))
   expect simulation.run([:wait(1ms)]) is [_, :unconfirmed(_)]
 }
+
+test "a leader that keeps restarting gives way to a healthy member" {
+  var simulation = three_replicas(), count = 0
+  for _ in 0..100 {
+    count += acknowledged(simulation.run([:restart(r1), write("a"), :wait(50ms)]))
+  }
+
+  expect count >= 95 and simulation.epoch() == 2
+}
