@@ -134,6 +134,7 @@ pub fn Controller.restart(edit self, now: Time) {
 // Holds an election if one is needed, and returns the ping to send to every replica.
 pub fn Controller.tick(edit self, now: Time, edit events: List<Event>) -> Ping {
   spec before = old self
+  spec outgoing = before.assignment.leader
 
   // A leader that's up keeps its place, unless it's short of the minimum and neglects a follower
   // that's up too. Followers that are dead, or that are answered but far behind, don't count.
@@ -146,6 +147,13 @@ pub fn Controller.tick(edit self, now: Time, edit events: List<Event>) -> Ping {
   claim if @has_elected_since(before) { before.hears_from(@assignment.leader, now) }
   claim if not @has_elected_since(before) and not before.is_leader_up(now) {
     every id in @assignment.in_sync { not before.hears_from(id, now) }
+  }
+
+  // A leader that has failed doesn't get its place back while another member is doing as well.
+  claim if @has_elected_since(before) and before.assignment.epoch > 0 {
+    @assignment.leader != outgoing or every id in @assignment.in_sync {
+      id == outgoing or id >= @last_heard.size or @last_heard[id] < @last_heard[outgoing]
+    }
   }
 
   // Replacing a leader that's up uses a try, so such elections come to an end. No try comes back

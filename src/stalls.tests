@@ -96,6 +96,19 @@ test "a dead or isolated replica doesn't stall the stream" {
   outcome_of(config, faults, each(1, 100), 6s).expect_no_stall()
 }
 
+test "a replica that keeps restarting doesn't stall the stream" {
+  set_time_limit(120s)
+  (config, bad) = (each_config(), each_bad_replica())
+  (downtime, uptime) = (each(0ms, 30ms, 150ms, 400ms), each(10ms, 70ms, 900ms))
+  var faults = List<Timed>(), after = 510ms
+  while after < 6s {
+    faults += all_at(after, [:crash(bad)]) + all_at(after + downtime, [:restart(bad)])
+    after += downtime + uptime
+  }
+
+  outcome_of(config, faults, 10, 6s).expect_no_stall()
+}
+
 test "a replica that's cut from any other nodes doesn't stall the stream" {
   set_time_limit(120s)
   config = each_config()
