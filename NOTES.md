@@ -33,8 +33,8 @@
   has recorded that. It's readmitted when it's keeping up and holds all that's committed, so while
   nothing is written, even a very slow follower gets back in.
 - A leader is replaced when it has answered no ping from the last 200 ms, or has restarted. The
-  member that answered the latest ping wins, and the lowest number wins a tie. If no member answers,
-  the stream waits.
+  member that answered the latest ping wins, and the lowest number wins a tie, except that the
+  restarted leader loses it. If no member answers, the stream waits.
 - A leader neglects a follower if it doesn't answer its fetches, or answers pings over 20 ms later
   than that follower does. A leader that keeps enough followers stays all the same.
 - A leader gives way to another member when all of these hold, and its smaller set isn't recorded:

@@ -185,7 +185,7 @@ pub fn Controller.tick(edit self, now: Time, edit events: List<Event>) -> Ping {
   if not @has_leader_resigned and @is_responsive(@assignment.leader, now) {
     @has_reported_no_candidate = false
     @review_leader(now, edit events)
-  } else if @candidate(now, except: Set()) is some(leader) {
+  } else if @replacement(now) is some(leader) {
     @elect(leader, now, edit events)
   } else if not @has_reported_no_candidate {
     @has_reported_no_candidate = true
@@ -303,6 +303,15 @@ fn Controller.is_leader_to_blame(self, now: Time) -> Bool {
   1 + served < @minimum
 }
 
+// Who follows a leader that isn't up. One that has restarted may well do so again, so it loses a
+// tie. Before the first election, nobody has led.
+fn Controller.replacement(self, now: Time) -> ReplicaId? {
+  best = try @candidate(now, except: Set())
+  if best != @assignment.leader or @assignment.epoch == 0 { return best }
+  other = @candidate(now, except: Set.of([best])) else return best
+  if @last_heard[other] == @last_heard[best] { other } else { best }
+}
+
 // A member that could take over, and make up the minimum without the leader.
 fn Controller.successor(self, now: Time) -> ReplicaId? {
   claim if result is some(id) { @assignment.in_sync.has(id) and @has_try_left(id) }
@@ -329,10 +338,19 @@ fn Controller.candidate(self, now: Time, except: Set<ReplicaId>) -> ReplicaId? {
     every id in @assignment.in_sync { except.has(id) or not @hears_from(id, now) }
   }
 
+  claim if result is some(id) {
+    every other in @assignment.in_sync {
+      except.has(other) or other >= @last_heard.size or @last_heard[other] <= @last_heard[id]
+    }
+  }
+
   var best: ReplicaId? = none
   for id, heard in @last_heard {
-    invariant best is not none or every other in @assignment.in_sync {
-      other >= id or except.has(other) or not @hears_from(other, now)
+    invariant every other in @assignment.in_sync {
+      other >= id
+        or except.has(other)
+        or not @hears_from(other, now)
+        or (best is some(leading) and @last_heard[other] <= @last_heard[leading])
     }
 
     if not @assignment.in_sync.has(id) or except.has(id) or not @is_responsive(id, now) { continue }

@@ -48,8 +48,15 @@ test "a write is acknowledged once, when the last of its values is committed" {
 
 test "the same leader's watermark in a later epoch doesn't acknowledge a write" {
   var (bench, batch) = written(1)
-  bench.cluster.restart(:replica(0), 0s)
+
+  // Replica 1 copies the write and takes over, and then replica 0 takes over from it.
+  bench.take_turn()
+  for id in 0..2 {
+    bench.cluster.restart(:replica(id), 0s)
+    for _ in 0..2 { bench.take_turn() }
+  }
+
   bench.commit(1)
-  expect bench.cluster.replicas[0].epoch == 2 and bench.cluster.replicas[0].role is :leader(_)
+  expect bench.cluster.replicas[0].epoch == 3 and bench.cluster.replicas[0].role is :leader(_)
   expect bench.answer() == :unconfirmed(batch)
 }
