@@ -293,3 +293,9 @@ test "a leader that keeps restarting gives way to a healthy member" {
 
   expect count >= 95 and simulation.epoch() == 2
 }
+
+test "two bursts that each take under 1 s to copy put no follower out of the set" {
+  var simulation = three_replicas()
+  steps: List<Step> = [write_many(4000), :wait(500ms), write_many(2000), :wait(600ms), write("a")]
+  expect acknowledged(simulation.run(steps + [:wait(1s)])) == 3
+}
