@@ -1,3 +1,4 @@
+import random
 import ./network { Span }
 
 const r1 = Node.replica(0)
@@ -298,4 +299,32 @@ test "two bursts that each take under 1 s to copy put no follower out of the set
   var simulation = three_replicas()
   steps: List<Step> = [write_many(4000), :wait(500ms), write_many(2000), :wait(600ms), write("a")]
   expect acknowledged(simulation.run(steps + [:wait(1s)])) == 3
+}
+
+// A follower is behind from the last time that it was heard from before the first record that it
+// lacks was written. That's at most a tick earlier, unless it was cut off.
+test "a follower is dropped just when it's 1 s behind, under any bursts and outages" (seed: u32) {
+  set_time_limit(120s)
+  var rng = random.new(seed), simulation = Simulation(Config { replica_count: 2, minimum: 1 }, 1)
+  var due_from = List<Time>(), held = 0, heard_at = simulation.now - tick_interval, is_cut = false
+  (largest_burst, ticks_per_burst) = (rng.between(100, 5000), rng.between(1, 50))
+  for tick in 0..200 {
+    if rng.below(ticks_per_burst) == 0 {
+      count = Size(rng.between(1, largest_burst))
+      due_from.grow_by(count, heard_at)
+      simulation.play(write_many(count))
+    }
+
+    // Any second may begin with an outage of 400 ms.
+    is_cut = if tick % 50 == 0 { rng.below(2) == 0 } else { is_cut and tick % 50 < 20 }
+    simulation.play(if is_cut { cut(r1, r2) } else { :heal })
+    if not is_cut {
+      (held, heard_at) = (simulation.cluster.replicas[1].log.size, simulation.now)
+    }
+
+    is_dropped = simulation.run([:wait(tick_interval)]).any(it => it is :event(:proposed(_, _)))
+    lag = simulation.now - (due_from.get(held) else heard_at)
+    expect is_dropped == (lag > 1s)
+    if is_dropped { return }
+  }
 }
