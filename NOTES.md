@@ -30,8 +30,10 @@
   so a burst of over some 5,000 records puts even healthy followers out of the set for a while.
   But a replica outside the set gets what it lacks from earlier epochs in one piece.
 - A follower is dropped when it's more than 1 s behind, and commits wait for it until the controller
-  has recorded that. It's readmitted when it's keeping up and holds all that's committed, so while
-  nothing is written, even a very slow follower gets back in.
+  has recorded that. The leader keeps time by the fetches that it gets, so a follower that's silent
+  is behind even if nothing is written, and a spell with no fetches at all adds to every lag.
+- A follower is readmitted when it's keeping up and holds all that's committed, so while nothing is
+  written, even a very slow follower gets back in.
 - A leader is replaced when it has answered no ping from the last 200 ms, or has restarted. The
   member that answered the latest ping wins, and the lowest number wins a tie, except that the
   restarted leader loses it. If no member answers, the stream waits.

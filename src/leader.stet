@@ -4,16 +4,17 @@ import ./log { Offset }
 import ./protocol { Assignment, Event, Proposal, ReplicaId, Time }
 
 // A follower is keeping up if it holds all that the leader had this long ago. Measuring that can
-// take four round trips, so this is over four of the controller's sessions. Otherwise a slow leader
+// take two round trips, so this is several of the controller's sessions. Otherwise a slow leader
 // could blame its followers before the controller replaced it.
 pub const max_lag = 1s
 
 pub data Progress {
   held: Offset,         // How many of the leader's records the follower is known to hold.
   caught_up_at: Time?,  // The latest time whose whole log it's known to hold.
-  target: Offset,       // The size of the leader's log at `target_set_at`.
-  target_set_at: Time,
 }
+
+// A size that the leader's log has had, and the latest time that a fetch found it so.
+data Mark { size: Offset, at: Time }
 
 pub type Leader {
   pub readonly assignment: Assignment,  // The latest that it has heard from the controller.
@@ -21,11 +22,12 @@ pub type Leader {
   started_at: Time,
   pub readonly proposed: Set<ReplicaId>? = none,  // A set that may or may not be recorded yet.
   pub readonly progress: List<Progress>,          // By replica. Its own entry isn't used.
+  marks: List<Mark>,                              // Those of the last `max_lag`, oldest first.
 }
 
 pub fn Leader.new(assignment: Assignment, replica_count: Size, start: Offset, now: Time) -> Leader {
-  unheard = Progress { held: 0, caught_up_at: none, target: start, target_set_at: now }
-  Leader { assignment, start, started_at: now, progress: List.filled(replica_count, unheard) }
+  progress = List.filled(replica_count, Progress { held: 0, caught_up_at: none })
+  Leader { assignment, start, started_at: now, progress, marks: [Mark { size: start, at: now }] }
 }
 
 // Takes the controller's record for this epoch. A newer version settles the open proposal.
@@ -44,13 +46,14 @@ pub fn Leader.note_fetch(
   log_size: Offset,
   now: Time,
 ) {
+  @marks.retain(mark => mark.size < log_size and now - mark.at <= max_lag)
+  @marks.push(Mark { size: log_size, at: now })
+
   edit progress = @progress[follower]
   progress.held = max(progress.held, held)
-  if progress.held < progress.target { return }
-
-  progress.caught_up_at = if progress.held == log_size { now } else { progress.target_set_at }
-  progress.target = log_size
-  progress.target_set_at = now
+  if @marks.last_where(mark => mark.size <= progress.held) is some(reached) {
+    progress.caught_up_at = reached.at
+  }
 }
 
 // The controller may have recorded either set, so both have to be large enough.
