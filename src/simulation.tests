@@ -328,3 +328,15 @@ test "a follower is dropped just when it's 1 s behind, under any bursts and outa
     if is_dropped { return }
   }
 }
+
+test "a leader whose cut moves from one follower to the other goes on taking writes" {
+  var simulation = three_replicas(), count = 0
+  for follower in [r2, r3] {
+    simulation.run([:heal, cut(r1, follower)])
+    for _ in 0..400 {
+      count += acknowledged(simulation.run([write_many(100), :wait(50ms)]))
+    }
+  }
+
+  expect count + acknowledged(simulation.run([:wait(1s)])) == 800
+}
