@@ -152,3 +152,22 @@ test "a leader that has lost a follower and then gets worse doesn't stall the st
   faults = all_at(0s, [:fault(:cut(bad, :replica(1)))]) + all_at(gap, [worse])
   outcome_of(config, faults, each(1, 100), gap + 15s).expect_no_stall()
 }
+
+// Each of the first three sets of cuts leaves the leader just enough followers, and the last is
+// any.
+test "a leader whose cuts keep moving doesn't stall the stream" (seed: u32) {
+  set_time_limit(120s)
+  var rng = random.new(seed), faults = List<Timed>(), after = 0s
+  replica_count = Size(rng.between(3, 5))
+  config = Config { replica_count, minimum: Size(rng.between(2, replica_count - 1)) }
+  var followers = List.filled_by(replica_count - 1, n => Node.replica(Size(n + 1)))
+  for stage in 0..4 {
+    rng.shuffle(edit followers)
+    count = if stage < 3 { replica_count - config.minimum } else { rng.below(replica_count) }
+    cuts = followers[..count].map(follower => Step.fault(:cut(:replica(0), follower)))
+    faults += all_at(after, [:heal]) + all_at(after, cuts)
+    after += rng.between(2000, 10_000) * 1ms
+  }
+
+  outcome_of(config, faults, Size(rng.between(1, 100)), after).expect_no_stall()
+}
