@@ -28,7 +28,8 @@
 - A run begins with r1's election and every replica in the set. The first step is played at 0.1s.
 - Every node acts each 20 ms, and a packet takes 2 ms. A follower copies up to 100 records a fetch,
   so a burst of over some 5,000 records puts even healthy followers out of the set for a while.
-  But a replica outside the set gets what it lacks from earlier epochs in one piece.
+  But a replica outside the set gets what it lacks from earlier epochs in one piece. It gets all
+  that's committed in that way while fewer than the minimum of members are within 500 ms.
 - A follower is dropped when it's more than 1 s behind, and commits wait for it until the controller
   has recorded that. The leader keeps time by the fetches that it gets, so a follower that's silent
   is behind even if nothing is written, and a spell with no fetches at all adds to every lag.

@@ -67,6 +67,15 @@ pub fn Leader.may_be_member(self, id: ReplicaId) -> Bool {
   @assignment.in_sync.has(id) or (@proposed is some(members) and members.has(id))
 }
 
+// Whether too few members are well within the limit on lag, so that it needs an outsider, or soon
+// may.
+pub fn Leader.is_running_short(self, minimum: Size, now: Time) -> Bool {
+  safe_count = @assignment.in_sync.count(
+    id => id == @assignment.leader or is_within(@progress[id], max_lag / 2, now)
+  )
+  safe_count < minimum
+}
+
 // How many records can be shown to consumers. It also waits for an outsider that's keeping up,
 // which under steady writes might otherwise never reach the watermark and get back in.
 pub fn Leader.committable(self, log_size: Offset, minimum: Size, now: Time) -> Offset {
@@ -155,6 +164,8 @@ fn Leader.wanted_set(self, watermark: Offset, now: Time) -> Set<ReplicaId> {
   wanted
 }
 
-fn is_keeping_up(progress: Progress, now: Time) -> Bool {
-  progress.caught_up_at is some(time) and now - time <= max_lag
+fn is_keeping_up(progress: Progress, now: Time) -> Bool { is_within(progress, max_lag, now) }
+
+fn is_within(progress: Progress, lag: Duration, now: Time) -> Bool {
+  progress.caught_up_at is some(time) and now - time <= lag
 }

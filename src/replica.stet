@@ -120,7 +120,7 @@ pub fn Replica.on_fetch(edit self, fetch: Fetch, now: Time) -> FetchReply? {
   if fetch.epoch != @epoch { return none }
   :leader(leader) = edit @role else return none
   outcome: FetchOutcome = if passes_through(@log, fetch.tip) {
-    limit = reply_limit(leader, fetch)
+    limit = reply_limit(leader, fetch, @watermark, @config.minimum, now)
     leader.note_fetch(fetch.follower, fetch.tip.size, @log.size, now)
     :records(@log[fetch.tip.size..].first_items(limit), @watermark)
   } else {
@@ -131,11 +131,19 @@ pub fn Replica.on_fetch(edit self, fetch: Fetch, now: Time) -> FetchReply? {
 }
 
 // A new leader may soon need a replica that its predecessor dropped, so that one gets all that it
-// lacks from earlier epochs at once. A repeated fetch doesn't, as a slow replica sends many.
-fn reply_limit(leader: Leader, fetch: Fetch) -> Size {
+// lacks from earlier epochs at once. A leader that's running short sends all that's committed too.
+// If it always did, a slow replica would keep getting back in, and hold up commits each time. A
+// repeated fetch only gets a batch, as a slow replica sends many.
+fn reply_limit(leader: Leader, fetch: Fetch, watermark: Offset, minimum: Size, now: Time) -> Size {
   is_repeat = fetch.tip.size <= leader.progress[fetch.follower].held
   if is_repeat or leader.may_be_member(fetch.follower) { return batch_size }
-  max(batch_size, leader.start - fetch.tip.size)
+  end = if leader.is_running_short(minimum, now) {
+    max(watermark, leader.start)
+  } else {
+    leader.start
+  }
+
+  max(batch_size, end - fetch.tip.size)
 }
 
 // A reply only counts if it's from this epoch's leader, and is about the log as it is now.

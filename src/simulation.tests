@@ -340,3 +340,14 @@ test "a leader whose cut moves from one follower to the other goes on taking wri
 
   expect count + acknowledged(simulation.run([:wait(1s)])) == 800
 }
+
+test "a follower that's too slow for the writes stays out while it isn't needed" {
+  var simulation = three_replicas(), change_count = 0
+  simulation.play(:fault(:slow(r3, 80ms)))
+  for _ in 0..200 {
+    happenings = simulation.run([write_many(100), :wait(50ms)])
+    change_count += happenings.count(it => it is :event(:set_changed(_, _)))
+  }
+
+  expect change_count == 1 and simulation.members() == [0, 1]
+}
