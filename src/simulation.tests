@@ -351,3 +351,10 @@ test "a follower that's too slow for the writes stays out while it isn't needed"
 
   expect change_count == 1 and simulation.members() == [0, 1]
 }
+
+test "a leader that's cut from its followers gives way though the cuts heal for a moment" {
+  var simulation = three_replicas()
+  cuts = [cut(r1, r2), cut(r1, r3)]
+  simulation.run(cuts + [write_many(2000), :wait(900ms), :heal, :wait(120ms)] + cuts + [:wait(1m)])
+  expect acknowledged(simulation.run([write("a"), :wait(100ms)])) == 1
+}
