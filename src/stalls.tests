@@ -171,3 +171,16 @@ test "a leader whose cuts keep moving doesn't stall the stream" (seed: u32) {
 
   outcome_of(config, faults, Size(rng.between(1, 100)), after).expect_no_stall()
 }
+
+// The first fault lifts at any time up to and past when the leader asks for too small a set.
+test "a bad leader that recovers for a moment doesn't stall the stream" {
+  set_time_limit(120s)
+  bad = Node.replica(0)
+  cuts: List<Step> = [:fault(:cut(bad, :replica(1))), :fault(:cut(bad, :replica(2)))]
+  first: List<Step> = each(cuts, [:fault(:slow(bad, 90ms))])
+  last: List<Step> = each(cuts, [:crash(bad)])
+  (healed_at, respite) = (each(0..16) * 100ms + 90ms, each(30ms, 120ms, 400ms))
+  faults = all_at(0s, first) + all_at(healed_at, [:heal]) + all_at(healed_at + respite, last)
+  outcome = outcome_of(Config { replica_count: 3, minimum: 2 }, faults, each(1, 100), 8s)
+  outcome.expect_no_stall()
+}
