@@ -7,7 +7,8 @@ import ./protocol { Assignment, Event, Heartbeat, Ping, Proposal, ReplicaId, Tim
 pub const session_timeout = 200ms
 
 // A follower is neglected if it has answered pings for this long without being served. That has to
-// show before the leader asks to drop it, and mustn't come about by a few lost packets.
+// show before the leader asks to drop it, and mustn't come about by a few lost packets. It counts
+// for as long again once it's over, since the follower may still be dropped for it.
 const patience = max_lag / 2
 
 // A leader that can't reach enough followers finds that out well within this time.
@@ -18,6 +19,7 @@ pub type Controller {
   pub readonly minimum: Size,
   last_heard: List<Time>,
   last_served: List<Time>,        // The latest ping at which it had no complaint about the leader.
+  last_neglected: List<Time?>,    // The latest ping by which it had gone unserved for too long.
   watching_since: Time = 0s,      // The latest election or restart.
   is_leader_short: Bool = false,  // Whether it has, or has asked for, a set below the minimum.
   tried: Set<ReplicaId> = Set(),  // The leaders that have given way since one last did well.
@@ -25,7 +27,8 @@ pub type Controller {
   has_reported_no_candidate: Bool = false,
 }
   claim @assignment.in_sync.has(@assignment.leader)
-  claim @last_served.size == @last_heard.size, @assignment.leader < @last_heard.size
+  claim @last_served.size == @last_heard.size, @last_neglected.size == @last_heard.size
+  claim @assignment.leader < @last_heard.size
   claim every method { @last_heard.size == (old @last_heard).size }
 
   // Only a member of the recorded set becomes leader, and only in a new epoch.
@@ -42,6 +45,15 @@ pub type Controller {
   // Apart from what `tick` says, only a restart gives any tries back.
   claim every pub method except [tick, restart] {
     @tries_left() == (old self).tries_left() and @watching_since == old @watching_since
+  }
+
+  // Neglect is only ever noted of a follower that has just gone unserved for over 500 ms.
+  claim every pub method {
+    every id, noted in @last_neglected {
+      noted is none
+        or noted == (old @last_neglected)[id]
+        or (noted == @last_heard[id] and @is_unserved(id))
+    }
   }
 
   // A leader is only taken to be short if its set is, or if it has asked for one that is.
@@ -64,7 +76,14 @@ pub spec fn Controller.is_leader_up(self, now: Time) -> Bool {
 }
 
 pub spec fn Controller.is_neglected(self, id: ReplicaId) -> Bool {
-  id != @assignment.leader and id < @last_heard.size and @last_heard[id] - @last_served[id] > 500ms
+  id != @assignment.leader
+    and id < @last_heard.size
+    and (@is_unserved(id)
+      or (@last_neglected[id] is some(time) and @last_heard[id] - time <= 500ms))
+}
+
+spec fn Controller.is_unserved(self, id: ReplicaId) -> Bool {
+  id < @last_heard.size and @last_heard[id] - @last_served[id] > 500ms
 }
 
 // Whether the heartbeat is from a leader that still leads, or from a follower that it has answered
@@ -117,6 +136,7 @@ pub fn Controller.new(replica_count: Size, minimum: Size) -> Controller {
     minimum,
     last_heard: List.filled(replica_count, 0s),
     last_served: List.filled(replica_count, 0s),
+    last_neglected: List.filled(replica_count, none),
     has_leader_resigned: true,
   }
 }
@@ -208,6 +228,7 @@ pub fn Controller.on_heartbeat(edit self, heartbeat: Heartbeat) {
   }
 
   @last_heard[id] = max(@last_heard[id], heartbeat.ping_sent_at)
+  if @last_heard[id] - @last_served[id] > patience { @last_neglected[id] = @last_heard[id] }
 
   // A leader that restarts has forgotten what it proposed, so it never resumes its epoch.
   is_from_leader = id == @assignment.leader and heartbeat.epoch == @assignment.epoch
@@ -247,10 +268,12 @@ pub fn accepts(assignment: Assignment, proposal: Proposal) -> Bool {
 }
 
 // Recording a set below the minimum could drop the very members that can take over. So they stay
-// if the leader is to blame, or if the controller hasn't been watching for long enough to tell.
+// if the leader is to blame, or if it's too soon to tell.
 fn Controller.should_keep_members(self, proposal: Proposal, now: Time) -> Bool {
   if proposal.in_sync.has_all(@assignment.in_sync) or @successor(now) is none { return false }
-  now - @watching_since <= patience + session_timeout or @is_leader_to_blame(now)
+  now - @watching_since <= patience + session_timeout
+    or @is_leader_to_blame(now)
+    or @are_too_few(now, id => @last_heard[id] - @last_served[id] <= session_timeout)
 }
 
 // Each member gets one try, so that elections end if none of them can do better.
@@ -285,6 +308,7 @@ fn Controller.elect(edit self, leader: ReplicaId, now: Time, edit events: List<E
 fn Controller.watch_afresh(edit self, now: Time) {
   @watching_since = now
   @last_served = List.filled(@last_served.size, now)
+  @last_neglected = List.filled(@last_neglected.size, none)
   @has_leader_resigned = false
   @is_leader_short = @assignment.in_sync.size < @minimum
 }
@@ -299,8 +323,16 @@ fn Controller.excuses_leader(self, heartbeat: Heartbeat) -> Bool {
 
 // Whether the leader serves too few followers to make up the minimum, however little is written.
 fn Controller.is_leader_to_blame(self, now: Time) -> Bool {
-  served = @responsive_followers(now).count(id => @last_heard[id] - @last_served[id] <= patience)
-  1 + served < @minimum
+  @are_too_few(now, id => not @was_lately_neglected(id))
+}
+
+fn Controller.was_lately_neglected(self, id: ReplicaId) -> Bool {
+  @last_neglected[id] is some(time) and @last_heard[id] - time <= patience
+}
+
+// Whether the leader, and the responsive followers that count, fall short of the minimum.
+fn Controller.are_too_few(self, now: Time, counts: fn(ReplicaId) -> Bool) -> Bool {
+  1 + @responsive_followers(now).count(id => counts(id)) < @minimum
 }
 
 // Who follows a leader that isn't up. One that has restarted may well do so again, so it loses a

@@ -80,27 +80,43 @@ test "a restarted controller keeps its record, and waits a session before it ele
   expect controller.assignment == started().assignment
 }
 
-test "a leader that asks for too small a set gives way only after 500 ms of neglect" {
+// Every replica answers pings for 2 s. The followers go unanswered for `length`, until `ago` before
+// the end. Then the leader asks to drop them both, and this is what's recorded after a tick.
+fn record_after_neglect(length: Duration, ago: Duration) -> Assignment {
   var controller = started()
-  neglect = each(500ms, 520ms)
-  for tick in 1..=50 {
+  for tick in 1..=100 {
     ping_sent_at = 20ms * tick
     controller.hear(0, ping_sent_at)
-    has_reply = ping_sent_at <= 1s - neglect
+    has_reply = not (2s - ago - length < ping_sent_at <= 2s - ago)
     for replica in 1..=2 {
       heartbeat = Heartbeat { replica, epoch: 1, is_leading: false, has_reply, ping_sent_at }
       controller.on_heartbeat(heartbeat)
     }
   }
 
-  controller.propose(1, 0, [0], now: 1s)
-  _ = controller.events_at(1s)
-  expect controller.assignment
-    == if neglect == 500ms {
-      Assignment { epoch: 1, leader: 0, version: 1, in_sync: Set.of([0]) }
-    } else {
-      Assignment { epoch: 2, leader: 1, version: 0, in_sync: Set.of([0, 1, 2]) }
-    }
+  controller.propose(1, 0, [0], now: 2s)
+  _ = controller.events_at(2s)
+  controller.assignment
+}
+
+const shrunk = Assignment { epoch: 1, leader: 0, version: 1, in_sync: Set.of([0]) }
+const held_back = Assignment { epoch: 1, leader: 0, version: 0, in_sync: Set.of([0, 1, 2]) }
+const replaced = Assignment { epoch: 2, leader: 1, version: 0, in_sync: Set.of([0, 1, 2]) }
+
+test "a leader that asks for too small a set gives way only after 500 ms of neglect" {
+  expect record_after_neglect(500ms, ago: 0s) == held_back
+  expect record_after_neglect(500ms, ago: 20ms) == shrunk
+  expect record_after_neglect(520ms, ago: 0s) == replaced
+}
+
+test "too small a set is held back once the followers have gone unanswered for over 200 ms" {
+  expect record_after_neglect(200ms, ago: 0s) == shrunk
+  expect record_after_neglect(220ms, ago: 0s) == held_back
+}
+
+test "neglect counts against the leader for 500 ms after it ends" {
+  expect record_after_neglect(520ms, ago: 500ms) == replaced
+  expect record_after_neglect(520ms, ago: 520ms) == shrunk
 }
 
 test "a restarted controller lets a set grow at once, even if it's still below the minimum" {
