@@ -85,3 +85,11 @@ test "random's options are checked" with scenarios {
     expect run_command("random {options}") is CommandResult { exit_code: 2, stdout: "", .. }
   })
 }
+
+test "a write that times out doesn't say that its leader stopped leading" with scenarios {
+  with_tool(() => {
+    output = run_command("play -", input: "write a\nisolate r1\nwait 4s").stdout
+    expect output.contains("  r1: leading in epoch 1,")
+    expect output.contains("producer    [a] at offset 0 unconfirmed: r1 was replaced\n")
+  })
+}
