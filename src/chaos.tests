@@ -47,5 +47,5 @@ test "after any faults, every replica is back in sync with all that was read or 
   // No write is stored twice, and the producer hears once about each that was appended.
   expect Set.of(whole.records.map(record => record.value)).size == whole.records.size
   expect happenings.count(it => it is :appended(_))
-    == happenings.count(it => it is :acknowledged(_) | :unconfirmed(_))
+    == happenings.count(it => it is :acknowledged(_) | :unconfirmed(_, _))
 }

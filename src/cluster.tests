@@ -46,7 +46,7 @@ fn Audit.write(edit self, id: ReplicaId, count: Size) {
 // The producer may ask at any time, and not only when a replica has reported something.
 fn Audit.listen(edit self, id: ReplicaId) {
   while @producer.next_answer(@cluster, id, is_down: false, now: @now) is some(answer) {
-    :acknowledged(batch) | :unconfirmed(batch) = answer
+    :acknowledged(batch) | :unconfirmed(batch, _) = answer
     for i, record in batch.records {
       expect @unanswered.swap_remove(record.value)
       if answer is :acknowledged(_) {

@@ -21,9 +21,12 @@ pub spec fn Batch.is_committed(self, cluster: Cluster) -> Bool {
   }
 }
 
+// What became of an unconfirmed write's leader. One that was replaced still thinks that it leads.
+pub type Doubt = stopped_leading | replaced
+
 pub type Answer =
   | acknowledged(Batch)
-  | unconfirmed(Batch)  // Its leader stopped leading or was replaced. It may or may not survive.
+  | unconfirmed(Batch, Doubt)  // It may or may not survive.
 
 data Awaited { batch: Batch, epoch: Epoch, written_at: Time }
 
@@ -110,5 +113,6 @@ pub fn Producer.next_answer(
   if is_leading and not is_committed and not is_overdue { return none }
 
   Awaited { batch, .. } = try @awaited[id].pop_front()
-  if is_committed { :acknowledged(batch) } else { :unconfirmed(batch) }
+  if is_committed { return :acknowledged(batch) }
+  :unconfirmed(batch, if is_leading { :replaced } else { :stopped_leading })
 }

@@ -58,5 +58,5 @@ test "the same leader's watermark in a later epoch doesn't acknowledge a write" 
 
   bench.commit(1)
   expect bench.cluster.replicas[0].epoch == 3 and bench.cluster.replicas[0].role is :leader(_)
-  expect bench.answer() == :unconfirmed(batch)
+  expect bench.answer() == :unconfirmed(batch, :stopped_leading)
 }

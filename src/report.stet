@@ -27,8 +27,10 @@ fn describe(happening: Happening) -> (Text, Text)? {
     :event(event) => describe_event(event)
     :appended(batch) => (replica_name(batch.replica), "appends {placed(batch)}")
     :acknowledged(batch) => ("producer", "{placed(batch)} acknowledged")
-    :unconfirmed(batch) =>
+    :unconfirmed(batch, :stopped_leading) =>
       ("producer", "{placed(batch)} unconfirmed: {replica_name(batch.replica)} stopped leading")
+    :unconfirmed(batch, :replaced) =>
+      ("producer", "{placed(batch)} unconfirmed: {replica_name(batch.replica)} was replaced")
     :write_refused(id, values, rejection) =>
       ("producer", "[{values.join(" ")}] refused: {reason(id, rejection)}")
     :read(batch) => ("consumer", "reads {placed(batch)} from {replica_name(batch.replica)}")

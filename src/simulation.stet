@@ -6,7 +6,7 @@ import ./cluster {
 }
 import ./log { Offset }
 import ./network { Arrival, Network, Transit }
-import ./producer { Batch, Producer }
+import ./producer { Batch, Doubt, Producer }
 import ./protocol { Event, Node, ReplicaId, Time }
 import ./replica { Config }
 import ./safety/history { Placed, holds }
@@ -22,7 +22,7 @@ pub type Happening =
   | event(Event)
   | appended(Batch)
   | acknowledged(Batch)
-  | unconfirmed(Batch)
+  | unconfirmed(Batch, Doubt)
   | write_refused(ReplicaId, values: List<Text>, Rejection)
   | read(Batch)
   | read_refused(ReplicaId, Rejection)
@@ -213,7 +213,7 @@ fn Simulation.answer_writes(edit self, id: ReplicaId) {
   while @producer.next_answer(@cluster, id, is_down, @now) is some(answer) {
     match take answer {
       :acknowledged(batch) => @note(:acknowledged(batch))
-      :unconfirmed(batch) => @note(:unconfirmed(batch))
+      :unconfirmed(batch, doubt) => @note(:unconfirmed(batch, doubt))
     }
   }
 }

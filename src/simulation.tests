@@ -103,7 +103,7 @@ test "a leader that was cut off never acknowledges, and trims when it returns" {
   simulation.run([write("a"), :wait(100ms), :fault(:isolate(r1)), :wait(300ms)])
   expect acknowledged(simulation.run([:write(["lost"], 0), write("b"), :wait(2s)])) == 1
   expect simulation.logs() == ["a lost", "a b", "a b"]
-  expect simulation.run([:heal, :wait(200ms)]).any(it => it is :unconfirmed(_))
+  expect simulation.run([:heal, :wait(200ms)]).any(it => it is :unconfirmed(_, _))
   expect simulation.logs() == ["a b", "a b", "a b"] and simulation.members() == [0, 1, 2]
 }
 
@@ -175,8 +175,8 @@ test "elections stop when no leader could do better" {
 test "a write to a leader that's replaced and doesn't know it is unconfirmed after 3 s" {
   var simulation = three_replicas()
   simulation.run([write("a"), :wait(10ms), :fault(each(:isolate(r1), :slow(r1, 10s))), :wait(2.9s)])
-  expect simulation.run([:wait(200ms)]) is [_, :unconfirmed(_)]
-  expect simulation.run([:wait(1m)]).all(it => it is not :acknowledged(_) | :unconfirmed(_))
+  expect simulation.run([:wait(200ms)]) is [_, :unconfirmed(_, _)]
+  expect simulation.run([:wait(1m)]).all(it => it is not :acknowledged(_) | :unconfirmed(_, _))
 }
 
 test "a leader that's cut from its followers gives way, and rejoins after the cuts heal" {
@@ -276,14 +276,14 @@ test "elections stop, whichever links between up to four replicas are cut" {
 test "a write is unconfirmed as soon as its leader crashes or restarts" {
   var simulation = three_replicas()
   expect simulation.run([write("a"), each(:crash(r1), :restart(r1))])
-    is [_, :appended(_), _, :unconfirmed(_)]
+    is [_, :appended(_), _, :unconfirmed(_, _)]
 }
 
 test "a write to a replaced leader waits for exactly 3 s" {
   var simulation = three_replicas()
   expect simulation.run([write("a"), :fault(:isolate(r1)), :wait(2999ms)])
-    .all(it => it is not :unconfirmed(_))
-  expect simulation.run([:wait(1ms)]) is [_, :unconfirmed(_)]
+    .all(it => it is not :unconfirmed(_, _))
+  expect simulation.run([:wait(1ms)]) is [_, :unconfirmed(_, _)]
 }
 
 test "a leader that keeps restarting gives way to a healthy member" {

@@ -43,7 +43,7 @@ fn outcome_of(config: Config, faults: [Timed], load: Size, duration: Duration) -
         at = written_at(batch.records[0].value)
         outcome.waits[at] = entry.at - at
       }
-      :unconfirmed(batch) => outcome.waits[written_at(batch.records[0].value)] = none
+      :unconfirmed(batch, _) => outcome.waits[written_at(batch.records[0].value)] = none
       :write_refused(_, _, _) => outcome.waits[entry.at] = none
       :event(:elected(_)) => outcome.election_count += 1
       else => {}
