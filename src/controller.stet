@@ -382,7 +382,7 @@ fn Controller.candidate(self, now: Time, except: Set<ReplicaId>) -> ReplicaId? {
       other >= id
         or except.has(other)
         or not @hears_from(other, now)
-        or (best is some(leading) and @last_heard[other] <= @last_heard[leading])
+        or (best is some(chosen) and @last_heard[other] <= @last_heard[chosen])
     }
 
     if not @assignment.in_sync.has(id) or except.has(id) or not @is_responsive(id, now) { continue }
