@@ -5,6 +5,21 @@
   Until some member hears, the whole set may go on copying from it. It can then acknowledge and show
   a write that was sent `via` it. Every member holds that record, so it's kept forever, and stopping
   it would need leases. We read rule 8 as allowing that.
+- **Does rule 6 cover a leader whose links keep failing for under 500 ms at a time?** Today it isn't
+  met. Cut r1 from r2 and r3 for 400 ms of every 500 ms, under rule 6's heaviest writes: r1 stays,
+  and over half the writes are refused. If it dies while the set is {r1}, the stream waits for it.
+  Adding up short outages would replace it, but could also replace a healthy leader during a burst
+  on a lossy network, against rule 10.
+- **With a minimum of 1, should a leader give way before it drops its last follower?** Today it
+  stays. So after `minimum 1`, `cut r1 r2`, `cut r1 r3`, `wait 2s` and `crash r1`, the stream waits
+  for r1 as rule 10 says, though r2 and r3 are healthy and rule 6 would have it go on.
+- **Must elections stop when several replicas are bad?** Today they may not, since tries come back.
+  With `replicas 5`, `minimum 4`, `slow r1 45ms`, `slow r2 93ms`, `slow r4 59ms`, `cut r1 r3`,
+  `cut r2 r5`, `cut r3 r5` and 30 values every 50 ms, there's one about every 2 s for as long as the
+  run lasts. Making each round of tries wait longer would slow recovery from later faults.
+- **Should a record that was read stay readable while the set is below the minimum?** Today it's
+  kept, but may not be shown. After `minimum 3`, `write a`, `wait 40ms`, `read` and `crash r1`, r2
+  takes over and shows nothing until r1 is back, since it never heard that `a` was committed.
 
 ## Rules that must always hold
 1. A record that any consumer has read keeps its position and its contents forever.
@@ -63,5 +78,7 @@
 - The values of one `write` are acknowledged together. If their leader stops leading first, they're
   reported as unconfirmed, and may or may not survive. So is a write that has waited 3 s, if its
   leader has been replaced without hearing of it.
+- A packet is lost if its link is down when it arrives, whatever was so when it was sent. After
+  `heal`, packets that are on their way keep their delays.
 - `restart` of a running node crashes it first.
 - A random run ends by healing everything, waiting 5 s and reading the whole log.

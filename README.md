@@ -63,17 +63,20 @@ src/simulation.stet. They reach as far as what the simulation reports, but not t
   trims something, or is left with only records that the leader has.
 
 These are proved of each call of the controller, in src/controller.stet. A replica is *up* if it has
-answered a ping from the last 200 ms, or the controller restarted within that time. A leader also
-mustn't have said that it stopped leading.
+answered a ping from the last 200 ms, or the controller restarted within that time. A leader that
+says it has restarted isn't up as the leader, but it's still a member that can be elected.
 - A leader that's up is only replaced if its set is below the minimum, or it has asked for one that
-  is, and it has also neglected for over 500 ms a follower that's up. A follower's heartbeat never
-  adds to that if the leader has answered it and is as quick, or if the follower has been away.
-  A leader answers every fetch in its epoch, however far behind the follower is (src/replica.stet).
+  is. It must also have neglected a follower that's up, for over 500 ms and until at most 500 ms
+  ago. A follower's heartbeat never adds to that if the leader has answered it and is as quick, or
+  if the follower has been away. A leader answers every fetch in its epoch, however far behind the
+  follower is (src/replica.stet).
 - Replacing a leader that's up uses a try, and there are fewer tries than replicas. Tries only come
   back when the controller restarts, when a leader that isn't up is replaced, or when one has led
-  for 2 s and isn't short of the minimum. So elections can only go on while those keep happening.
+  for 2 s and isn't short of the minimum. That doesn't make elections stop: with several bad
+  replicas, tries can keep coming back (see NOTES.md).
 - If the leader isn't up and a member of the set is, the next tick holds an election. Only a replica
-  that's up is elected.
+  that's up is elected. A leader only succeeds itself if it has answered a later ping than every
+  other member.
 - When the leader's request to change the set arrives, is up to date and meets the minimum, the
   controller records it. Only a set below the minimum is ever held back.
 
@@ -81,12 +84,15 @@ mustn't have said that it stopped leading.
 - That anything gets done: a write is acknowledged, a slow or dead follower is dropped, is
   readmitted once it catches up, and all logs agree after the faults end. A cluster that never
   committed would meet the claims above.
+- That a follower is dropped just when it's 1 s behind. A leader that dropped healthy followers
+  would meet the claims too.
 - That one bad replica doesn't stall the stream, within the limits of rule 6 in NOTES.md.
   src/stalls.tests tries every minimum and every set of cuts for up to five replicas, and a range of
-  delays and loads.
+  delays and loads. It also tries a replica that keeps restarting, and faults that get worse, move
+  or lift for a moment. The open questions in NOTES.md give two cases in which the stream does stall.
 - That a healthy leader's packets arrive in time for the controller to see it as healthy, so that it
-  keeps its place through a whole run with dead followers or a burst. And that elections stop in a
-  whole run, which is tried for every set of cuts between up to four replicas.
+  keeps its place through a whole run with dead followers or a burst. And that elections stop
+  under any set of cuts between up to four replicas.
 - That the producer hears exactly once about each write, and when one is reported as unconfirmed.
 - The network, the scripts and the printed output, including what it says a truncation removed.
 
