@@ -58,8 +58,8 @@
 - A leader gives way to another member when all of these hold, and its smaller set isn't recorded:
   its set is below the minimum, or it has asked for one that is; the other replicas that answer pings
   make up the minimum; and with just those that it hasn't neglected for 500 ms, it would fall short.
-  Such neglect counts until 500 ms after it ends. Once neglect has lasted 200 ms, the smaller set is
-  held back until it's clear whether the leader has to give way.
+  Such neglect counts until 500 ms after it ends. Once neglect has lasted over 200 ms, the smaller
+  set is held back until it's clear whether the leader has to give way.
 - A leader that gave way doesn't take over in this way again until one has led for 2 s and has
   enough followers. Once every member has had its try, the last stays, and the stream waits.
 - Membership counts at the election. A replica that hears of its election late still begins to lead

@@ -89,7 +89,7 @@ says it has restarted isn't up as the leader, but it's still a member that can b
 - That one bad replica doesn't stall the stream, within the limits of rule 6 in NOTES.md.
   src/stalls.tests tries every minimum and every set of cuts for up to five replicas, and a range of
   delays and loads. It also tries a replica that keeps restarting, and faults that get worse, move
-  or lift for a moment. The open questions in NOTES.md give two cases in which the stream does stall.
+  or lift for a moment. The open questions in NOTES.md give two cases where it does stall.
 - That a healthy leader's packets arrive in time for the controller to see it as healthy, so that it
   keeps its place through a whole run with dead followers or a burst. And that elections stop
   under any set of cuts between up to four replicas.

@@ -348,6 +348,8 @@ fn Cluster.on_fetch_reply(edit self, id: ReplicaId, reply: FetchReply, edit even
     @replicas[id].log.size < before.log.size
   } by {
     prove is_in_epoch_order(before.log)
+
+    // The answer is about the log as it is now, so its tip is this log's last record.
     prove before.log[before.log.size - 1].epoch == reply.tip.epoch
   }
 
