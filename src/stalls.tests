@@ -184,3 +184,20 @@ test "a bad leader that recovers for a moment doesn't stall the stream" {
   outcome = outcome_of(Config { replica_count: 3, minimum: 2 }, faults, each(1, 100), 8s)
   outcome.expect_no_stall()
 }
+
+test "a leader whose links keep failing for under 500 ms at a time is replaced, just once" {
+  set_time_limit(120s)
+  bad = Node.replica(0)
+  cuts: List<Step> = [:fault(:cut(bad, :replica(1))), :fault(:cut(bad, :replica(2)))]
+  isolation: List<Step> = [:fault(:isolate(bad))]
+  (outage, length, period) = each((cuts, 400ms, 500ms), (isolation, 150ms, 200ms))
+  var faults = List<Timed>(), after = 0s
+  while after < 30s {
+    faults += all_at(after, outage) + all_at(after + length, [:heal])
+    after += period
+  }
+
+  outcome = outcome_of(Config { replica_count: 3, minimum: 2 }, faults, 100, 30s)
+  outcome.expect_no_stall()
+  expect outcome.election_count == 1
+}
