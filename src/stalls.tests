@@ -201,3 +201,27 @@ test "a leader whose links keep failing for under 500 ms at a time is replaced, 
   outcome.expect_no_stall()
   expect outcome.election_count == 1
 }
+
+// Each link that fails has a rhythm of its own, and is mostly down for longer than it's up. The
+// controller's is often spared, since a leader that loses it for long is replaced anyway.
+test "a replica whose links keep failing and coming back doesn't stall the stream" (seed: u32) {
+  set_time_limit(120s)
+  var rng = random.new(seed), faults = List<Timed>()
+  replica_count = Size(rng.between(3, 5))
+  config = Config { replica_count, minimum: Size(rng.between(2, replica_count - 1)) }
+  bad = Node.replica(if rng.below(4) == 0 { 1 } else { 0 })
+  var peers = List.filled_by(replica_count, id => Node.replica(id)).filter(node => node != bad)
+  if rng.below(4) == 0 { peers.push(:controller) }
+
+  (longest_down, longest_up) = (rng.between(1, 700), rng.between(1, 200))
+  var cut_peers = Set<Node>(), changes_at = peers.map(_ => rng.below(1000) * 1ms)
+  while changes_at.find_min_by(time => time) is some(at) and changes_at[at] < 10s {
+    is_cut = not cut_peers.has(peers[at])
+    if is_cut { cut_peers.add(peers[at]) } else { cut_peers.swap_remove(peers[at]) }
+    cuts = cut_peers.map(peer => Step.fault(:cut(bad, peer)))
+    faults += all_at(changes_at[at], [:heal]) + all_at(changes_at[at], cuts)
+    changes_at[at] += rng.between(1, if is_cut { longest_down } else { longest_up }) * 1ms
+  }
+
+  outcome_of(config, faults, Size(min(rng.between(1, 200), 100)), 10s).expect_no_stall()
+}
