@@ -5,11 +5,6 @@
   Until some member hears, the whole set may go on copying from it. It can then acknowledge and show
   a write that was sent `via` it. Every member holds that record, so it's kept forever, and stopping
   it would need leases. We read rule 8 as allowing that.
-- **Does rule 6 cover a leader whose links keep failing for under 500 ms at a time?** Today it isn't
-  met. Cut r1 from r2 and r3 for 400 ms of every 500 ms, under rule 6's heaviest writes: r1 stays,
-  and over half the writes are refused. If it dies while the set is {r1}, the stream waits for it.
-  Adding up short outages would replace it, but could also replace a healthy leader during a burst
-  on a lossy network, against rule 10.
 - **With a minimum of 1, should a leader give way before it drops its last follower?** Today it
   stays. So after `minimum 1`, `cut r1 r2`, `cut r1 r3`, `wait 2s` and `crash r1`, the stream waits
   for r1 as rule 10 says, though r2 and r3 are healthy and rule 6 would have it go on.
@@ -28,16 +23,19 @@
 4. Writes are refused while the in-sync set is below the minimum, except as rule 8 says.
 5. A write that was acknowledged is never lost, and at least the minimum of replicas hold it.
 6. One bad replica, even the leader, can't stall the stream while the others make up the minimum. It
-   may be slow by any amount, dead, isolated or cut from any other nodes. If the run begins with
-   every replica in the set and the controller up, and the producer writes up to 100 values every
-   50 ms, then the writes that fail were all made within one stretch of 3 s, every other write is
-   acknowledged within 3 s, and leadership settles.
+   may be slow by any amount, dead, isolated or cut from any other nodes, or have links that keep
+   failing and coming back. If the run begins with every replica in the set and the controller up,
+   and the producer writes up to 100 values every 50 ms, then the writes that fail were all made
+   within one stretch of 3 s, every other write is acknowledged within 3 s, and leadership settles.
+   But a leader that's up, and isn't neglectful by README.md's measure, keeps its place even if
+   writes are refused.
 7. A returning replica trims just the records that diverged, and ends up with the leader's log.
 8. A replaced leader that can't know it may append a write, but never acknowledges or shows it.
    If the recorded set was below the minimum at the time, no later leader does either.
 9. A crash keeps what a replica had appended.
-10. A healthy leader isn't replaced because its followers are dead, or because a burst has put them
-    behind. If no other member of the recorded set can take over, the stream waits.
+10. On a sound network, a healthy leader isn't replaced because its followers are dead, or because a
+    burst has put them behind. If no other member of the recorded set can take over, the stream
+    waits.
 
 ## Other rules
 - A run begins with r1's election and every replica in the set. The first step is played at 0.1s.
@@ -53,13 +51,17 @@
 - A leader is replaced when it has answered no ping from the last 200 ms, or has restarted. The
   member that answered the latest ping wins, and the lowest number wins a tie, except that the
   restarted leader loses it. If no member answers, the stream waits.
-- A leader neglects a follower if it doesn't answer its fetches, or answers pings over 20 ms later
-  than that follower does. A leader that keeps enough followers stays all the same.
+- The last second of README.md's measure of neglect ends at the latest ping that the follower has
+  answered. Neglect lasts for as long as the total is over 500 ms, even if the follower is being
+  served again.
+- A ping that's answered twice is served if either answer says so. An answer that's overtaken by
+  one that says the follower is served adds nothing, and nor does a follower's first answer after
+  over 200 ms away.
 - A leader gives way to another member when all of these hold, and its smaller set isn't recorded:
   its set is below the minimum, or it has asked for one that is; the other replicas that answer pings
-  make up the minimum; and with just those that it hasn't neglected for 500 ms, it would fall short.
-  Such neglect counts until 500 ms after it ends. Once neglect has lasted over 200 ms, the smaller
-  set is held back until it's clear whether the leader has to give way.
+  make up the minimum; and with just those that it hasn't neglected, it would fall short. Neglect
+  counts until 500 ms after it ends. Once followers have gone unserved for over 200 ms in one
+  stretch, the smaller set is held back until it's clear whether the leader has to give way.
 - A leader that gave way doesn't take over in this way again until one has led for 2 s and has
   enough followers. Once every member has had its try, the last stays, and the stream waits.
 - Membership counts at the election. A replica that hears of its election late still begins to lead

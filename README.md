@@ -41,6 +41,20 @@ A script has one step on each line, and a word that starts with `#` begins a com
 | `heal` | Ends every network fault. Crashed nodes stay down |
 | `show` | Prints the logs, as the end of a run does |
 
+## When a leader gives way
+A follower is *unserved* while the leader doesn't answer its fetches, or is over 20 ms slower than it
+at answering the controller's pings. The leader has *neglected* it once that has lasted over 500 ms
+in one stretch, or over 500 ms in all within the last second. Each ping that the follower answered
+adds its 20 ms to that total just once, and time that it spent down or cut from the controller adds
+nothing. The total starts afresh at each election, and when the controller restarts.
+
+A leader that's short of the minimum because of followers that it has neglected gives way to another
+member. NOTES.md has the exact conditions. The controller can't always tell a bad leader from a bad
+network, so the rule has limits:
+- A leader that's up and isn't neglectful by this measure keeps its place, even if writes are
+  refused. So does one that keeps enough followers, however its links behave.
+- A network that loses or delays packets may cost a healthy leader its place.
+
 ## What's proved
 These hold for the nodes' real code, for any number of replicas, however packets are lost, delayed,
 repeated or reordered, and whenever nodes restart. They assume that a crash keeps a node's disk, and
@@ -66,10 +80,12 @@ These are proved of each call of the controller, in src/controller.stet. A repli
 answered a ping from the last 200 ms, or the controller restarted within that time. A leader that
 says it has restarted isn't up as the leader, but it's still a member that can be elected.
 - A leader that's up is only replaced if its set is below the minimum, or it has asked for one that
-  is. It must also have neglected a follower that's up, for over 500 ms and until at most 500 ms
-  ago. A follower's heartbeat never adds to that if the leader has answered it and is as quick, or
-  if the follower has been away. A leader answers every fetch in its epoch, however far behind the
-  follower is (src/replica.stet).
+  is. It must also have neglected a follower that's up, until at most 500 ms before the latest ping
+  that this follower answered. A follower's heartbeat never adds to that if the leader has answered
+  it and is as quick, or if the follower has been away. A leader answers every fetch in its epoch,
+  however far behind the follower is (src/replica.stet).
+- A follower's total only counts pings that it answered, each once, from its last second and since
+  the latest election or restart. A total of over 500 ms is always noted as neglect.
 - Replacing a leader that's up uses a try, and there are fewer tries than replicas. Tries only come
   back when the controller restarts, when a leader that isn't up is replaced, or when one has led
   for 2 s and isn't short of the minimum. That doesn't make elections stop: with several bad
@@ -88,8 +104,10 @@ says it has restarted isn't up as the leader, but it's still a member that can b
   would meet the claims too.
 - That one bad replica doesn't stall the stream, within the limits of rule 6 in NOTES.md.
   src/stalls.tests tries every minimum and every set of cuts for up to five replicas, and a range of
-  delays and loads. It also tries a replica that keeps restarting, and faults that get worse, move
-  or lift for a moment. The open questions in NOTES.md give two cases where it does stall.
+  delays and loads. It also tries a replica that keeps restarting, links that keep failing, and
+  faults that get worse, move or lift for a moment. The open questions in NOTES.md give a case where
+  it does stall.
+- That every unserved ping is added to the total, and that a neglectful leader does give way.
 - That a healthy leader's packets arrive in time for the controller to see it as healthy, so that it
   keeps its place through a whole run with dead followers or a burst. And that elections stop
   under any set of cuts between up to four replicas.

@@ -1,7 +1,7 @@
 // The controller records the leader and the in-sync set. It replaces a leader that stops answering,
 // or that's to blame for having too few followers. It changes the set only when the leader asks.
 import ./leader { max_lag }
-import ./protocol { Assignment, Event, Heartbeat, Ping, Proposal, ReplicaId, Time }
+import ./protocol { Assignment, Event, Heartbeat, Ping, Proposal, ReplicaId, Time, tick_interval }
 
 // A replica is responsive if it has answered a ping that's no older than this.
 pub const session_timeout = 200ms
@@ -11,6 +11,9 @@ pub const session_timeout = 200ms
 // for as long again once it's over, since the follower may still be dropped for it.
 const patience = max_lag / 2
 
+// Short outages add up over this long, since they put a follower behind as surely as one long one.
+const outage_window = max_lag
+
 // A leader that can't reach enough followers finds that out well within this time.
 const trial_period = max_lag * 2
 
@@ -18,9 +21,10 @@ pub type Controller {
   pub readonly assignment: Assignment,  // The only field that survives a crash.
   pub readonly minimum: Size,
   last_heard: List<Time>,
-  last_served: List<Time>,        // The latest ping at which it had no complaint about the leader.
-  last_neglected: List<Time?>,    // The latest ping by which it had gone unserved for too long.
-  watching_since: Time = 0s,      // The latest election or restart.
+  last_served: List<Time>,  // The latest ping at which it had no complaint about the leader.
+  unserved_pings: List<Set<Time>>,  // The recent pings at which it had one.
+  last_neglected: List<Time?>,  // The latest ping by which it had gone unserved for too long.
+  watching_since: Time = 0s,  // The latest election or restart.
   is_leader_short: Bool = false,  // Whether it has, or has asked for, a set below the minimum.
   tried: Set<ReplicaId> = Set(),  // The leaders that have given way since one last did well.
   has_leader_resigned: Bool,
@@ -28,6 +32,7 @@ pub type Controller {
 }
   claim @assignment.in_sync.has(@assignment.leader)
   claim @last_served.size == @last_heard.size, @last_neglected.size == @last_heard.size
+  claim @unserved_pings.size == @last_heard.size
   claim @assignment.leader < @last_heard.size
   claim every method { @last_heard.size == (old @last_heard).size }
 
@@ -47,12 +52,26 @@ pub type Controller {
     @tries_left() == (old self).tries_left() and @watching_since == old @watching_since
   }
 
-  // Neglect is only ever noted of a follower that has just gone unserved for over 500 ms.
+  // A total only has pings from the follower's last second, and since the latest election or
+  // restart. Only a heartbeat adds to it, and one that's over 500 ms is always noted as neglect.
+  claim every served in @last_served { served >= @watching_since }
+  claim every id, pings in @unserved_pings {
+    every ping in pings { ping > @watching_since and 0s <= @last_heard[id] - ping < 1s }
+  }
+  claim every pub method except [on_heartbeat] {
+    @unserved_pings == old @unserved_pings or every pings in @unserved_pings { pings.is_empty() }
+  }
+  claim every id, noted in @last_neglected {
+    if @is_unserved_in_all(id) { noted == @last_heard[id] }
+  }
+
+  // Neglect is only ever noted of a follower that has just gone unserved for over 500 ms, in one
+  // stretch or in all within the last second.
   claim every pub method {
     every id, noted in @last_neglected {
       noted is none
         or noted == (old @last_neglected)[id]
-        or (noted == @last_heard[id] and @is_unserved(id))
+        or (noted == @last_heard[id] and (@is_unserved(id) or @is_unserved_in_all(id)))
     }
   }
 
@@ -84,6 +103,10 @@ pub spec fn Controller.is_neglected(self, id: ReplicaId) -> Bool {
 
 spec fn Controller.is_unserved(self, id: ReplicaId) -> Bool {
   id < @last_heard.size and @last_heard[id] - @last_served[id] > 500ms
+}
+
+spec fn Controller.is_unserved_in_all(self, id: ReplicaId) -> Bool {
+  id < @unserved_pings.size and @unserved_pings[id].size * 20 > 500
 }
 
 // Whether the heartbeat is from a leader that still leads, or from a follower that it has answered
@@ -136,6 +159,7 @@ pub fn Controller.new(replica_count: Size, minimum: Size) -> Controller {
     minimum,
     last_heard: List.filled(replica_count, 0s),
     last_served: List.filled(replica_count, 0s),
+    unserved_pings: List.filled(replica_count, Set()),
     last_neglected: List.filled(replica_count, none),
     has_leader_resigned: true,
   }
@@ -222,13 +246,31 @@ pub fn Controller.on_heartbeat(edit self, heartbeat: Heartbeat) {
       == if id == heartbeat.replica { max(heard, heartbeat.ping_sent_at) } else { heard }
   }
 
-  id = heartbeat.replica
-  if @excuses_leader(heartbeat) {
-    @last_served[id] = max(@last_served[id], heartbeat.ping_sent_at)
+  // It adds just the ping that it answers, to its sender's total, and only if that's bad news.
+  claim every id, pings in @unserved_pings {
+    every ping in pings {
+      (old @unserved_pings)[id].has(ping)
+        or (id == heartbeat.replica
+          and ping == heartbeat.ping_sent_at
+          and not (old self).is_good_news(heartbeat))
+    }
   }
 
-  @last_heard[id] = max(@last_heard[id], heartbeat.ping_sent_at)
-  if @last_heard[id] - @last_served[id] > patience { @last_neglected[id] = @last_heard[id] }
+  (id, sent_at) = (heartbeat.replica, heartbeat.ping_sent_at)
+  if @excuses_leader(heartbeat) {
+    @last_served[id] = max(@last_served[id], sent_at)
+    @unserved_pings[id].swap_remove(sent_at)  // A repeated ping can be answered both ways.
+  } else if id != @assignment.leader and sent_at > @last_served[id] {
+    @unserved_pings[id].add(sent_at)
+  }
+
+  heard = max(@last_heard[id], sent_at)
+  @last_heard[id] = heard
+  @unserved_pings[id].retain(ping => heard - ping < outage_window)
+  unserved_in_all = tick_interval * @unserved_pings[id].size
+  if heard - @last_served[id] > patience or unserved_in_all > patience {
+    @last_neglected[id] = heard
+  }
 
   // A leader that restarts has forgotten what it proposed, so it never resumes its epoch.
   is_from_leader = id == @assignment.leader and heartbeat.epoch == @assignment.epoch
@@ -308,6 +350,7 @@ fn Controller.elect(edit self, leader: ReplicaId, now: Time, edit events: List<E
 fn Controller.watch_afresh(edit self, now: Time) {
   @watching_since = now
   @last_served = List.filled(@last_served.size, now)
+  @unserved_pings = List.filled(@unserved_pings.size, Set())
   @last_neglected = List.filled(@last_neglected.size, none)
   @has_leader_resigned = false
   @is_leader_short = @assignment.in_sync.size < @minimum

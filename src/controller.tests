@@ -1,3 +1,5 @@
+import random
+
 // A controller of three replicas, which has elected replica 0 for epoch 1.
 fn started() -> Controller {
   var controller = Controller(3, 2)
@@ -80,23 +82,33 @@ test "a restarted controller keeps its record, and waits a session before it ele
   expect controller.assignment == started().assignment
 }
 
-// Every replica answers pings for 2 s. The followers go unanswered for `length`, until `ago` before
-// the end. Then the leader asks to drop them both, and this is what's recorded after a tick.
-fn record_after_neglect(length: Duration, ago: Duration) -> Assignment {
-  var controller = started()
-  for tick in 1..=100 {
-    ping_sent_at = 20ms * tick
-    controller.hear(0, ping_sent_at)
-    has_reply = not (2s - ago - length < ping_sent_at <= 2s - ago)
-    for replica in 1..=2 {
-      heartbeat = Heartbeat { replica, epoch: 1, is_leading: false, has_reply, ping_sent_at }
-      controller.on_heartbeat(heartbeat)
+// The leader answers a ping, and each follower answers it once for each of `replies`, which say
+// whether the leader has answered a fetch.
+fn Controller.hear_all(edit self, ping_sent_at: Time, replies: [Bool]) {
+  @hear(@assignment.leader, ping_sent_at)
+  for replica in 0..3 {
+    if replica == @assignment.leader { continue }
+    for has_reply in replies {
+      epoch = @assignment.epoch
+      @on_heartbeat(Heartbeat { replica, epoch, is_leading: false, has_reply, ping_sent_at })
     }
   }
+}
 
+// There are pings for 2 s, and `replies` gives the followers' answers to each, by how long before
+// the end it's sent. Then the leader asks to drop them both, and this is what's recorded after a
+// tick.
+fn record_after(replies: fn(Duration) -> List<Bool>) -> Assignment {
+  var controller = started()
+  for tick in 1..=100 { controller.hear_all(20ms * tick, replies(2s - 20ms * tick)) }
   controller.propose(1, 0, [0], now: 2s)
   _ = controller.events_at(2s)
   controller.assignment
+}
+
+// The followers go unanswered for `length`, until `ago` before the end.
+fn record_after_neglect(length: Duration, ago: Duration) -> Assignment {
+  record_after(age => [not (ago <= age < ago + length)])
 }
 
 const shrunk = Assignment { epoch: 1, leader: 0, version: 1, in_sync: Set.of([0]) }
@@ -114,9 +126,82 @@ test "too small a set is held back once the followers have gone unanswered for o
   expect record_after_neglect(220ms, ago: 0s) == held_back
 }
 
+// An outage of 520 ms is all within the last second for 480 ms more.
 test "neglect counts against the leader for 500 ms after it ends" {
   expect record_after_neglect(520ms, ago: 500ms) == replaced
-  expect record_after_neglect(520ms, ago: 520ms) == shrunk
+  expect record_after_neglect(520ms, ago: 980ms) == replaced
+  expect record_after_neglect(520ms, ago: 1s) == shrunk
+}
+
+test "short outages are neglect once they add up to over 500 ms within a second" {
+  expect record_after(age => [age.ms() % 40 == 0]) == shrunk
+  expect record_after(age => [age.ms() % 40 == 0 and age != 40ms]) == replaced
+  expect record_after(age => [not (20ms <= age < 520ms or age == 1s)]) == replaced
+  expect record_after(age => [not (20ms <= age < 520ms or age == 1020ms)]) == shrunk
+}
+
+test "a ping that's answered again adds nothing, and is served if either answer says so" {
+  expect record_after(age => List.filled(3, age.ms() % 40 == 0)) == shrunk
+  expect record_after(age => List.filled(3, age.ms() % 60 == 0)) == replaced
+  replies: List<Bool> = each([true, false], [false, true])
+  expect record_after(_ => replies) == shrunk
+}
+
+test "a ping that a follower didn't answer adds nothing" {
+  expect record_after(age => if age.ms() % 200 < 40 { [age.ms() % 200 == 0] } else { [] }) == shrunk
+}
+
+test "the total starts afresh at an election or a restart, even if old answers are still coming" {
+  var controller = started()
+  for tick in 1..=25 { controller.hear_all(20ms * tick, [false]) }
+  if each(false, true) {
+    controller.restart(520ms)
+  } else {
+    controller.on_heartbeat(Heartbeat {
+      replica: 0,
+      epoch: 1,
+      is_leading: false,
+      has_reply: false,
+      ping_sent_at: 500ms,
+    })
+
+    expect controller.events_at(520ms) is [:elected(_)]
+  }
+
+  for tick in 1..=51 { controller.hear_all(20ms * tick, [false]) }
+  for tick in 52..=65 { controller.hear_all(20ms * tick, [true]) }
+  Assignment { epoch, leader, .. } = copy controller.assignment
+  controller.propose(epoch, 0, [leader], now: 1.3s)
+  expect controller.events_at(1.3s).is_empty() and controller.assignment.in_sync.size == 1
+}
+
+// This keeps every ping, and works the rule out afresh from them. No follower is ever away for
+// long.
+test "a leader gives way just when some second that ended lately had over 500 ms unserved" (
+  seed: u32,
+) {
+  var rng = random.new(seed), answers = Map<Duration, List<Bool>>()
+  served_percent = rng.between(30, 60)
+  for tick in 0..100 {
+    count = if tick % 5 == 0 { rng.between(1, 2) } else { min(rng.below(8), 2) }
+    is_served = tick % 10 == 0 or rng.below(100) < served_percent
+    var replies = List.filled(Size(count), false)
+    if is_served and count > 0 { replies[rng.below(count)] = true }
+    answers[20ms * tick] = replies
+  }
+
+  // The second may end with any ping that was answered. An answer that a later one takes back
+  // counts until then.
+  is_neglected = answers.any((end, last) => {
+    earlier = answers.count(
+      (age, replies) => end < age < end + 1s and not replies.is_empty() and not replies.has(true)
+    )
+    end <= 500ms
+      and last.first() is some(is_served)
+      and earlier + (if is_served { 0 } else { 1 }) > 25
+  })
+
+  expect record_after(age => answers[age]) == if is_neglected { replaced } else { shrunk }
 }
 
 test "a restarted controller lets a set grow at once, even if it's still below the minimum" {

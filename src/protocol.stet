@@ -7,6 +7,9 @@ pub type ReplicaId = Size
 // The time since the simulation began. A node only compares times that it took itself.
 pub type Time = Duration
 
+// How often each node acts.
+pub const tick_interval = 20ms
+
 // The controller's record. `version` counts the changes to the set within this epoch.
 pub data Assignment { epoch: Epoch, leader: ReplicaId, version: Size, in_sync: Set<ReplicaId> }
 

@@ -7,12 +7,10 @@ import ./cluster {
 import ./log { Offset }
 import ./network { Arrival, Network, Transit }
 import ./producer { Batch, Doubt, Producer }
-import ./protocol { Event, Node, ReplicaId, Time }
+import ./protocol { Event, Node, ReplicaId, Time, tick_interval }
 import ./replica { Config }
 import ./safety/history { Placed, holds }
 import ./script { Step }
-
-const tick_interval = 20ms
 
 // Why a replica didn't take a write or a read.
 pub type Rejection = down | not_leader | too_few_in_sync
