@@ -358,3 +358,17 @@ test "a leader that's cut from its followers gives way though the cuts heal for 
   simulation.run(cuts + [write_many(2000), :wait(900ms), :heal, :wait(120ms)] + cuts + [:wait(1m)])
   expect acknowledged(simulation.run([write("a"), :wait(100ms)])) == 1
 }
+
+// Each time, they're up for long enough to hear one reply and report it.
+test "followers that keep restarting don't cost a healthy leader its place during a burst" {
+  set_time_limit(120s)
+  var simulation = three_replicas()
+  (downtime, uptime) = (each(0ms, 10ms, 30ms, 150ms, 400ms), each(60ms, 65ms, 70ms, 90ms))
+  simulation.play(write_many(20_000))
+  for _ in 0..40 {
+    simulation.run([:crash(r2), :crash(r3), :wait(Span(downtime))])
+    simulation.run([:restart(r2), :restart(r3), :wait(Span(uptime))])
+  }
+
+  expect simulation.epoch() == 1
+}
