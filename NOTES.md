@@ -55,8 +55,8 @@
   answered. Neglect lasts for as long as the total is over 500 ms, even if the follower is being
   served again.
 - A ping that's answered twice is served if either answer says so. An answer that's overtaken by
-  one that says the follower is served adds nothing, and nor does a follower's first answer after
-  over 200 ms away.
+  one that says the follower is served adds nothing, and nor does a follower's first answer after a
+  restart, or after over 200 ms away.
 - A leader gives way to another member when all of these hold, and its smaller set isn't recorded:
   its set is below the minimum, or it has asked for one that is; the other replicas that answer pings
   make up the minimum; and with just those that it hasn't neglected, it would fall short. Neglect

@@ -246,13 +246,15 @@ pub fn Controller.on_heartbeat(edit self, heartbeat: Heartbeat) {
       == if id == heartbeat.replica { max(heard, heartbeat.ping_sent_at) } else { heard }
   }
 
-  // It adds just the ping that it answers, to its sender's total, and only if that's bad news.
+  // It adds just the ping that it answers, to its sender's total, and only if that's bad news. A
+  // follower that has only now come back from a crash had no fetch for the leader to answer.
   claim every id, pings in @unserved_pings {
     every ping in pings {
       (old @unserved_pings)[id].has(ping)
         or (id == heartbeat.replica
           and ping == heartbeat.ping_sent_at
-          and not (old self).is_good_news(heartbeat))
+          and not (old self).is_good_news(heartbeat)
+          and not heartbeat.was_idle)
     }
   }
 
@@ -260,7 +262,7 @@ pub fn Controller.on_heartbeat(edit self, heartbeat: Heartbeat) {
   if @excuses_leader(heartbeat) {
     @last_served[id] = max(@last_served[id], sent_at)
     @unserved_pings[id].swap_remove(sent_at)  // A repeated ping can be answered both ways.
-  } else if id != @assignment.leader and sent_at > @last_served[id] {
+  } else if id != @assignment.leader and not heartbeat.was_idle and sent_at > @last_served[id] {
     @unserved_pings[id].add(sent_at)
   }
 

@@ -21,7 +21,8 @@ pub data Heartbeat {
   replica: ReplicaId,
   epoch: Epoch,
   is_leading: Bool,
-  has_reply: Bool,  // Whether its leader has answered a fetch since the last ping.
+  has_reply: Bool,         // Whether its leader has answered a fetch since the last ping.
+  was_idle: Bool = false,  // Whether it had no role until this ping, as after a restart.
   ping_sent_at: Time,
 }
 

@@ -72,13 +72,13 @@ pub fn Replica.tick(edit self, now: Time, edit events: List<Event>) -> Packet? {
 pub fn Replica.on_ping(edit self, ping: Ping, now: Time, edit events: List<Event>) -> Heartbeat {
   // The controller judges the leader by what heartbeats say.
   claim result.replica == @id and result.epoch == @epoch and result.ping_sent_at == ping.sent_at
-  claim result.is_leading == (@role is :leader(_))
+  claim result.is_leading == (@role is :leader(_)) and result.was_idle == (old @role is :idle)
   claim if @epoch == old @epoch {
     result.is_leading == (old @role is :leader(_))
       and result.has_reply == (old @role is :follower(_, true))
   }
 
-  assignment = ping.assignment
+  (assignment, was_idle) = (ping.assignment, @role is :idle)
   if assignment.epoch > @epoch and assignment.leader == @id {
     @epoch = assignment.epoch
     @role = :leader(Leader(assignment, @config.replica_count, @log.size, now))
@@ -96,6 +96,7 @@ pub fn Replica.on_ping(edit self, ping: Ping, now: Time, edit events: List<Event
     epoch: @epoch,
     is_leading: @role is :leader(_),
     has_reply: @take_has_reply(),
+    was_idle,
     ping_sent_at: ping.sent_at,
   }
 }

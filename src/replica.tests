@@ -116,6 +116,14 @@ test "a heartbeat says whether the leader has replied since the last one" {
   expect not b.assign(1, 0).has_reply
 }
 
+test "only the first heartbeat after a restart says that the replica was idle" {
+  var (_, b) = pair()
+  expect not b.assign(1, 0).was_idle
+  b.restart()
+  expect b.assign(1, 0).was_idle
+  expect not b.assign(2, 0).was_idle
+}
+
 test "a late ping from an earlier epoch changes nothing" {
   var (a, _) = pair()
   a.assign(2, 1)
