@@ -169,10 +169,10 @@ pub fn Controller.new(replica_count: Size, minimum: Size) -> Controller {
 pub fn Controller.restart(edit self, now: Time) {
   claim @is_leader_up(now) and @watching_since == now and @tried.is_empty()
 
+  @watch_afresh(now)
   @last_heard = List.filled(@last_heard.size, now)
   @has_reported_no_candidate = false
   @tried.clear()
-  @watch_afresh(now)
 }
 
 // Holds an election if one is needed, and returns the ping to send to every replica.
