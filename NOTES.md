@@ -1,23 +1,15 @@
 # Notes
 
 ## Open questions
-- **May a replaced leader acknowledge a write before its successor has heard of the election?**
-  Until some member hears, the whole set may go on copying from it. It can then acknowledge and show
-  a write that was sent `via` it. Every member holds that record, so it's kept forever, and stopping
-  it would need leases. We read rule 8 as allowing that.
-- **With a minimum of 1, should a leader give way before it drops its last follower?** Today it
-  stays. So after `minimum 1`, `cut r1 r2`, `cut r1 r3`, `wait 2s` and `crash r1`, the stream waits
-  for r1 as rule 10 says, though r2 and r3 are healthy and rule 6 would have it go on.
-- **Must elections stop when several replicas are bad?** Today they may not, since tries come back.
-  With `replicas 5`, `minimum 4`, `slow r1 45ms`, `slow r2 93ms`, `slow r4 59ms`, `cut r1 r3`,
-  `cut r2 r5`, `cut r3 r5` and 30 values every 50 ms, there's one about every 2 s for as long as the
-  run lasts. Making each round of tries wait longer would slow recovery from later faults.
-- **Should a record that was read stay readable while the set is below the minimum?** Today it's
-  kept, but may not be shown. After `minimum 3`, `write a`, `wait 40ms`, `read` and `crash r1`, r2
-  takes over and shows nothing until r1 is back, since it never heard that `a` was committed.
+- **Does rule 10 cover followers that keep dying within 60 ms of each start?** They answer pings,
+  but never live to report a reply, so they look unserved in one long stretch. Write 20,000 values,
+  and then keep crashing r2 and r3 for 30 ms and restarting them for 50 ms: the healthy r1 is
+  replaced. Having a restart end a stretch would stop that, but would change what "unserved" means.
 
 ## Rules that must always hold
-1. A record that any consumer has read keeps its position and its contents forever.
+1. A record that any consumer has read keeps its position and its contents forever. A new leader
+   whose set is below the minimum may be unable to show a record that was read or acknowledged. It
+   keeps the record, and shows it at the same position once the set recovers.
 2. Consumers see only records that the whole in-sync set holds.
 3. Only a member of the recorded in-sync set becomes leader, and an epoch has one leader.
 4. Writes are refused while the in-sync set is below the minimum, except as rule 8 says.
@@ -27,11 +19,15 @@
    failing and coming back. If the run begins with every replica in the set and the controller up,
    and the producer writes up to 100 values every 50 ms, then the writes that fail were all made
    within one stretch of 3 s, every other write is acknowledged within 3 s, and leadership settles.
-   But a leader that's up, and isn't neglectful by README.md's measure, keeps its place even if
-   writes are refused.
+   With several bad replicas, elections needn't stop. There are two exceptions:
+   - A leader that's up, and isn't neglectful by README.md's measure, keeps its place even if writes
+     are refused.
+   - With a minimum of 1, a leader may drop every follower and go on alone. Nobody can then take
+     over, so if it dies, the stream waits for it.
 7. A returning replica trims just the records that diverged, and ends up with the leader's log.
-8. A replaced leader that can't know it may append a write, but never acknowledges or shows it.
-   If the recorded set was below the minimum at the time, no later leader does either.
+8. A replaced leader that can't know it may append a write. It acknowledges and shows that write only
+   if the whole set has still copied it from that leader, and every member then holds it for good.
+   If the recorded set was below the minimum at the time, no leader ever acknowledges or shows it.
 9. A crash keeps what a replica had appended.
 10. On a sound network, a healthy leader isn't replaced because its followers are dead, or because a
     burst has put them behind. If no other member of the recorded set can take over, the stream
@@ -70,11 +66,12 @@
 - A leader refuses writes from when it asks for a set below the minimum until it hears that a large
   enough one is recorded. Once it hears that the smaller set is recorded, it commits nothing more
   until then, but what it had committed can still be read.
-- A new leader may briefly show fewer records than the old one did. If the set is below the minimum,
-  that lasts until it recovers.
+- Even with a large enough set, a new leader may briefly show fewer records than the old one did.
 - While the controller is down, writes and reads go on, but the leader and the set can't change. For
   700 ms after it restarts, it drops nobody from a set that would then be below the minimum, if
   another member might take over.
+- If the controller is cut off before anyone hears of its election, ordinary writes are refused
+  until it's back, since they go to a recorded leader that doesn't know it leads.
 - The producer and the consumer reach any replica that's up, whatever the network's faults, and
   always know the recorded leader. Neither of them retries.
 - The values of one `write` are acknowledged together. If their leader stops leading first, they're

@@ -54,6 +54,11 @@ network, so the rule has limits:
 - A leader that's up and isn't neglectful by this measure keeps its place, even if writes are
   refused. So does one that keeps enough followers, however its links behave.
 - A network that loses or delays packets may cost a healthy leader its place.
+- With several bad replicas, elections needn't stop.
+
+**With a minimum of 1, one bad replica can stall the stream.** A leader may then drop every follower
+and go on alone. If it dies, the stream waits for it, however healthy the others are
+(examples/minimum-one.txt).
 
 ## What's proved
 These hold for the nodes' real code, for any number of replicas, however packets are lost, delayed,
@@ -89,7 +94,7 @@ says it has restarted isn't up as the leader, but it's still a member that can b
 - Replacing a leader that's up uses a try, and there are fewer tries than replicas. Tries only come
   back when the controller restarts, when a leader that isn't up is replaced, or when one has led
   for 2 s and isn't short of the minimum. That doesn't make elections stop: with several bad
-  replicas, tries can keep coming back (see NOTES.md).
+  replicas, tries can keep coming back.
 - If the leader isn't up and a member of the set is, the next tick holds an election. Only a replica
   that's up is elected. A leader only succeeds itself if it has answered a later ping than every
   other member.
@@ -105,12 +110,12 @@ says it has restarted isn't up as the leader, but it's still a member that can b
 - That one bad replica doesn't stall the stream, within the limits of rule 6 in NOTES.md.
   src/stalls.tests tries every minimum and every set of cuts for up to five replicas, and a range of
   delays and loads. It also tries a replica that keeps restarting, links that keep failing, and
-  faults that get worse, move or lift for a moment. The open questions in NOTES.md give a case where
-  it does stall.
+  faults that get worse, move or lift for a moment.
 - That every unserved ping is added to the total, and that a neglectful leader does give way.
 - That a healthy leader's packets arrive in time for the controller to see it as healthy, so that it
-  keeps its place through a whole run with dead followers or a burst. And that elections stop
-  under any set of cuts between up to four replicas.
+  keeps its place through a whole run with dead followers or a burst, or with followers that keep
+  restarting (but see the open question in NOTES.md). And that elections stop under any set of cuts
+  between up to four replicas.
 - That the producer hears exactly once about each write, and when one is reported as unconfirmed.
 - The network, the scripts and the printed output, including what it says a truncation removed.
 
