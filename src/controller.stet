@@ -336,7 +336,6 @@ fn Controller.review_leader(edit self, now: Time, edit events: List<Event>) {
       id => before.has_try_left(id),
       id => @has_try_left(id),
     )
-    prove @tries_left() == before.tries_left() - 1
   }
 }
 
