@@ -25,8 +25,8 @@
    - With a minimum of 1, a leader may drop every follower and go on alone. Nobody can then take
      over, so if it dies, the stream waits for it.
 7. A returning replica trims just the records that diverged, and ends up with the leader's log.
-8. A replaced leader that can't know it may append a write. It acknowledges and shows that write only
-   if the whole set has still copied it from that leader, and every member then holds it for good.
+8. A replaced leader that can't know it may append a write. It may acknowledge and show that write
+   only if the whole set still copies it from that leader. Every member then holds it for good.
    If the recorded set was below the minimum at the time, no leader ever acknowledges or shows it.
 9. A crash keeps what a replica had appended.
 10. On a sound network, a healthy leader isn't replaced because its followers are dead, or because a

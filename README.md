@@ -42,8 +42,8 @@ A script has one step on each line, and a word that starts with `#` begins a com
 | `show` | Prints the logs, as the end of a run does |
 
 ## When a leader gives way
-A follower is *unserved* while the leader doesn't answer its fetches, or is over 20 ms slower than it
-at answering the controller's pings. The leader has *neglected* it once that has lasted over 500 ms
+A follower is *unserved* while the leader doesn't answer its fetches, or is over 20 ms slower than
+it at the controller's pings. The leader has *neglected* it once that has lasted over 500 ms
 in one stretch, or over 500 ms in all within the last second. Each ping that the follower answered
 adds its 20 ms to that total just once, and time that it spent down or cut from the controller adds
 nothing. The total starts afresh at each election, and when the controller restarts.
@@ -86,9 +86,9 @@ answered a ping from the last 200 ms, or the controller restarted within that ti
 says it has restarted isn't up as the leader, but it's still a member that can be elected.
 - A leader that's up is only replaced if its set is below the minimum, or it has asked for one that
   is. It must also have neglected a follower that's up, until at most 500 ms before the latest ping
-  that this follower answered. A follower's heartbeat never adds to that if the leader has answered
-  it and is as quick, or if the follower has been away. A leader answers every fetch in its epoch,
-  however far behind the follower is (src/replica.stet).
+  that this follower answered. A follower's heartbeat never begins neglect or adds to its total if
+  the leader has answered it and is as quick, or if the follower has been away. A leader answers
+  every fetch in its epoch, however far behind the follower is (src/replica.stet).
 - A follower's total only counts pings that it answered, each once, from its last second and since
   the latest election or restart. A total of over 500 ms is always noted as neglect.
 - Replacing a leader that's up uses a try, and there are fewer tries than replicas. Tries only come
