@@ -1,10 +1,7 @@
 # Notes
 
 ## Open questions
-- **Does rule 10 cover followers that keep dying within 60 ms of each start?** They answer pings,
-  but never live to report a reply, so they look unserved in one long stretch. Write 20,000 values,
-  and then keep crashing r2 and r3 for 30 ms and restarting them for 50 ms: the healthy r1 is
-  replaced. Having a restart end a stretch would stop that, but would change what "unserved" means.
+None.
 
 ## Rules that must always hold
 1. A record that any consumer has read keeps its position and its contents forever. A new leader
@@ -31,7 +28,13 @@
 9. A crash keeps what a replica had appended.
 10. On a sound network, a healthy leader isn't replaced because its followers are dead, or because a
     burst has put them behind. If no other member of the recorded set can take over, the stream
-    waits.
+    waits. There's one exception: followers that keep dying within 60 ms of each start may cost a
+    healthy leader its place.
+11. Whatever the faults, consumers find each sent value at most once, and in the order sent, with
+    none skipped. An acknowledged send is there in full, at the offsets reported, forever.
+12. Once the faults end, every send is acknowledged. Under rule 6's conditions, with sends for its
+    writes and with its exceptions, none waits over 5 s.
+13. Sends weaken no rule about writes, reads or elections.
 
 ## Other rules
 - A run begins with r1's election and every replica in the set. The first step is played at 0.1s.
@@ -73,10 +76,14 @@
 - If the controller is cut off before anyone hears of its election, ordinary writes are refused
   until it's back, since they go to a recorded leader that doesn't know it leads.
 - The producer and the consumer reach any replica that's up, whatever the network's faults, and
-  always know the recorded leader. Neither of them retries.
+  always know the recorded leader. Only sends are retried.
 - The values of one `write` are acknowledged together. If their leader stops leading first, they're
   reported as unconfirmed, and may or may not survive. So is a write that has waited 3 s, if its
   leader has been replaced without hearing of it.
+- A send counts in full toward the 3,000 values in hand, even if the leader held some of it already.
+  Writes don't count. That limit comes before a refusal, so a send that it holds back prints nothing.
+- A send that a new leader has already committed is acknowledged in the turn after it's taken.
+- Each send remembers its own reason for waiting. The same reason from another replica is a new one.
 - A packet is lost if its link is down when it arrives, whatever was so when it was sent. After
   `heal`, packets that are on their way keep their delays.
 - `restart` of a running node crashes it first.
