@@ -9,7 +9,12 @@ pub type Epoch = Size
 // A record's position in a log, counted from 0.
 pub type Offset = Size
 
-pub data Record { epoch: Epoch, value: Text }
+// A value's position among all the values of all sends, counted from 0.
+pub type Serial = Size
+
+// `sent_count` is how many records came from sends, up to and including this one. So a write's
+// record repeats the count before it, and the sent value with serial n raises it to n + 1.
+pub data Record { epoch: Epoch, value: Text, sent_count: Size = 0 }
 
 // Where a log ends: how many records it has, and the epoch of the last one, or 0 if it's empty.
 pub data Tip { size: Offset, epoch: Epoch }
@@ -21,6 +26,14 @@ pub spec fn is_in_epoch_order(log: [Record]) -> Bool {
 }
 
 pub fn tip_of(log: [Record]) -> Tip { Tip { size: log.size, epoch: log.last()?.epoch else 0 } }
+
+// How many sent values the log holds. They're always the first that were sent, in order.
+pub fn sent_count_of(log: [Record]) -> Size { log.last()?.sent_count else 0 }
+
+// Where the log has this sent value, or the log's size if it doesn't.
+pub fn offset_of_sent(log: [Record], serial: Serial) -> Offset {
+  log.partition_point(record => record.sent_count <= serial)
+}
 
 // Whether a log that ends at `tip` is a prefix of this one.
 pub fn passes_through(log: [Record], tip: Tip) -> Bool {

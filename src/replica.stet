@@ -1,6 +1,9 @@
 // The rules that each replica follows. It only acts when it's called, and returns what to send.
 import ./leader { Leader }
-import ./log { Epoch, Offset, Record, passes_through, size_to_keep, tip_as_of, tip_of }
+import ./log {
+  Epoch, Offset, Record, Serial, offset_of_sent, passes_through, sent_count_of, size_to_keep,
+  tip_as_of, tip_of,
+}
 import ./protocol {
   Event, Fetch, FetchOutcome, FetchReply, Heartbeat, Packet, Ping, ReplicaId, Time, Trim,
 }
@@ -34,10 +37,26 @@ pub fn Replica.write(edit self, value: Str) -> Offset {
   claim if fails { identical(self, old self) }
   claim succeeds == (old @role is :leader(leader) and leader.takes_writes(@config.minimum))
 
+  @check_takes_writes()
+  @log.push(Record { epoch: @epoch, value, sent_count: sent_count_of(@log) })
+  @log.size - 1
+}
+
+// Appends a sent value unless the log has it already, and returns its offset either way.
+pub fn Replica.write_sent(edit self, serial: Serial, value: Str) -> Offset {
+  claim if fails { identical(self, old self) }
+  claim succeeds == (old @role is :leader(leader) and leader.takes_writes(@config.minimum))
+
+  @check_takes_writes()
+  if serial < sent_count_of(@log) { return offset_of_sent(@log, serial) }
+  if serial > sent_count_of(@log) { panic("a sent value was skipped") }
+  @log.push(Record { epoch: @epoch, value, sent_count: serial + 1 })
+  @log.size - 1
+}
+
+fn Replica.check_takes_writes(self) {
   :leader(leader) = @role else fail Refusal.not_leader
   if not leader.takes_writes(@config.minimum) { fail Refusal.too_few_in_sync }
-  @log.push(Record { epoch: @epoch, value })
-  @log.size - 1
 }
 
 // The committed records from this offset on, or none if it isn't leading. A new leader's watermark

@@ -49,7 +49,7 @@ test "a record is readable only once the follower has said that it holds it" {
   expect b.values() == "x" and a.read(0) is some([])
   b.pull(edit a)
   a.step()
-  expect a.read(0) is some([Record { epoch: 1, value: "x" }])
+  expect a.read(0) is some([Record { epoch: 1, value: "x", sent_count: 0 }])
   expect a.read(7) is some([])
   b.pull(edit a)
   expect b.watermark == 1 and b.read(0) is none
@@ -162,4 +162,42 @@ test "a member gets the earlier epochs in batches" {
   b.assign(2, 0)
   for _ in 0..2 { b.pull(edit a) }
   expect b.log.size == 200
+}
+
+test "a sent value is appended once, wherever writes land, and even if another is equal" {
+  var (a, _) = pair()
+  expect a.write("w") == 0 and a.write_sent(0, "x") == 1 and a.write("x") == 2
+  expect a.write_sent(0, "x") == 1 and a.write_sent(1, "x") == 3 and a.write("w") == 4
+  expect a.write_sent(0, "x") == 1 and a.write_sent(1, "x") == 3
+  expect a.values() == "w x x x w"
+}
+
+test "a new leader knows from its own log which sent values it has" {
+  var (a, b) = pair()
+  _ = a.write_sent(0, "x")
+  b.pull(edit a)
+  _ = a.write_sent(1, "y")
+  b.assign(2, 1)
+  expect b.write("w") == 1 and b.write_sent(0, "x") == 0 and b.write_sent(1, "y") == 2
+  expect b.values() == "x w y"
+}
+
+test "a sent value that was trimmed is appended again" {
+  var (a, b) = pair()
+  _ = a.write_sent(0, "x")
+  a.assign(2, 1)
+  b.assign(2, 1)
+  _ = b.write("w")
+  for _ in 0..2 { a.pull(edit b) }
+  a.assign(3, 0)
+  expect a.write_sent(0, "x") == 1 and a.values() == "w x"
+}
+
+test "a sent value is refused as a write is, even by a replica that has it" {
+  var (a, b) = pair()
+  _ = a.write_sent(0, "x")
+  b.pull(edit a)
+  expect b.write_sent(0, "x") fails :not_leader
+  a.step(2s)
+  expect a.write_sent(0, "x") fails :too_few_in_sync
 }
