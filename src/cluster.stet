@@ -4,7 +4,7 @@
 // Its claims hold whatever the caller decides. safety/ has their proof, which each method keeps up
 // by noting what its node did in `history`.
 import ./controller { Controller }
-import ./log { Epoch, Offset, Record, is_in_epoch_order }
+import ./log { Epoch, Offset, Record, Serial, is_in_epoch_order }
 import ./protocol {
   Event, Fetch, FetchReply, Heartbeat, Node, Packet, Ping, Proposal, ReplicaId, Time,
 }
@@ -208,6 +208,23 @@ pub fn Cluster.write(edit self, id: ReplicaId, value: Str) -> Offset {
   spec before = @replicas[id]
   offset = @replicas[id].write(value)
   @history = proof_only(after_write(@history, before, @replicas[id].log[offset], @replicas[id]))
+  offset
+}
+
+// Returns where the replica has the value, whether it has just appended it or had it already.
+pub fn Cluster.write_sent(edit self, id: ReplicaId, serial: Serial, value: Str) -> Offset {
+  require id < @replicas.size
+
+  spec before = @replicas[id]
+  offset = @replicas[id].write_sent(serial, value)
+  @history = proof_only(
+    if offset < before.log.size {
+      @history
+    } else {
+      after_write(@history, before, @replicas[id].log[offset], @replicas[id])
+    }
+  )
+
   offset
 }
 

@@ -1,10 +1,10 @@
 // Puts what happened, and the state of the cluster, into words.
 import ./log { Offset, Record }
-import ./producer { Batch }
+import ./producer { Batch, Rejection }
 import ./protocol { Event, ReplicaId, Time, Trim }
 import ./replica { Replica }
 import ./script { Step, node_name, replica_name }
-import ./simulation { Entry, Happening, Rejection, Simulation }
+import ./simulation { Entry, Happening, Simulation }
 
 const line_width = 100
 

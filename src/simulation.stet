@@ -6,14 +6,11 @@ import ./cluster {
 }
 import ./log { Offset }
 import ./network { Arrival, Network, Transit }
-import ./producer { Batch, Doubt, Producer }
+import ./producer { Batch, Doubt, Producer, Rejection, rejection_for }
 import ./protocol { Event, Node, ReplicaId, Time, tick_interval }
 import ./replica { Config }
 import ./safety/history { Placed, holds }
 import ./script { Step }
-
-// Why a replica didn't take a write or a read.
-pub type Rejection = down | not_leader | too_few_in_sync
 
 pub type Happening =
   | step(Step)
@@ -137,12 +134,7 @@ fn Simulation.write(edit self, id: ReplicaId, values: [Text]) {
   if @down.has(:replica(id)) { return @note(:write_refused(id, values, :down)) }
 
   batch = @producer.write(edit @cluster, id, values, @now) catch refusal {
-    rejection: Rejection = match refusal {
-      :not_leader => :not_leader
-      :too_few_in_sync => :too_few_in_sync
-    }
-
-    return @note(:write_refused(id, values, rejection))
+    return @note(:write_refused(id, values, rejection_for(refusal)))
   }
 
   @note(:appended(batch))
