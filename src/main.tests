@@ -69,6 +69,13 @@ test "a bad script or command line exits with 2, and plays nothing" with scenari
   })
 }
 
+test "a send with no value or with via is a mistake, and nothing is played" with scenarios {
+  with_tool(() => {
+    input = "send a\n{each("send", "send # a", "via r1 send a")}"
+    expect run_command("play -", input: input) is CommandResult { exit_code: 2, stdout: "", .. }
+  })
+}
+
 test "a random run is the same as playing its script, and depends on its seed" with scenarios {
   with_tool(() => {
     options = "--seed 5 --duration 3s --replicas 4 --minimum 3"

@@ -4,6 +4,7 @@ import ./producer { Batch, Rejection }
 import ./protocol { Event, ReplicaId, Time, Trim }
 import ./replica { Replica }
 import ./script { Step, node_name, replica_name }
+import ./sender { News, Receipt }
 import ./simulation { Entry, Happening, Simulation }
 
 const line_width = 100
@@ -22,7 +23,7 @@ pub fn entry_line(entry: Entry) -> Text? {
 
 fn describe(happening: Happening) -> (Text, Text)? {
   match happening {
-    :step(:wait(_) | :write(_, _) | :read(_) | :show) => none
+    :step(:wait(_) | :write(_, _) | :send(_) | :read(_) | :show) => none
     :step(step) => ("script", ">>> {step.line()}")
     :event(event) => describe_event(event)
     :appended(batch) => (replica_name(batch.replica), "appends {placed(batch)}")
@@ -33,8 +34,20 @@ fn describe(happening: Happening) -> (Text, Text)? {
       ("producer", "{placed(batch)} unconfirmed: {replica_name(batch.replica)} was replaced")
     :write_refused(id, values, rejection) =>
       ("producer", "[{values.join(" ")}] refused: {reason(id, rejection)}")
+    :send(news) => describe_news(news)
     :read(batch) => ("consumer", "reads {placed(batch)} from {replica_name(batch.replica)}")
     :read_refused(id, rejection) => ("consumer", "can't read: {reason(id, rejection)}")
+  }
+}
+
+fn describe_news(news: News) -> (Text, Text) {
+  match news {
+    :waits(number, id, rejection) => ("producer", "send {number} waits: {reason(id, rejection)}")
+    :already_held(id, receipt) =>
+      (replica_name(id), "already holds {pieces(receipt)} for send {receipt.number}")
+    :appended(id, receipt) =>
+      (replica_name(id), "appends {pieces(receipt)} for send {receipt.number}")
+    :acknowledged(receipt) => ("producer", "send {receipt.number} acknowledged: {pieces(receipt)}")
   }
 }
 
@@ -79,6 +92,20 @@ fn reason(id: ReplicaId, rejection: Rejection) -> Text {
 }
 
 fn placed(batch: Batch) -> Text { records_at(batch.from, batch.records) }
+
+// Each unbroken run of the receipt's records.
+fn pieces(receipt: Receipt) -> Text {
+  var runs = List<Text>(), run = List<Record>()
+  for at, stored in receipt.records {
+    run.push(stored.record)
+    if receipt.records.get(at + 1)?.offset != stored.offset + 1 {
+      runs.push(records_at(Offset(stored.offset + 1 - run.size), run))
+      run.clear()
+    }
+  }
+
+  runs.join(", ")
+}
 
 fn records_at(from: Offset, records: [Record]) -> Text {
   values = records.map(record => record.value).join(" ")

@@ -1,5 +1,6 @@
 import ./chaos { random_script }
 import ./replica { Config }
+import ./sender { Stored }
 
 // A reader can tell who's leading from the printed lines alone.
 test "the reason for an unconfirmed write agrees with the lines before it" (seed: u64) {
@@ -18,4 +19,16 @@ test "the reason for an unconfirmed write agrees with the lines before it" (seed
       else => {}
     }
   }
+}
+
+fn receipt_at(offsets: [Offset]) -> Receipt {
+  records =
+    offsets.map(offset => Stored { offset, record: Record { epoch: 1, value: "v{offset}" } })
+  Receipt { number: 1, records }
+}
+
+test "a send's records are given in unbroken pieces" {
+  expect pieces(receipt_at([4, 5])) == "[v4 v5] at offsets 4-5"
+  expect pieces(receipt_at([0, 2, 3, 7]))
+    == "[v0] at offset 0, [v2 v3] at offsets 2-3, [v7] at offset 7"
 }

@@ -14,6 +14,7 @@ pub const default_seed: u64 = 1
 pub type Step =
   | wait(Span)
   | write(values: List<Text>, via: ReplicaId?)
+  | send(values: List<Text>)
   | read(via: ReplicaId?)
   | rewind
   | crash(Node)
@@ -71,6 +72,7 @@ fn parse_step(words: [Str], replica_count: Size) -> Step {
     ["wait", span] => :wait(parse_span(span))
     ["write", _, ..] => :write(texts(words[1..]), none)
     ["via", name, "write", _, ..] => :write(texts(words[3..]), parse_replica(name, replica_count))
+    ["send", _, ..] => :send(texts(words[1..]))
     ["read"] => :read(none)
     ["via", name, "read"] => :read(parse_replica(name, replica_count))
     ["rewind"] => :rewind
@@ -96,6 +98,7 @@ table form_of(first_word: Str) -> Str {
   "replicas" or "minimum" or "seed"      => "one number after the setting's name"
   "wait" or "jitter"                     => "one time after the step's name"
   "write"                                => "`write VALUE...`"
+  "send"                                 => "`send VALUE...`"
   "via"                                  => "`via REPLICA write VALUE...` or `via REPLICA read`"
   "crash" or "restart" or "isolate"      => "one node after the step's name"
   "cut"                                  => "`cut NODE NODE`"
@@ -156,6 +159,7 @@ pub fn Step.line(self) -> Text {
   match self {
     :wait(span) => "wait {time.format_duration(span)}"
     :write(values, via) => "{via_prefix(via)}write {values.join(" ")}"
+    :send(values) => "send {values.join(" ")}"
     :read(via) => "{via_prefix(via)}read"
     :rewind => "rewind"
     :crash(node) => "crash {node_name(node)}"

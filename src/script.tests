@@ -5,6 +5,7 @@ const every_step = """
   wait 250ms
   write a b
   via r4 write c
+  send d d
   read
   via r1 read
   rewind
@@ -42,6 +43,8 @@ test "comments and blank lines are skipped, and settings have defaults" {
 test mistake_in {
   "heal\nexplode" => "2: expected a step, such as write, wait, read or crash, but found `explode`"
   "write"         => "1: expected `write VALUE...`, but found `write`"
+  "send"          => "1: expected `send VALUE...`, but found `send`"
+  "via r1 send a" => "1: expected `via REPLICA write VALUE...` or `via REPLICA read`, but found `via r1 send a`"
   "heal r1"       => "1: expected nothing after the step's name, but found `heal r1`"
   "crash r4"      => "1: expected a replica from r1 to r3, but found `r4`"
   "via r0 read"   => "1: expected a replica from r1 to r3, but found `r0`"

@@ -1,5 +1,6 @@
 // Plays a script's steps on a cluster and a network, in simulated time. It also plays a producer,
-// which waits for its writes to be acknowledged, and a consumer, which reads on from where it was.
+// which waits for its writes to be acknowledged and retries its sends, and a consumer, which reads
+// on from where it was.
 import ./cluster {
   Cluster, PacketId, enough_hold_what_was_committed, members_hold_what_was_committed,
   nothing_ruled_out_is_committed,
@@ -11,6 +12,7 @@ import ./protocol { Event, Node, ReplicaId, Time, tick_interval }
 import ./replica { Config }
 import ./safety/history { Placed, holds }
 import ./script { Step }
+import ./sender { News, Sender, hand_limit }
 
 pub type Happening =
   | step(Step)
@@ -19,6 +21,7 @@ pub type Happening =
   | acknowledged(Batch)
   | unconfirmed(Batch, Doubt)
   | write_refused(ReplicaId, values: List<Text>, Rejection)
+  | send(News)
   | read(Batch)
   | read_refused(ReplicaId, Rejection)
 
@@ -32,6 +35,7 @@ pub type Simulation {
   next_tick: Time = 0s,
   routed_count: PacketId = 0,
   producer: Producer,
+  sender: Sender = Sender(hand_limit),
   consumer_offset: Offset = 0,
   entries: List<Entry> = [],
 }
@@ -105,6 +109,10 @@ pub fn Simulation.play(edit self, step: Step) {
   match step {
     :wait(span) => @run_until(@now + span)
     :write(values, via) => @write(via else @cluster.controller.assignment.leader, values)
+    :send(values) => {
+      @sender.add(values)
+      @run_sender()
+    }
     :read(via) => @read(via else @cluster.controller.assignment.leader)
     :rewind => @consumer_offset = 0
     :crash(node) => @crash(node)
@@ -140,6 +148,12 @@ fn Simulation.write(edit self, id: ReplicaId, values: [Text]) {
   @note(:appended(batch))
 }
 
+fn Simulation.run_sender(edit self) {
+  is_down = @down.has(:replica(@cluster.controller.assignment.leader))
+  turn = @sender.take_turn(edit @cluster, is_down)
+  for news in take turn { @note(:send(news)) }
+}
+
 fn Simulation.read(edit self, id: ReplicaId) {
   if @down.has(:replica(id)) { return @note(:read_refused(id, :down)) }
 
@@ -161,6 +175,8 @@ fn Simulation.run_until(edit self, end: Time) {
       @answer_writes(id)  // One may have timed out.
       @tick(:replica(id))
     }
+
+    @run_sender()
   }
 
   @now = end

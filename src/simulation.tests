@@ -372,3 +372,46 @@ test "followers that keep restarting don't cost a healthy leader its place durin
 
   expect simulation.epoch() == 1
 }
+
+fn send(value: Str) -> Step { :send([value]) }
+
+fn sends_acknowledged(happenings: [Happening]) -> Int {
+  happenings.count(it => it is :send(:acknowledged(_)))
+}
+
+test "a send is read once, whenever its leader crashes or is cut off" {
+  var simulation = three_replicas()
+  fault: Step = each(:crash(r1), :restart(r1), :fault(:isolate(r1)))
+  steps = [send("a"), :wait(Span(each(0..20) * 2ms)), fault, send("a"), send("b"), :wait(2s)]
+  expect sends_acknowledged(simulation.run(steps)) == 3
+  expect simulation.visible() == "a a b"
+}
+
+test "a rolling restart with a send every 20 ms loses and repeats nothing" {
+  var simulation = three_replicas(), count = 0
+  nodes = [r1, r2, r3]
+  values = List.filled_by(900, n => "v{n}")
+  for n, value in values {
+    if n % 300 == 50 { simulation.play(:crash(nodes[n / 300])) }
+    if n % 300 == 150 { simulation.play(:restart(nodes[n / 300])) }
+    count += sends_acknowledged(simulation.run([send(value), :wait(20ms)]))
+  }
+
+  expect count + sends_acknowledged(simulation.run([:wait(1s)])) == 900
+  expect simulation.visible() == values.join(" ")
+}
+
+test "a backlog of sends puts no follower out of the set" {
+  var simulation = three_replicas(), happenings = simulation.run([:crash(:controller), :crash(r1)])
+  for n in 0..600 {
+    if n == 200 {
+      happenings += simulation.run([:restart(:controller), :restart(r1)])
+    }
+
+    happenings += simulation.run([:send(List.filled(100, "x")), :wait(50ms)])
+  }
+
+  happenings += simulation.run([:wait(5s)])
+  expect sends_acknowledged(happenings) == 600
+  expect happenings.all(it => it is not :event(:set_changed(_, _)))
+}
