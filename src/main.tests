@@ -35,6 +35,57 @@ test "a quiet run leaves out the traffic" with scenarios {
   })
 }
 
+test "a quiet run keeps the tally of sends, and leaves out their other lines" with scenarios {
+  input = "send a\nwait 100ms\ncrash controller\ncrash r1\nsend b\nwait 2s\nsend c\nwait 500ms"
+  expected = """
+       0.000s  controller  elects r1 for epoch 1, from \{r1 r2 r3}
+       0.200s  script      >>> crash controller
+       0.200s  script      >>> crash r1
+
+    At 2.700s: epoch 1, leader r1, in sync \{r1 r2 r3}, minimum 2 (the controller is down)
+      r1: down in epoch 1, 1 record, 1 committed
+          offset 0, epoch 1: a
+      r2: following r1 in epoch 1, 1 record, 1 committed
+          the same log as r1
+      r3: following r1 in epoch 1, 1 record, 1 committed
+          the same log as r1
+      sends: 1 acknowledged, 2 waiting, longest wait 2.500s
+
+    """
+  with_tool(() => {
+    expect run_command("play --quiet -", input: input) == CommandResult { stdout: expected }
+  })
+}
+
+test "a leader has at most 3,000 values in hand, and a larger send goes alone" with scenarios {
+  (a, d) = (List.filled(2999, "a").join(" "), List.filled(3001, "d").join(" "))
+  with_tool(() => {
+    output =
+      run_command("play -", input: "send {a}\nsend b\nsend c\nsend {d}\nsend e\nwait 2s").stdout
+    expect output.lines().filter(line => line.contains("send")) == [
+      "   0.100s  r1          appends [{a}] at offsets 0-2998 for send 1",
+      "   0.100s  r1          appends [b] at offset 2999 for send 2",
+      "   0.720s  producer    send 1 acknowledged: [{a}] at offsets 0-2998",
+      "   0.720s  producer    send 2 acknowledged: [b] at offset 2999",
+      "   0.720s  r1          appends [c] at offset 3000 for send 3",
+      "   0.760s  producer    send 3 acknowledged: [c] at offset 3000",
+      "   0.760s  r1          appends [{d}] at offsets 3001-6001 for send 4",
+      "   1.400s  producer    send 4 acknowledged: [{d}] at offsets 3001-6001",
+      "   1.400s  r1          appends [e] at offset 6002 for send 5",
+      "   1.440s  producer    send 5 acknowledged: [e] at offset 6002",
+      "  sends: 5 acknowledged, 0 waiting, longest wait 1.340s",
+    ]
+  })
+}
+
+test "the tally's counts have commas" with scenarios {
+  input = "send a\n".repeat(1200) + "wait 1s\ncrash r1\n" + "send b\n".repeat(1000)
+  with_tool(() => {
+    expect run_command("play - -q", input: input).stdout
+      .ends_with("\n  sends: 1,200 acknowledged, 1,000 waiting, longest wait 0.260s\n")
+  })
+}
+
 test "refusals say why, and a truncation names an epoch that the leader lacks" with scenarios {
   input = "via r2 write x\nvia r2 read\nwrite a\ncrash r1\nread\nwait 1s\nrestart r1\nwait 1s"
   with_tool(() => {

@@ -122,7 +122,8 @@ fn members(in_sync: Set<ReplicaId>) -> Text {
 
 fn seconds(time: Time) -> Text { "{time.ms() / 1000}.{(time.ms() % 1000).zero_pad(3)}s" }
 
-// The controller's record and every replica's log. A log that's like an earlier one isn't repeated.
+// The controller's record, every replica's log and a tally of any sends. A log that's like an
+// earlier one isn't repeated.
 pub fn state_lines(simulation: Simulation) -> List<Text> {
   cluster = simulation.cluster
   recorded = cluster.controller.assignment
@@ -143,6 +144,13 @@ pub fn state_lines(simulation: Simulation) -> List<Text> {
     } else {
       lines.append(log_lines(replica.log))
     }
+  }
+
+  if simulation.sender.tally(simulation.now) is some(tally) {
+    lines.push(
+      "  sends: {tally.acknowledged.with_commas()} acknowledged, "
+        + "{tally.waiting.with_commas()} waiting, longest wait {seconds(tally.longest_wait)}"
+    )
   }
 
   lines

@@ -3,7 +3,7 @@
 import ./cluster { Cluster }
 import ./log { Epoch, Offset, Record, Serial }
 import ./producer { Rejection, rejection_for }
-import ./protocol { ReplicaId }
+import ./protocol { ReplicaId, Time }
 import ./replica { Replica }
 
 // The most values that a leader has in hand, so that a backlog doesn't swamp its followers.
@@ -27,6 +27,7 @@ data Send {
   number: SendNumber,
   first: Serial,
   values: List<Text>,
+  sent_at: Time,
   refusal: (ReplicaId, Rejection)? = none,  // The latest that was reported since it was last taken.
 }
 
@@ -40,24 +41,38 @@ pub type Sender {
   hand: Hand = Hand { replica: 0, epoch: 0, receipts: Deque(), value_count: 0 },
   send_count: Size = 0,
   value_count: Size = 0,
+  longest_wait: Duration = 0s,  // Of the sends that have been acknowledged.
 }
+
+pub data Tally { acknowledged: Size, waiting: Size, longest_wait: Duration }
 
 pub fn Sender.new(limit: Size) -> Sender { Sender { limit } }
 
 // Nothing is offered until the next turn.
-pub fn Sender.add(edit self, values: [Text]) {
+pub fn Sender.add(edit self, values: [Text], now: Time) {
   require not values.is_empty()
 
   @send_count += 1
-  @waiting.push_back(Send { number: @send_count, first: @value_count, values })
+  @waiting.push_back(Send { number: @send_count, first: @value_count, values, sent_at: now })
   @value_count += values.size
 }
 
+// Returns none before the first send. One that's still waiting has waited until now.
+pub fn Sender.tally(self, now: Time) -> Tally? {
+  if @send_count == 0 { return none }
+  oldest_sent_at = @waiting.first()?.sent_at else now
+  Tally {
+    acknowledged: @send_count - @waiting.size,
+    waiting: @waiting.size,
+    longest_wait: max(@longest_wait, now - oldest_sent_at),
+  }
+}
+
 // Acknowledges what it can, and then offers what it can. `is_down` is about the recorded leader.
-pub fn Sender.take_turn(edit self, edit cluster: Cluster, is_down: Bool) -> List<News> {
+pub fn Sender.take_turn(edit self, edit cluster: Cluster, is_down: Bool, now: Time) -> List<News> {
   id = cluster.controller.assignment.leader
   var news = List<News>()
-  while @next_committed(cluster.replicas[id], is_down) is some(receipt) {
+  while @next_committed(cluster.replicas[id], is_down, now) is some(receipt) {
     news.push(:acknowledged(receipt))
   }
 
@@ -71,13 +86,14 @@ fn Hand.is_with(self, replica: Replica, is_down: Bool) -> Bool {
 }
 
 // Finishes with the oldest send, if this leader has it in hand and has committed all of it.
-fn Sender.next_committed(edit self, leader: Replica, is_down: Bool) -> Receipt? {
+fn Sender.next_committed(edit self, leader: Replica, is_down: Bool, now: Time) -> Receipt? {
   if not @hand.is_with(leader, is_down) { return none }
   records = (try @hand.receipts.first()).records
   if records[records.size - 1].offset >= leader.watermark { return none }
 
   receipt = try @hand.receipts.pop_front()
   @hand.value_count -= receipt.records.size
+  @longest_wait = max(@longest_wait, now - @waiting[0].sent_at)
   @waiting.pop_front()
   receipt
 }

@@ -23,7 +23,7 @@ fn Bench.run(edit self, nodes: [Node] = [:controller, :replica(0), :replica(1)],
 }
 
 fn Bench.turn(edit self, is_down: Bool = false) -> ignorable Text {
-  @sender.take_turn(edit @cluster, is_down).map(news => brief(news)).join("; ")
+  @sender.take_turn(edit @cluster, is_down, 0s).map(news => brief(news)).join("; ")
 }
 
 fn brief(news: News) -> Text {
@@ -43,7 +43,7 @@ fn Receipt.brief(self, verb: Str) -> Text {
 fn with_sends(sends: [Str]) -> Bench {
   var bench = Bench {}
   bench.run()
-  for send in sends { bench.sender.add(send.words().map(word => copy word)) }
+  for send in sends { bench.sender.add(send.words().map(word => copy word), 0s) }
   bench
 }
 

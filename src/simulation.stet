@@ -31,11 +31,11 @@ pub type Simulation {
   pub readonly cluster: Cluster,
   pub readonly now: Time = 0s,
   pub readonly down: Set<Node> = Set(),
+  pub readonly sender: Sender = Sender(hand_limit),
   network: Network,
   next_tick: Time = 0s,
   routed_count: PacketId = 0,
   producer: Producer,
-  sender: Sender = Sender(hand_limit),
   consumer_offset: Offset = 0,
   entries: List<Entry> = [],
 }
@@ -110,7 +110,7 @@ pub fn Simulation.play(edit self, step: Step) {
     :wait(span) => @run_until(@now + span)
     :write(values, via) => @write(via else @cluster.controller.assignment.leader, values)
     :send(values) => {
-      @sender.add(values)
+      @sender.add(values, @now)
       @run_sender()
     }
     :read(via) => @read(via else @cluster.controller.assignment.leader)
@@ -150,7 +150,7 @@ fn Simulation.write(edit self, id: ReplicaId, values: [Text]) {
 
 fn Simulation.run_sender(edit self) {
   is_down = @down.has(:replica(@cluster.controller.assignment.leader))
-  turn = @sender.take_turn(edit @cluster, is_down)
+  turn = @sender.take_turn(edit @cluster, is_down, @now)
   for news in take turn { @note(:send(news)) }
 }
 
