@@ -33,6 +33,13 @@ pub fn random_script(config: Config, seed: u64, duration: Span) -> Script {
   Script { config, seed, steps: take author.steps }
 }
 
+// The same script, with a send for each write that goes to the recorded leader.
+pub fn with_sends(made: Script) -> Script {
+  steps: List<Step> =
+    made.steps.map(step => if step is :write(values, none) { :send(values) } else { step })
+  Script { ..made, steps }
+}
+
 fn Author.act(edit self) {
   match @rng.below(100) {
     0..=49 => @write(none)

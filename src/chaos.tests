@@ -9,6 +9,7 @@ fn config(replica_count: ReplicaCount, spare: u8) -> Config {
 test "a random script reads back as itself" (seed: u64, replica_count: ReplicaCount, spare: u8) {
   made = random_script(config(replica_count, spare), seed, 5s)
   expect script.parse(made.lines().join("\n")) == made
+  expect script.parse(with_sends(made).lines().join("\n")) == with_sends(made)
 }
 
 test "a random script lasts as long as it's asked to, and then settles" (seed: u64, ms: u16) {
@@ -48,4 +49,38 @@ test "after any faults, every replica is back in sync with all that was read or 
   expect Set.of(whole.records.map(record => record.value)).size == whole.records.size
   expect happenings.count(it => it is :appended(_))
     == happenings.count(it => it is :acknowledged(_) | :unconfirmed(_, _))
+}
+
+test "after any faults, the last read has every sent value once, in order, where it was reported" (
+  seed: u64,
+  replica_count: ReplicaCount,
+  spare: u8,
+) {
+  set_time_limit(120s)
+  made = with_sends(random_script(config(replica_count, spare), seed, 20s))
+  var running = Simulation(made.config, made.seed), sent = List<Text>()
+  for step in made.steps {
+    running.play(step)
+    if step is :send(values) { sent += values }
+  }
+
+  happenings = running.take_entries().map(entry => entry.happening)
+  [.., :read(whole)] = happenings else panic("the last read was refused")
+  expect whole.records.map(record => record.value).filter(value => sent.has(value)) == sent
+  expect running.cluster.replicas.all(replica => replica.log == whole.records)
+
+  var acknowledged = List<Text>()
+  for happening in happenings {
+    match happening {
+      :send(:acknowledged(receipt)) => for stored in receipt.records {
+        expect whole.records[stored.offset] == stored.record
+        acknowledged.push(stored.record.value)
+      }
+      :read(batch) | :acknowledged(batch) =>
+        expect whole.records[batch.from..][..batch.records.size] == batch.records
+      else => {}
+    }
+  }
+
+  expect acknowledged == sent
 }

@@ -24,6 +24,7 @@ data RandomOptions {
   duration: Span = 10s,  // how long the faults go on, in simulated time
   replicas: Count = script.default_replica_count,  // how many replicas there are
   minimum: Count?,  // the smallest in-sync set that takes writes (2, or 1 for one replica)
+  sends: Bool,  // use send for each write that has no via
   print_script: Bool,  // print the script, and don't play it
 }
 
@@ -53,7 +54,8 @@ fn play_file(file: cli.FileOrDash, is_quiet: Bool) -> u8 {
 fn play_random(options: RandomOptions, is_quiet: Bool) -> u8 {
   config = script.config_of(options.replicas, options.minimum)
     else return cli.report(cli.invalid("insync", "--minimum is above --replicas"))
-  made = chaos.random_script(config, options.seed, options.duration)
+  var made = chaos.random_script(config, options.seed, options.duration)
+  if options.sends { made = chaos.with_sends(made) }
   if options.print_script { print_lines(made.lines()) } else { play(made, is_quiet) }
   0
 }

@@ -137,6 +137,58 @@ test "a random run is the same as playing its script, and depends on its seed" w
   })
 }
 
+test "random --sends makes a send of each write that has no via" with scenarios {
+  expected = """
+    replicas 3
+    minimum 2
+    seed 7
+    read
+    wait 123ms
+    via r1 write v1
+    wait 123ms
+    heal
+    wait 125ms
+    read
+    wait 107ms
+    crash r3
+    wait 95ms
+    heal
+    restart r3
+    wait 151ms
+    crash r3
+    wait 199ms
+    send v2
+    wait 75ms
+    send v3
+    wait 77ms
+    read
+    wait 60ms
+    send v4
+    wait 180ms
+    via r1 write v5
+    wait 186ms
+    send v6
+    wait 87ms
+    send v7
+    wait 154ms
+    lose 14%
+    wait 158ms
+    read
+    wait 100ms
+    heal
+    restart r3
+    wait 5s
+    rewind
+    read
+
+    """
+  with_tool(() => {
+    options = "--seed 7 --duration 2s --sends"
+    expect run_command("random {options} --print-script") == CommandResult { stdout: expected }
+    expect run_command("random {options}") == run_command("play -", input: expected)
+  })
+}
+
 test "random's options are checked" with scenarios {
   with_tool(() => {
     options = each("--replicas 0", "--minimum 0", "--minimum 4", "--duration -1s", "--seed -1")
