@@ -1,5 +1,5 @@
-// Rule 6 in NOTES.md: one bad replica can't stall the stream. These tests only look at what the
-// producer hears and at the elections.
+// Rules 6 and 12 in NOTES.md: one bad replica can't stall the stream, whether of writes or of
+// sends. These tests only look at what the producer hears and at the elections.
 import random
 import ./network { Span }
 import ./protocol { Node, Time }
@@ -12,22 +12,35 @@ const write_interval = 50ms
 // A step, and how long after the first write it's played.
 data Timed { after: Duration, step: Step }
 
+type Traffic = writes | sends
+
 data Outcome {
   waits: Map<Time, Duration?> = Map(),  // By when a write was made. It's none if the write failed.
   write_count: Size = 0,
   election_count: Size = 0,
+  send_waits: List<Duration> = [],
+  send_election_count: Size = 0,
 }
 
-// Writes `load` values every 50 ms while it plays the faults, and then waits 5 s for the answers.
-// Each value is the time of its write.
-fn outcome_of(config: Config, faults: [Timed], load: Size, duration: Duration) -> Outcome {
-  var simulation = Simulation(config, 1), outcome = Outcome {}, plan: List<Timed> = faults
+// Writes or sends `load` values every 50 ms while it plays the faults, and then waits 5 s for the
+// answers. Each value is the time of its step.
+fn played(
+  config: Config,
+  faults: [Timed],
+  load: Size,
+  duration: Duration,
+  traffic: Traffic,
+) -> Simulation {
+  var simulation = Simulation(config, 1), plan: List<Timed> = faults
   start = simulation.now
   _ = simulation.take_entries()
   for n in 0..duration.ms() / write_interval.ms() {
     after = write_interval * n
-    plan.push(Timed { after, step: :write(List.filled(load, "{(start + after).ms()}"), none) })
-    outcome.write_count += 1
+    values = List.filled(load, "{(start + after).ms()}")
+    plan.push(Timed {
+      after,
+      step: if traffic is :sends { :send(values) } else { :write(values, none) },
+    })
   }
 
   plan.sort_by(timed => timed.after)
@@ -37,7 +50,14 @@ fn outcome_of(config: Config, faults: [Timed], load: Size, duration: Duration) -
   }
 
   simulation.play(:wait(5s))
-  for entry in simulation.take_entries() {
+  simulation
+}
+
+// Plays the run twice: with writes, and with sends in their place.
+fn outcome_of(config: Config, faults: [Timed], load: Size, duration: Duration) -> Outcome {
+  var outcome = Outcome { write_count: Size(duration.ms() / write_interval.ms()) }
+  var writing = played(config, faults, load, duration, :writes)
+  for entry in writing.take_entries() {
     match entry.happening {
       :acknowledged(batch) => {
         at = written_at(batch.records[0].value)
@@ -46,6 +66,16 @@ fn outcome_of(config: Config, faults: [Timed], load: Size, duration: Duration) -
       :unconfirmed(batch, _) => outcome.waits[written_at(batch.records[0].value)] = none
       :write_refused(_, _, _) => outcome.waits[entry.at] = none
       :event(:elected(_)) => outcome.election_count += 1
+      else => {}
+    }
+  }
+
+  var sending = played(config, faults, load, duration, :sends)
+  for entry in sending.take_entries() {
+    match entry.happening {
+      :send(:acknowledged(receipt)) =>
+        outcome.send_waits.push(entry.at - written_at(receipt.records[0].record.value))
+      :event(:elected(_)) => outcome.send_election_count += 1
       else => {}
     }
   }
@@ -63,8 +93,11 @@ fn Outcome.expect_no_stall(self) {
     if wait is some(time) { expect time <= 3s }
   }
 
+  expect @send_waits.size == @write_count
+  for wait in @send_waits { expect wait <= 5s }
+
   // With one bad replica, there's never a need for a second election.
-  expect @election_count <= 1
+  expect @election_count <= 1 and @send_election_count <= 1
 }
 
 // Any cluster of up to five in which the others make up the minimum.
@@ -91,6 +124,7 @@ fn all_at(after: Duration, steps: [Step]) -> List<Timed> {
 }
 
 test "a dead or isolated replica doesn't stall the stream" {
+  set_time_limit(120s)
   (config, bad) = (each_config(), each_bad_replica())
   faults = all_at(each(0ms, 510ms), [each(:crash(bad), :fault(:isolate(bad)))])
   outcome_of(config, faults, each(1, 100), 6s).expect_no_stall()
