@@ -1,12 +1,19 @@
 // An adversary runs the cluster in any order that it likes, while an audit checks the rules in
 // NOTES.md after every step. The audit only looks at logs, reads, the controller's record and what
-// the real producer hears.
+// the real producer hears, of writes and of sends.
 import random
 import ./producer { Producer }
+import ./send_model { Model, line_for }
+import ./sender { Sender }
+
+const small_hand = 4
 
 type Audit {
   cluster: Cluster,
   producer: Producer,
+  sender: Sender = Sender(small_hand),
+  model: Model = Model(small_hand),
+  sent: List<Text> = [],
   now: Time = 0s,
   asleep: List<Node> = [],                // These neither run nor receive, but their packets wait.
   promised: Map<Offset, Record> = Map(),  // All that was read or acknowledged.
@@ -15,6 +22,7 @@ type Audit {
   write_count: Size = 0,
   acknowledged_count: Size = 0,
   trim_count: Size = 0,
+  send_news: List<Text> = [],
 }
 
 fn Audit.promise(edit self, offset: Offset, record: Record) {
@@ -57,8 +65,40 @@ fn Audit.listen(edit self, id: ReplicaId) {
   }
 }
 
+fn Audit.send(edit self, count: Size) {
+  values = List.filled_by(count, n => "s{@sent.size + n}")
+  @sent += values
+  @sender.add(values, @now)
+  @model.add(values)
+}
+
+fn Audit.run_sender(edit self, is_down: Bool = false) {
+  expected = @model.take_turn(@cluster, is_down)
+  turn = @sender.take_turn(edit @cluster, is_down, @now)
+  expect turn.map(news => line_for(news)) == expected
+  @send_news += expected
+  for news in turn {
+    if news is :acknowledged(receipt) {
+      for stored in receipt.records { @promise(stored.offset, stored.record) }
+    }
+  }
+}
+
+// The sender takes a turn while a replica is down.
+fn Audit.restart(edit self, node: Node) {
+  if node is :replica(id) {
+    @model.crash(id)
+    @run_sender(is_down: id == @cluster.controller.assignment.leader)
+  }
+
+  @cluster.restart(node, @now)
+}
+
 fn Audit.read(edit self, id: ReplicaId) {
-  for offset, record in @cluster.read(id, 0) else [] { @promise(offset, record) }
+  records = @cluster.read(id, 0) else []
+  for offset, record in records { @promise(offset, record) }
+  found = records.map(record => record.value).filter(value => value.starts_with("s"))
+  expect found == @sent.first_items(found.size)
 }
 
 fn Audit.observe(edit self, event: Event, members_before: Set<ReplicaId>) {
@@ -100,7 +140,7 @@ fn Audit.take_random_step(edit self, edit rng: random.Rng) {
   id = Size(rng.below(@cluster.replicas.size))
   node: Node = if rng.below(@cluster.replicas.size + 1) == 0 { :controller } else { :replica(id) }
   match rng.below(200) {
-    0 => @cluster.restart(node, @now)
+    0 => @restart(node)
     1..=2 => @now += 400ms
     3 => @now -= 400ms  // No rule about records depends on the clock.
     4..=11 => @now += 20ms
@@ -115,6 +155,8 @@ fn Audit.take_random_step(edit self, edit rng: random.Rng) {
   }
 
   if rng.chance(0.2) { @listen(id) }
+  if rng.chance(0.004) { @send(Size(rng.between(1, small_hand + 1))) }
+  if rng.chance(0.05) { @run_sender() }
 }
 
 // Every node acts, and what it sends arrives. Random steps alone seldom get as far as replacing a
@@ -132,6 +174,8 @@ fn Audit.take_fair_turn(edit self, edit rng: random.Rng, nodes: [Node]) {
   @listen(id)
   @read(id)
   @write(id, 1)
+  if rng.chance(0.2) { @send(Size(rng.between(1, 2))) }
+  @run_sender()
 }
 
 fn attacked(seed: u32, config: Config) -> Audit {
@@ -157,11 +201,14 @@ test "no order of events breaks a rule" (seed: u32, replica_count: ReplicaCount,
   _ = attacked(seed, Config { replica_count, minimum: Size(replica_count - spare % replica_count) })
 }
 
-test "the adversary does cause elections, acknowledgments, strays and trims" {
+test "the adversary does cause elections, acknowledgments, strays, trims and retries" {
   runs = List.filled_by(10, seed => attacked(u32(seed), Config { replica_count: 3, minimum: 2 }))
   expect runs.sum(audit => audit.cluster.controller.assignment.epoch) >= 100
   expect runs.sum(audit => audit.promised.size) >= 100
   expect runs.sum(audit => audit.acknowledged_count) >= 100
   expect runs.sum(audit => audit.strays.size) >= 10
   expect runs.sum(audit => audit.trim_count) >= 20
+  for word in ["acknowledged", "held", "down", "not_leader", "too_few_in_sync"] {
+    expect runs.sum(audit => audit.send_news.count(line => line.contains(word))) >= 20
+  }
 }
