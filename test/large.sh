@@ -1,5 +1,5 @@
 #!/bin/sh
-# Runs the built program, $PROGRAM, on a long run, a wide cluster and a long log.
+# Runs the built program, $PROGRAM, on a long run, a wide cluster, a long log and a long backlog.
 set -eu
 
 # After the faults, every other replica has the first one's log.
@@ -30,3 +30,24 @@ for fault in 'slow r1 80ms' "$(seq -f 'cut r1 r%g' 2 200)"; do
   grep -q '\[last\] at offset [0-9]* acknowledged' out
   grep -q '^At .*: epoch 2, leader r2' out
 done
+
+# A backlog of 100,000 sends waits out a long outage, and doesn't slow the run down.
+{
+  printf 'crash controller\ncrash r1\n'
+  seq -f 'send v%g' 100000
+  printf 'wait 10m\nrestart controller\nrestart r1\nwait 1m\n'
+} > script
+timeout 10 "$PROGRAM" play script > out
+grep -q '^  sends: 100,000 acknowledged, 0 waiting' out
+expect_twins 2
+
+# A send of a million values outlives a leader that had passed on just its start.
+{ printf 'send '; seq -s ' ' 1000000; printf 'wait 500ms\nrestart r1\nwait 5m\n'; } > script
+"$PROGRAM" play --quiet script > out
+grep -q '^  sends: 1 acknowledged, 0 waiting' out
+[ "$(grep -c '1,000,000 records, 1,000,000 committed' out)" = 3 ]
+
+# After an hour of faults, the last read has every sent value once, in order.
+"$PROGRAM" random --sends --duration 1h --print-script | sed -n 's/^send //p' > sent
+"$PROGRAM" random --sends --duration 1h | grep ' reads \[' | tail -n 1 | grep -o 'v[0-9][0-9]*' > read
+grep -Fxf sent read | cmp - sent
