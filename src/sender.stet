@@ -33,12 +33,12 @@ data Send {
 
 // The sends that a leader has taken, which are the oldest that are waiting. One hand is enough:
 // they fit the limit, so the next leader to take any of them takes them all in that turn.
-data Hand { replica: ReplicaId, epoch: Epoch, receipts: Deque<Receipt>, value_count: Size }
+data Hand { epoch: Epoch, receipts: Deque<Receipt>, value_count: Size }
 
 pub type Sender {
   limit: Size,
   waiting: Deque<Send> = Deque(),
-  hand: Hand = Hand { replica: 0, epoch: 0, receipts: Deque(), value_count: 0 },
+  hand: Hand = Hand { epoch: 0, receipts: Deque(), value_count: 0 },
   send_count: Size = 0,
   value_count: Size = 0,
   longest_wait: Duration = 0s,  // Of the sends that have been acknowledged.
@@ -80,9 +80,9 @@ pub fn Sender.take_turn(edit self, edit cluster: Cluster, is_down: Bool, now: Ti
   news
 }
 
-// A replica never resumes an epoch, so a hand that it has lost doesn't come back.
+// An epoch has one leader, which never resumes it, so a hand that's lost doesn't come back.
 fn Hand.is_with(self, replica: Replica, is_down: Bool) -> Bool {
-  not is_down and replica.id == @replica and replica.epoch == @epoch and replica.role is :leader(_)
+  not is_down and replica.epoch == @epoch and replica.role is :leader(_)
 }
 
 // Finishes with the oldest send, if this leader has it in hand and has committed all of it.
@@ -123,12 +123,7 @@ fn Sender.offer_next(
   send.refusal = none
   report_taken(receipt, id, log_size, edit news)
   if at == 0 {
-    @hand = Hand {
-      replica: id,
-      epoch: cluster.replicas[id].epoch,
-      receipts: Deque(),
-      value_count: 0,
-    }
+    @hand = Hand { epoch: cluster.replicas[id].epoch, receipts: Deque(), value_count: 0 }
   }
 
   @hand.value_count += receipt.records.size
