@@ -4,19 +4,25 @@
 // Its claims hold whatever the caller decides. safety/ has their proof, which each method keeps up
 // by noting what its node did in `history`.
 import ./controller { Controller }
-import ./log { Epoch, Offset, Record, Serial, is_in_epoch_order }
+import ./log { Epoch, Offset, Record, Serial, is_in_epoch_order, sent_count_of }
 import ./protocol {
   Event, Fetch, FetchReply, Heartbeat, Node, Packet, Ping, Proposal, ReplicaId, Time,
 }
 import ./replica { Config, Replica }
 import ./safety/fence { is_stray, strays_are_uncommitted }
-import ./safety/history { History, Placed, enough_hold_committed, holds, members_hold_committed }
+import ./safety/history {
+  History, Placed, enough_hold_committed, holds, members_hold_committed, trail_is_in_sequence,
+}
 import ./safety/moves { beginning, beginning_is_safe }
 import ./safety/nodes {
   is_true, is_true_assignment, is_true_fetch, is_true_proposal, is_true_replica, is_true_reply,
 }
+import ./safety/sequence {
+  count_below, counts_never_fall, prefix_is_in_sequence, sent_values, sequence_has_value,
+  sequence_is_sorted, sequence_is_what_was_sent,
+}
 import ./safety/steps {
-  after_election, after_ping, after_proposal, after_reply, after_tick, after_write,
+  after_election, after_ping, after_proposal, after_reply, after_send, after_tick, after_write,
   fetch_is_understood, is_answer_to, is_recorded, keeps_commits, keeps_strays, keeps_writes,
 }
 
@@ -44,6 +50,7 @@ pub type Cluster {
   // No read is ever forgotten, and no commit is ever undone.
   claim every method { (old @ever_read).is_prefix_of(@ever_read) }
   claim every method { @continues(old self) }
+  claim every method except [note_send] { @sent() == (old self).sent() }
 
   claim every method {
     every id, before in old @replicas {
@@ -65,6 +72,9 @@ pub type Cluster {
 pub spec fn Cluster.has_committed(self, placed: Placed) -> Bool {
   @history.is_committed(@history.current, placed)
 }
+
+// The values of every send so far, in order.
+pub spec fn Cluster.sent(self) -> [Text] { @history.sent }
 
 // Whether that epoch's leader had the record in its log while it led.
 pub spec fn Cluster.has_logged(self, epoch: Epoch, placed: Placed) -> Bool {
@@ -163,6 +173,26 @@ pub proof fn reads_agree(cluster: Cluster, a: Placed, b: Placed) {
   members_hold_what_was_read(cluster, b, cluster.controller.assignment.leader)
 }
 
+// However far a consumer has read, and from whichever replica, the sent values up to there are the
+// first that were sent: each once, in order, with none skipped.
+pub proof fn logs_have_what_was_sent(cluster: Cluster, id: ReplicaId, size: Offset) {
+  require id < cluster.replicas.size, size <= cluster.replicas[id].log.size
+  claim sent_values(cluster.replicas[id].log[..size]).is_prefix_of(cluster.sent())
+
+  log = cluster.replicas[id].log
+  trail_is_in_sequence(cluster.history, id)
+  prefix_is_in_sequence(log[..size], log, cluster.sent())
+  sequence_is_what_was_sent(log[..size], cluster.sent())
+}
+
+pub proof fn sent_counts_never_fall(cluster: Cluster, id: ReplicaId) {
+  require id < cluster.replicas.size
+  claim counts_never_fall(cluster.replicas[id].log)
+
+  trail_is_in_sequence(cluster.history, id)
+  sequence_is_sorted(cluster.replicas[id].log, cluster.sent())
+}
+
 // No two replicas lead in one epoch, and the one that leads in the latest is the recorded leader.
 pub proof fn an_epoch_has_one_leader(cluster: Cluster, a: Replica, b: Replica) {
   spec recorded = cluster.controller.assignment
@@ -191,10 +221,8 @@ pub fn Cluster.write(edit self, id: ReplicaId, value: Str) -> Offset {
   // replica, unless it still leads in an epoch that has been replaced. What that one appends
   // is ruled out.
   claim if succeeds and @controller.assignment.in_sync.size < @config.minimum {
-    @replicas[id].epoch < @controller.assignment.epoch and @has_ruled_out(Placed {
-      offset: result,
-      record: Record { epoch: @replicas[id].epoch, value },
-    })
+    @replicas[id].epoch < @controller.assignment.epoch
+      and @has_ruled_out(Placed { offset: result, record: @replicas[id].log[result] })
   }
 
   claim if fails { identical(self, old self) }
@@ -202,7 +230,13 @@ pub fn Cluster.write(edit self, id: ReplicaId, value: Str) -> Offset {
     @replicas[id].role is :leader(_)
       and result == (old @replicas[id]).log.size
       and @replicas[id].log
-        == (old @replicas[id]).log + [Record { epoch: @replicas[id].epoch, value }]
+        == (old @replicas[id]).log + [
+          Record {
+            epoch: @replicas[id].epoch,
+            value,
+            sent_count: sent_count_of((old @replicas[id]).log),
+          },
+        ]
   }
 
   spec before = @replicas[id]
@@ -211,12 +245,53 @@ pub fn Cluster.write(edit self, id: ReplicaId, value: Str) -> Offset {
   offset
 }
 
+// This only adds to the history, so that the claims can say what has been sent.
+pub fn Cluster.note_send(edit self, values: [Text]) {
+  claim @sent() == (old self).sent() + values
+
+  @history = proof_only(after_send(@history, values))
+}
+
 // Returns where the replica has the value, whether it has just appended it or had it already.
 pub fn Cluster.write_sent(edit self, id: ReplicaId, serial: Serial, value: Str) -> Offset {
   require id < @replicas.size
+  proved require serial < @sent().size and @sent()[serial] == value
+  proved require serial <= count_below(@replicas[id].log, @replicas[id].log.size)
+
+  spec was = (old @replicas)[id]
+
+  // It's refused just when a write would be, and is ruled out just as a write would be.
+  claim succeeds == (was.role is :leader(leader) and leader.takes_writes(@config.minimum))
+  claim if succeeds and @controller.assignment.in_sync.size < @config.minimum {
+    was.epoch < @controller.assignment.epoch
+      and (result < was.log.size
+        or @has_ruled_out(Placed { offset: result, record: @replicas[id].log[result] }))
+  }
+
+  claim if fails { identical(self, old self) }
+  claim identical(@replicas[id].role, was.role) and @replicas[id].epoch == was.epoch
+  claim was.log.is_prefix_of(@replicas[id].log)
+
+  // The record there is this very value's, and not an equal one from another send or a write.
+  claim if succeeds {
+    log = @replicas[id].log
+    result < log.size
+      and log[result].value == value
+      and count_below(log, result) == serial
+      and log[result].sent_count == serial + 1
+  }
 
   spec before = @replicas[id]
+  proof trail_is_in_sequence(@history, id)
   offset = @replicas[id].write_sent(serial, value)
+  prove if offset < before.log.size {
+    before.log[offset].value == value
+      and count_below(before.log, offset) == serial
+      and before.log[offset].sent_count == serial + 1
+  } by {
+    sequence_has_value(before.log, @history.sent, offset, serial)
+  }
+
   @history = proof_only(
     if offset < before.log.size {
       @history

@@ -68,7 +68,7 @@ fn Audit.listen(edit self, id: ReplicaId) {
 fn Audit.send(edit self, count: Size) {
   values = List.filled_by(count, n => "s{@sent.size + n}")
   @sent += values
-  @sender.add(values, @now)
+  @sender.add(edit @cluster, values, @now)
   @model.add(values)
 }
 

@@ -32,6 +32,10 @@ pub fn sent_count_of(log: [Record]) -> Size { log.last()?.sent_count else 0 }
 
 // Where the log has this sent value, or the log's size if it doesn't.
 pub fn offset_of_sent(log: [Record], serial: Serial) -> Offset {
+  claim result <= log.size
+  claim result == 0 or log[result - 1].sent_count <= serial
+  claim result == log.size or log[result].sent_count > serial
+
   log.partition_point(record => record.sent_count <= serial)
 }
 

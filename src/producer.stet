@@ -69,7 +69,7 @@ pub fn Producer.write(
   now: Time,
 ) -> Batch {
   proved require @writes_to(cluster)
-  claim @writes_to(cluster), cluster.continues(old cluster)
+  claim @writes_to(cluster), cluster.continues(old cluster), cluster.sent() == (old cluster).sent()
 
   // The batch is just what was asked for, and no part of one that's refused is stored.
   claim if fails { identical(cluster, old cluster) }
@@ -81,6 +81,7 @@ pub fn Producer.write(
   from = cluster.replicas[id].log.size
   for at, value in values {
     invariant cluster.continues(old cluster) and id < cluster.replicas.size
+    invariant cluster.sent() == (old cluster).sent()
     invariant if at == 0 {
       identical(cluster, old cluster)
     } else {

@@ -44,12 +44,12 @@ pub fn Replica.write(edit self, value: Str) -> Offset {
 
 // Appends a sent value unless the log has it already, and returns its offset either way.
 pub fn Replica.write_sent(edit self, serial: Serial, value: Str) -> Offset {
+  proved require serial <= sent_count_of(@log)
   claim if fails { identical(self, old self) }
   claim succeeds == (old @role is :leader(leader) and leader.takes_writes(@config.minimum))
 
   @check_takes_writes()
   if serial < sent_count_of(@log) { return offset_of_sent(@log, serial) }
-  if serial > sent_count_of(@log) { panic("a sent value was skipped") }
   @log.push(Record { epoch: @epoch, value, sent_count: serial + 1 })
   @log.size - 1
 }

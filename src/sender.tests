@@ -43,7 +43,10 @@ fn Receipt.brief(self, verb: Str) -> Text {
 fn with_sends(sends: [Str]) -> Bench {
   var bench = Bench {}
   bench.run()
-  for send in sends { bench.sender.add(send.words().map(word => copy word), 0s) }
+  for send in sends {
+    bench.sender.add(edit bench.cluster, send.words().map(word => copy word), 0s)
+  }
+
   bench
 }
 

@@ -12,7 +12,7 @@ import ./protocol { Event, Node, ReplicaId, Time, tick_interval }
 import ./replica { Config }
 import ./safety/history { Placed, holds }
 import ./script { Step }
-import ./sender { News, Sender, hand_limit }
+import ./sender { News, Receipt, Sender, Sent, Stored, hand_limit }
 
 pub type Happening =
   | step(Step)
@@ -39,13 +39,23 @@ pub type Simulation {
   consumer_offset: Offset = 0,
   entries: List<Entry> = [],
 }
-  claim @producer.writes_to(@cluster)
+  claim @producer.writes_to(@cluster), @sender.sends_to(@cluster)
   claim every entry in @entries { @stands_by(entry.happening) }
   claim every method { @cluster.continues(old @cluster) }
+  claim every method except [play] { @has_same_sends(old self) }
+
+spec fn Simulation.has_same_sends(self, earlier: Simulation) -> Bool {
+  identical(@cluster.sent(), earlier.cluster.sent())
+    and identical(@sender.sends(), earlier.sender.sends())
+}
 
 // Whatever is reported as acknowledged or read has been committed, which it then stays.
 pub spec fn Simulation.stands_by(self, happening: Happening) -> Bool {
-  if happening is :acknowledged(batch) | :read(batch) { batch.is_committed(@cluster) } else { true }
+  match happening {
+    :acknowledged(batch) | :read(batch) => batch.is_committed(@cluster)
+    :send(news) => @sender.stands_by(@cluster, news)
+    else => true
+  }
 }
 
 // An acknowledged write is never lost. At any later time, every member of the recorded set holds
@@ -67,6 +77,25 @@ pub proof fn nothing_reported_is_lost(
 
   members_hold_what_was_committed(later.cluster, placed, id)
   enough_hold_what_was_committed(later.cluster, placed)
+}
+
+// Nor is an acknowledged send, whose records stay at the offsets that were reported.
+pub proof fn no_acknowledged_send_is_lost(
+  earlier: Simulation,
+  later: Simulation,
+  receipt: Receipt,
+  stored: Stored,
+  id: ReplicaId,
+) {
+  require earlier.stands_by(:send(:acknowledged(receipt))), receipt.records.has(stored)
+  require later.cluster.continues(earlier.cluster)
+  require later.cluster.controller.assignment.in_sync.has(id)
+  claim id < later.cluster.replicas.size and holds(later.cluster.replicas[id].log, stored.placed())
+  claim later.cluster.replicas.count(replica => holds(replica.log, stored.placed()))
+    >= later.cluster.config.minimum
+
+  members_hold_what_was_committed(later.cluster, stored.placed(), id)
+  enough_hold_what_was_committed(later.cluster, stored.placed())
 }
 
 // What a replaced leader appends while the recorded set is below the minimum is ruled out, as
@@ -105,12 +134,22 @@ pub fn Simulation.take_entries(edit self) -> List<Entry> {
 
 // Only `wait` takes any time.
 pub fn Simulation.play(edit self, step: Step) {
+  // What the claims call sent is just what the script's `send` steps gave, in their order.
+  spec sent = (old @cluster).sent()
+  spec sends = (old @sender).sends()
+  claim if step is :send(values) {
+    @cluster.sent() == sent + values
+      and @sender.sends() == sends + [Sent { first: sent.size, values }]
+  } else {
+    @cluster.sent() == sent and @sender.sends() == sends
+  }
+
   @note(:step(step))
   match step {
     :wait(span) => @run_until(@now + span)
     :write(values, via) => @write(via else @cluster.controller.assignment.leader, values)
     :send(values) => {
-      @sender.add(values, @now)
+      @sender.add(edit @cluster, values, @now)
       @run_sender()
     }
     :read(via) => @read(via else @cluster.controller.assignment.leader)
@@ -165,13 +204,22 @@ fn Simulation.read(edit self, id: ReplicaId) {
 
 fn Simulation.run_until(edit self, end: Time) {
   loop {
-    while @network.next_arrival(min(@next_tick, end)) is some(arrival) { @receive(arrival) }
+    invariant @cluster.continues(old @cluster) and @has_same_sends(old self)
+
+    while @network.next_arrival(min(@next_tick, end)) is some(arrival) {
+      invariant @cluster.continues(old @cluster) and @has_same_sends(old self)
+
+      @receive(arrival)
+    }
+
     if @next_tick > end { break }
 
     @now = @next_tick
     @next_tick += tick_interval
     @tick(:controller)
     for id in 0..@cluster.replicas.size {
+      invariant @cluster.continues(old @cluster) and @has_same_sends(old self)
+
       @answer_writes(id)  // One may have timed out.
       @tick(:replica(id))
     }

@@ -6,6 +6,7 @@
 import /src/log { Epoch, Record, is_in_epoch_order }
 import /src/protocol { ReplicaId }
 import ./fence { is_fenced }
+import ./sequence { empty_is_in_sequence, is_in_sequence, prefix_is_in_sequence }
 
 // A record at its position.
 pub spec data Placed { offset: Int, record: Record }
@@ -32,6 +33,7 @@ pub spec data History {
   fence: Epoch = 0,  // The latest epoch in which the set lost a member.
   terms: List<Term>,
   trails: List<Trail>,
+  sent: List<Text> = [],  // The values of every send so far, in order.
 }
 
 pub spec fn History.term(self, epoch: Epoch) -> Term {
@@ -103,6 +105,10 @@ pub spec fn History.is_well_formed(self) -> Bool {
 pub spec fn History.logs_are_genuine(self) -> Bool {
   every id: ReplicaId { @is_genuine(@trail(id).log, @trail(id).epoch) }
     and every epoch: Epoch { @is_genuine(@term(epoch).log, epoch) }
+}
+
+pub spec fn History.logs_are_in_sequence(self) -> Bool {
+  every epoch: Epoch { is_in_sequence(@term(epoch).log, @sent) }
 }
 
 // Whoever may be in an epoch's set has copied what that epoch committed. One that's waiting to join
@@ -178,6 +184,7 @@ pub spec fn History.copies_last(self) -> Bool {
 pub spec fn History.is_safe(self) -> Bool {
   @is_well_formed()
     and @logs_are_genuine()
+    and @logs_are_in_sequence()
     and @commits_are_copied()
     and @leaders_inherit()
     and @members_inherit()
@@ -239,4 +246,18 @@ pub proof fn enough_hold_committed(history: History, epoch: Epoch, placed: Place
   prove every id in witnesses { range_list(0, history.trails.size)[id] == id }
   prove every id in witnesses { holders.has(id) }
   pigeonhole(witnesses.keys(), id => Int(id), holders)
+}
+
+// A replica's log is a copy of the start of a leader's, so its sent values are in order too.
+pub proof fn trail_is_in_sequence(history: History, id: ReplicaId) {
+  spec log = history.trail(id).log
+
+  require history.logs_are_genuine(), history.logs_are_in_sequence()
+
+  claim is_in_sequence(log, history.sent)
+
+  empty_is_in_sequence(history.sent)
+  if log.size > 0 {
+    prefix_is_in_sequence(log, history.term(log[log.size - 1].epoch).log, history.sent)
+  }
 }

@@ -2,7 +2,8 @@
 import /src/log { Epoch, Record }
 import /src/protocol { ReplicaId }
 import ./fence { is_fenced, is_stray, keeps_strays_out }
-import ./history { History, Placed, Term, Trail, holds }
+import ./history { History, Placed, Term, Trail, holds, trail_is_in_sequence }
+import ./sequence { count_below, empty_is_in_sequence, follows_on, next_keeps_sequence }
 
 // What no move undoes. It's why a packet that was true when it was sent is still true when it
 // arrives.
@@ -77,6 +78,7 @@ pub spec fn with_term(history: History, epoch: Epoch, term: Term) -> History {
   claim result.current == history.current and result.terms.size == history.terms.size
   claim result.minimum == history.minimum,
     result.fence == history.fence,
+    identical(result.sent, history.sent),
     identical(result.trails, history.trails)
   claim every id: ReplicaId { identical(result.trail(id), history.trail(id)) }
   claim every other: Epoch {
@@ -93,6 +95,7 @@ pub spec fn with_trail(history: History, id: ReplicaId, trail: Trail) -> History
   claim result.current == history.current and result.trails.size == history.trails.size
   claim result.minimum == history.minimum,
     result.fence == history.fence,
+    identical(result.sent, history.sent),
     identical(result.terms, history.terms)
   claim every epoch: Epoch { identical(result.term(epoch), history.term(epoch)) }
   claim every other: ReplicaId {
@@ -114,6 +117,8 @@ pub spec fn beginning(replica_count: Int, minimum: Int, in_sync: Set<ReplicaId>)
 pub proof fn beginning_is_safe(replica_count: Int, minimum: Int, in_sync: Set<ReplicaId>) {
   require in_sync.has(0), every id in in_sync { id < replica_count }
   claim beginning(replica_count, minimum, in_sync).is_safe()
+
+  empty_is_in_sequence([])
 }
 
 // The controller elects a member for the next epoch.
@@ -128,6 +133,8 @@ pub proof fn electing_is_safe(history: History, epoch: Epoch, leader: ReplicaId)
 
   spec after = elected(history, epoch, leader)
   claim grows(history, after), after.is_safe()
+
+  empty_is_in_sequence(history.sent)
 }
 
 // The controller records the set that the current leader proposed.
@@ -185,6 +192,7 @@ pub proof fn starting_is_safe(history: History, epoch: Epoch) {
   claim grows(history, started(history, epoch)), started(history, epoch).is_safe()
 
   after = started(history, epoch)
+  trail_is_in_sequence(history, term.leader)
   prove every placed: Placed { is_stray(after, placed) == is_stray(history, placed) }
   prove is_fenced(after)
   prove after.copies_last()
@@ -204,8 +212,11 @@ pub proof fn appending_is_safe(history: History, epoch: Epoch, record: Record) {
 
   require history.is_safe(), term.is_started, record.epoch == epoch
   require history.trail(term.leader).epoch == epoch, history.trail(term.leader).log == term.log
+  require follows_on(record, count_below(term.log, term.log.size), history.sent)
 
   claim grows(history, appended(history, epoch, record)), appended(history, epoch, record).is_safe()
+
+  next_keeps_sequence(term.log, record, history.sent)
 }
 
 // A follower copies or trims records, and keeps all those that its leader has too.

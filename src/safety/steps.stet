@@ -16,6 +16,7 @@ import ./nodes {
   is_true_proposal, is_true_replica, is_true_reply, message_stays_true, reaches, stays_committed,
   stays_copied, stays_matched,
 }
+import ./sequence { count_below, follows_on, is_in_sequence, sending_keeps_sequence }
 
 pub spec fn is_recorded(history: History, assignment: Assignment) -> Bool {
   assignment.epoch == history.current
@@ -59,6 +60,7 @@ pub spec fn carries_on(before: History, after: History) -> Bool {
 
 pub spec fn is_replica_step(before: History, after: History, mover: ReplicaId) -> Bool {
   carries_on(before, after)
+    and after.sent == before.sent
     and (every assignment: Assignment {
       if is_recorded(before, assignment) { is_recorded(after, assignment) }
     })
@@ -68,7 +70,7 @@ pub spec fn is_replica_step(before: History, after: History, mover: ReplicaId) -
 }
 
 pub spec fn is_controller_step(before: History, after: History) -> Bool {
-  carries_on(before, after) and every replica: Replica {
+  carries_on(before, after) and after.sent == before.sent and every replica: Replica {
     if is_true_replica(before, replica) { is_true_replica(after, replica) }
   }
 }
@@ -86,6 +88,7 @@ proof fn growth_carries_on(before: History, after: History) {
 
 proof fn move_is_step(before: History, after: History, mover: ReplicaId) {
   require before.is_safe(), after.is_safe(), grows(before, after), is_move_by(before, after, mover)
+  require after.sent == before.sent
   claim is_replica_step(before, after, mover)
 
   growth_carries_on(before, after)
@@ -146,6 +149,34 @@ pub spec fn after_proposal(
   next
 }
 
+// The producer is handed a send. No node knows of it yet.
+pub spec fn after_send(history: History, values: [Text]) -> History {
+  opaque
+
+  require history.is_safe()
+  claim carries_on(history, result), result.sent == history.sent + values
+  claim every assignment: Assignment {
+    if is_recorded(history, assignment) { is_recorded(result, assignment) }
+  }
+
+  claim every replica: Replica {
+    if is_true_replica(history, replica) { is_true_replica(result, replica) }
+  }
+
+  next = History { ..history, sent: history.sent + values }
+  prove every epoch: Epoch { identical(next.term(epoch), history.term(epoch)) }
+  prove every id: ReplicaId { identical(next.trail(id), history.trail(id)) }
+  prove every epoch: Epoch { is_in_sequence(next.term(epoch).log, next.sent) } by {
+    sending_keeps_sequence(history.term(epoch).log, history.sent, values)
+  }
+
+  growth_carries_on(history, next)
+  stays_committed(history, next)
+  stays_copied(history, next)
+  stays_matched(history, next)
+  next
+}
+
 spec fn is_same_replica(before: Replica, after: Replica) -> Bool {
   after.id == before.id and after.config == before.config
 }
@@ -162,6 +193,7 @@ pub spec fn after_write(
   require before.role is :leader(_), identical(after.role, before.role)
   require after.epoch == before.epoch, after.watermark == before.watermark
   require after.log == before.log + [record], record.epoch == before.epoch
+  require follows_on(record, count_below(before.log, before.log.size), history.sent)
   claim is_replica_step(history, result, after.id), is_true_replica(result, after)
   claim if history.term(history.current).in_sync.size < history.term(after.epoch).in_sync.size {
     is_stray(result, Placed { offset: before.log.size, record })
