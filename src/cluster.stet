@@ -18,8 +18,7 @@ import ./safety/nodes {
   is_true, is_true_assignment, is_true_fetch, is_true_proposal, is_true_replica, is_true_reply,
 }
 import ./safety/sequence {
-  count_below, counts_never_fall, prefix_is_in_sequence, sent_values, sequence_has_value,
-  sequence_is_sorted, sequence_is_what_was_sent,
+  count_below, counts_never_fall, sent_values, sequence_is_sorted, sequence_is_what_was_sent,
 }
 import ./safety/steps {
   after_election, after_ping, after_proposal, after_reply, after_send, after_tick, after_write,
@@ -181,7 +180,6 @@ pub proof fn logs_have_what_was_sent(cluster: Cluster, id: ReplicaId, size: Offs
 
   log = cluster.replicas[id].log
   trail_is_in_sequence(cluster.history, id)
-  prefix_is_in_sequence(log[..size], log, cluster.sent())
   sequence_is_what_was_sent(log[..size], cluster.sent())
 }
 
@@ -284,14 +282,6 @@ pub fn Cluster.write_sent(edit self, id: ReplicaId, serial: Serial, value: Str) 
   spec before = @replicas[id]
   proof trail_is_in_sequence(@history, id)
   offset = @replicas[id].write_sent(serial, value)
-  prove if offset < before.log.size {
-    before.log[offset].value == value
-      and count_below(before.log, offset) == serial
-      and before.log[offset].sent_count == serial + 1
-  } by {
-    sequence_has_value(before.log, @history.sent, offset, serial)
-  }
-
   @history = proof_only(
     if offset < before.log.size {
       @history

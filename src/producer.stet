@@ -81,7 +81,6 @@ pub fn Producer.write(
   from = cluster.replicas[id].log.size
   for at, value in values {
     invariant cluster.continues(old cluster) and id < cluster.replicas.size
-    invariant cluster.sent() == (old cluster).sent()
     invariant if at == 0 {
       identical(cluster, old cluster)
     } else {

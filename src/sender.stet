@@ -163,9 +163,6 @@ pub fn Sender.take_turn(edit self, edit cluster: Cluster, is_down: Bool, now: Ti
   id = cluster.controller.assignment.leader
   var news = List<News>()
   while @next_committed(cluster, id, is_down, now) is some(receipt) {
-    invariant @sends_to(cluster) and @sends() == (old self).sends()
-    invariant every item in news { @stands_by(cluster, item) }
-
     news.push(:acknowledged(receipt))
   }
 
@@ -200,15 +197,12 @@ fn Sender.next_committed(
   records = (try @hand.receipts.first()).records
   if records[records.size - 1].offset >= leader.watermark { return none }
 
-  proof leaders_keep_their_logs(cluster, id)
+  // The send's last record has its highest count, so the rest lie below it.
   proof sent_counts_never_fall(cluster, id)
   prove every stored in records { holds(leader.log, stored.placed()) }
-  prove every stored in records { stored.offset < leader.watermark }
   prove every stored in records { cluster.has_committed(stored.placed()) } by {
     watermarks_are_true(cluster, id, stored.placed())
   }
-
-  prove cluster.has_committed(records[records.size - 1].placed())
 
   receipt = try @hand.receipts.pop_front()
   @hand.value_count -= receipt.records.size
@@ -299,15 +293,12 @@ fn Send.write_to(self, edit cluster: Cluster, id: ReplicaId) -> Receipt {
   var records = List<Stored>()
   for at, value in @values {
     invariant cluster.continues(old cluster) and cluster.sent() == (old cluster).sent()
-    invariant id < cluster.replicas.size
-      and cluster.replicas[id].epoch == (old cluster).replicas[id].epoch
     invariant if at == 0 {
       identical(cluster, old cluster)
     } else {
       cluster.replicas[id].role is :leader(leader) and leader.takes_writes(cluster.config.minimum)
     }
 
-    invariant @first + at <= count_below(cluster.replicas[id].log, cluster.replicas[id].log.size)
     invariant records.size == at and every i, stored in records {
       stored.record.value == @values[i]
         and stored.record.sent_count == @first + i + 1

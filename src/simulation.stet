@@ -206,11 +206,7 @@ fn Simulation.run_until(edit self, end: Time) {
   loop {
     invariant @cluster.continues(old @cluster) and @has_same_sends(old self)
 
-    while @network.next_arrival(min(@next_tick, end)) is some(arrival) {
-      invariant @cluster.continues(old @cluster) and @has_same_sends(old self)
-
-      @receive(arrival)
-    }
+    while @network.next_arrival(min(@next_tick, end)) is some(arrival) { @receive(arrival) }
 
     if @next_tick > end { break }
 
@@ -218,8 +214,6 @@ fn Simulation.run_until(edit self, end: Time) {
     @next_tick += tick_interval
     @tick(:controller)
     for id in 0..@cluster.replicas.size {
-      invariant @cluster.continues(old @cluster) and @has_same_sends(old self)
-
       @answer_writes(id)  // One may have timed out.
       @tick(:replica(id))
     }

@@ -6,7 +6,7 @@
 import /src/log { Epoch, Record, is_in_epoch_order }
 import /src/protocol { ReplicaId }
 import ./fence { is_fenced }
-import ./sequence { empty_is_in_sequence, is_in_sequence, prefix_is_in_sequence }
+import ./sequence { is_in_sequence, prefix_is_in_sequence }
 
 // A record at its position.
 pub spec data Placed { offset: Int, record: Record }
@@ -256,7 +256,7 @@ pub proof fn trail_is_in_sequence(history: History, id: ReplicaId) {
 
   claim is_in_sequence(log, history.sent)
 
-  empty_is_in_sequence(history.sent)
+  // That leader is the one who wrote its last record.
   if log.size > 0 {
     prefix_is_in_sequence(log, history.term(log[log.size - 1].epoch).log, history.sent)
   }

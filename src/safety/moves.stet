@@ -3,7 +3,7 @@ import /src/log { Epoch, Record }
 import /src/protocol { ReplicaId }
 import ./fence { is_fenced, is_stray, keeps_strays_out }
 import ./history { History, Placed, Term, Trail, holds, trail_is_in_sequence }
-import ./sequence { count_below, empty_is_in_sequence, follows_on, next_keeps_sequence }
+import ./sequence { count_below, follows_on, next_keeps_sequence }
 
 // What no move undoes. It's why a packet that was true when it was sent is still true when it
 // arrives.
@@ -117,8 +117,6 @@ pub spec fn beginning(replica_count: Int, minimum: Int, in_sync: Set<ReplicaId>)
 pub proof fn beginning_is_safe(replica_count: Int, minimum: Int, in_sync: Set<ReplicaId>) {
   require in_sync.has(0), every id in in_sync { id < replica_count }
   claim beginning(replica_count, minimum, in_sync).is_safe()
-
-  empty_is_in_sequence([])
 }
 
 // The controller elects a member for the next epoch.
@@ -133,8 +131,6 @@ pub proof fn electing_is_safe(history: History, epoch: Epoch, leader: ReplicaId)
 
   spec after = elected(history, epoch, leader)
   claim grows(history, after), after.is_safe()
-
-  empty_is_in_sequence(history.sent)
 }
 
 // The controller records the set that the current leader proposed.

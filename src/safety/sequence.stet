@@ -34,8 +34,6 @@ pub spec fn counts_never_fall(log: [Record]) -> Bool {
   }
 }
 
-pub proof fn empty_is_in_sequence(sent: [Text]) { claim is_in_sequence([], sent) }
-
 pub proof fn prefix_is_in_sequence(prefix: [Record], log: [Record], sent: [Text]) {
   require is_in_sequence(log, sent), prefix.is_prefix_of(log)
   claim is_in_sequence(prefix, sent)
@@ -55,19 +53,7 @@ pub proof fn sequence_is_sorted(log: [Record], sent: [Text]) {
   require is_in_sequence(log, sent)
   claim counts_never_fall(log)
 
-  if log.size > 0 {
-    prefix_is_in_sequence(log[..log.size - 1], log, sent)
-    sequence_is_sorted(log[..log.size - 1], sent)
-    prove follows_on(log[log.size - 1], count_below(log, log.size - 1), sent)
-  }
-}
-
-// The record that raises the count past a serial has that value.
-pub proof fn sequence_has_value(log: [Record], sent: [Text], offset: Int, serial: Int) {
-  require is_in_sequence(log, sent), 0 <= offset < log.size
-  require count_below(log, offset) <= serial < log[offset].sent_count
-  claim count_below(log, offset) == serial and log[offset].sent_count == serial + 1
-  claim serial < sent.size and log[offset].value == sent[serial]
+  if log.size > 0 { sequence_is_sorted(log[..log.size - 1], sent) }
 }
 
 // The point of it all.
@@ -75,9 +61,5 @@ pub proof fn sequence_is_what_was_sent(log: [Record], sent: [Text]) {
   require is_in_sequence(log, sent)
   claim sent_values(log).is_prefix_of(sent), sent_values(log).size == count_below(log, log.size)
 
-  if log.size > 0 {
-    prefix_is_in_sequence(log[..log.size - 1], log, sent)
-    sequence_is_what_was_sent(log[..log.size - 1], sent)
-    prove follows_on(log[log.size - 1], count_below(log, log.size - 1), sent)
-  }
+  if log.size > 0 { sequence_is_what_was_sent(log[..log.size - 1], sent) }
 }
