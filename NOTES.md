@@ -81,8 +81,11 @@ None.
   reported as unconfirmed, and may or may not survive. So is a write that has waited 3 s, if its
   leader has been replaced without hearing of it.
 - A send counts in full toward the 3,000 values in hand, even if the leader held some of it already.
-  Writes don't count. That limit comes before a refusal, so a send that it holds back prints nothing.
+  Writes don't count. That limit comes before a refusal, so a send that it holds back is silent.
 - A send that a new leader has already committed is acknowledged in the turn after it's taken.
+- Under a leader that keeps its place by rule 6's first exception, sends pile up where writes would
+  be refused, so they may wait for over 5 s.
+- A single send of over some 5,000 values is a burst, just as a write of that size is.
 - Each send remembers its own reason for waiting. The same reason from another replica is a new one.
 - A packet is lost if its link is down when it arrives, whatever was so when it was sent. After
   `heal`, packets that are on their way keep their delays.

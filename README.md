@@ -11,6 +11,7 @@ faults in simulated time, and prints set changes, truncations and logs.
 
     tmp/main play examples/divergence.txt           # a script; there are more in examples/
     tmp/main random --seed 7 --duration 20s --quiet # random traffic and faults
+    tmp/main random --sends                         # with `send` for each `write` that has no `via`
     tmp/main random --replicas 5 --minimum 3 --print-script | tmp/main play -
 
 The same script or seed always gives the same output. `--quiet` leaves out the traffic, so that
@@ -31,7 +32,8 @@ A script has one step on each line, and a word that starts with `#` begins a com
 |-|-|
 | `replicas N`, `minimum N`, `seed N` | Settings, which come first. The defaults are 3, 2 (1 for a single replica) and 1 |
 | `wait TIME` | Lets time pass. No other step does |
-| `write VALUE...` | Sends one record for each word to the recorded leader |
+| `write VALUE...` | Writes one record for each word to the recorded leader, and doesn't retry |
+| `send VALUE...` | The same, but the producer retries until each value is in the log exactly once |
 | `read`, `rewind` | The consumer reads on from where it was, or goes back to offset 0 |
 | `via REPLICA write VALUE...`, `via REPLICA read` | Uses that replica, as a client that's out of date would |
 | `crash NODE`, `restart NODE` | Stops a node, or starts it again with only what it had on disk |
@@ -40,6 +42,30 @@ A script has one step on each line, and a word that starts with `#` begins a com
 | `lose N%`, `duplicate N%` | Loses or repeats that share of the packets |
 | `heal` | Ends every network fault. Crashed nodes stay down |
 | `show` | Prints the logs, as the end of a run does |
+
+## Sends
+A write may be refused, or be left unconfirmed, and then it isn't safe to repeat. The producer never
+gives up on a send. Sends are numbered from 1, equal values are separate records, and sends can be
+mixed with writes. The producer takes a turn at each `send` step and every 20 ms, and deals only
+with the recorded leader, oldest send first:
+1. It acknowledges each send that this leader has *in hand* and has committed in full. A send is in
+   hand at the replica that last took it, until that one crashes or stops leading in that epoch.
+2. It offers each send that this leader doesn't have in hand, up to 3,000 values in hand. A larger
+   send goes alone. An offer is refused just when a write would be, which ends the turn.
+
+Each record carries the count of sent values up to it, so a leader knows from its own log how much
+of a send it has, and appends only the rest. A write may land in between. These lines are from
+`tmp/main play examples/send-already-held.txt`:
+
+       0.100s  r1          appends [a] at offset 0 for send 1
+       0.130s  producer    send 1 waits: r1 is down
+       0.360s  r2          already holds [a] at offset 0 for send 1
+       1.400s  producer    send 1 acknowledged: [a] at offset 0
+
+Once a send has been played, the logs are followed by a tally, even with `--quiet`. A wait runs from
+the step to its acknowledgment, or to now.
+
+      sends: 2 acknowledged, 0 waiting, longest wait 1.300s
 
 ## When a leader gives way
 A follower is *unserved* while the leader doesn't answer its fetches, or is over 20 ms slower than
@@ -63,8 +89,9 @@ and go on alone. If it dies, the stream waits for it, however healthy the others
 ## What's proved
 These hold for the nodes' real code, for any number of replicas, however packets are lost, delayed,
 repeated or reordered, and whenever nodes restart. They assume that a crash keeps a node's disk, and
-assume nothing about clocks. The claims are in src/cluster.stet, src/producer.stet and
-src/simulation.stet. They reach as far as what the simulation reports, but not to how it's printed.
+assume nothing about clocks. The claims are in src/cluster.stet, src/producer.stet,
+src/sender.stet and src/simulation.stet. They reach as far as what the simulation reports, but not
+to how it's printed.
 - A record that a consumer has read, or that the producer has heard acknowledged, stays at its
   position, unchanged, on every member of the recorded in-sync set, from that moment on. No two
   reads find different records at one position.
@@ -72,6 +99,11 @@ src/simulation.stet. They reach as far as what the simulation reports, but not t
   shrinks.
 - The same goes for every record that was ever below a replica's watermark, its count of committed
   records. A watermark never falls.
+- Up to any offset of any replica's log, and so as far as any consumer has read, the sent values are
+  the first that were sent: each once, in order, with none skipped.
+- A send is only acknowledged with a record for each of its values, all committed. So those stay at
+  the offsets reported, as above. A leader refuses a sent value just when it would refuse a write,
+  and what's said of writes below holds for the sent values that it appends.
 - The controller only elects a member of the recorded set. No two replicas lead in one epoch, and
   only the recorded leader leads in the latest one.
 - While the recorded set is below the minimum, every replica refuses writes, except one that still
@@ -102,21 +134,25 @@ says it has restarted isn't up as the leader, but it's still a member that can b
   controller records it. Only a set below the minimum is ever held back.
 
 ## What's only tested
-- That anything gets done: a write is acknowledged, a slow or dead follower is dropped, is
-  readmitted once it catches up, and all logs agree after the faults end. A cluster that never
-  committed would meet the claims above.
+- That anything gets done: a write or a send is acknowledged, a slow or dead follower is
+  dropped, is readmitted once it catches up, and all logs agree after the faults end. A cluster that
+  never committed would meet the claims above.
 - That a follower is dropped just when it's 1 s behind. A leader that dropped healthy followers
   would meet the claims too.
 - That one bad replica doesn't stall the stream, within the limits of rule 6 in NOTES.md.
   src/stalls.tests tries every minimum and every set of cuts for up to five replicas, and a range of
   delays and loads. It also tries a replica that keeps restarting, links that keep failing, and
-  faults that get worse, move or lift for a moment.
+  faults that get worse, move or lift for a moment. It plays each run again with sends, none of
+  which may wait over 5 s.
 - That every unserved ping is added to the total, and that a neglectful leader does give way.
 - That a healthy leader's packets arrive in time for the controller to see it as healthy, so that it
   keeps its place through a whole run with dead followers or a burst, or with followers that keep
-  restarting (but see the open question in NOTES.md). And that elections stop under any set of cuts
-  between up to four replicas.
+  restarting (but see the exception to rule 10 in NOTES.md). And that elections stop under any set of
+  cuts between up to four replicas.
 - That the producer hears exactly once about each write, and when one is reported as unconfirmed.
+- What each turn of the producer does with its sends: the limit of 3,000, when it says that one
+  waits, which part was already held, and that each is acknowledged once. These are compared with a
+  slow model, src/send_model.tests. The tally is only tested too.
 - The network, the scripts and the printed output, including what it says a truncation removed.
 
 Indexes and counters are checked at run time.
@@ -127,7 +163,8 @@ Indexes and counters are checked at run time.
 | log, protocol | Comparing epochs, and the messages |
 | controller, replica, leader | The rules that each node follows. They do no input or output |
 | cluster | The nodes and the packets between them, with the claims about the whole |
-| safety/ | The proof. Read history, fence, moves, nodes and steps, in that order |
+| safety/ | The proof. Read history, fence, sequence, moves, nodes and steps, in that order |
 | producer | When a write is acknowledged, and when it's given up on |
+| sender | The producer's turns, which retry each send |
 | network, simulation | Delays and faults, time, and the consumer |
 | script, chaos, report, main | Reading and making up scripts, and printing |
