@@ -147,8 +147,8 @@ says it has restarted isn't up as the leader, but it's still a member that can b
 - That every unserved ping is added to the total, and that a neglectful leader does give way.
 - That a healthy leader's packets arrive in time for the controller to see it as healthy, so that it
   keeps its place through a whole run with dead followers or a burst, or with followers that keep
-  restarting (but see the exception to rule 10 in NOTES.md). And that elections stop under any set of
-  cuts between up to four replicas.
+  restarting (but see the exception to rule 10 in NOTES.md). And that elections stop under any set
+  of cuts between up to four replicas.
 - That the producer hears exactly once about each write, and when one is reported as unconfirmed.
 - What each turn of the producer does with its sends: the limit of 3,000, when it says that one
   waits, which part was already held, and that each is acknowledged once. These are compared with a
