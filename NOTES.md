@@ -1,7 +1,12 @@
 # Notes
 
 ## Open questions
-None.
+- The ticket for `handover` gives no reason to refuse a replica that's up but outside the in-sync
+  set. Electing it would break rule 3, and could lose records that were read. So it's refused with
+  `r3 isn't in the in-sync set`, if none of the ticket's three reasons applies. Is that wording right?
+- That ticket lets a handover fail writes, and elect a bad replica, at any time. So the limits in
+  rules 6 and 12 are taken to begin again at each one, and no handover is refused for their sake.
+  Is that what's wanted?
 
 ## Rules that must always hold
 1. A record that any consumer has read keeps its position and its contents forever. A new leader
@@ -16,6 +21,7 @@ None.
    failing and coming back. If the run begins with every replica in the set and the controller up,
    and the producer writes up to 100 values every 50 ms, then the writes that fail were all made
    within one stretch of 3 s, every other write is acknowledged within 3 s, and leadership settles.
+   Each handover that goes ahead may fail writes for one more stretch of 3 s.
    With several bad replicas, elections needn't stop. There are two exceptions:
    - A leader that's up, and isn't neglectful by README.md's measure, keeps its place even if writes
      are refused.
@@ -32,9 +38,11 @@ None.
     healthy leader its place.
 11. Whatever the faults, consumers find each sent value at most once, and in the order sent, with
     none skipped. An acknowledged send is there in full, at the offsets reported, forever.
-12. Once the faults end, every send is acknowledged. Under rule 6's conditions, with sends for its
-    writes and with its exceptions, none waits over 5 s.
+12. Once the faults and handovers end, every send is acknowledged. Under rule 6's conditions, with
+    sends for its writes and with its exceptions, none waits over 5 s. A handover that goes ahead
+    starts those 5 s again.
 13. Sends weaken no rule about writes, reads or elections.
+14. A handover elects the replica that it names and no other, or else changes nothing and says why.
 
 ## Other rules
 - A run begins with r1's election and every replica in the set. The first step is played at 0.1s.
@@ -63,6 +71,10 @@ None.
   stretch, the smaller set is held back until it's clear whether the leader has to give way.
 - A leader that gave way doesn't take over in this way again until one has led for 2 s and has
   enough followers. Once every member has had its try, the last stays, and the stream waits.
+- A handover isn't giving way, and doesn't undo it. A replica that gave way can be named, but still
+  counts as having given way. The 2 s above start again, as at any election.
+- A handover doesn't wait for the named member to catch up, so records that weren't committed may
+  be trimmed. Until the old leader hears of it, that one may still acknowledge writes, by rule 8.
 - Membership counts at the election. A replica that hears of its election late still begins to lead
   in that epoch, even if it has since been replaced and dropped.
 - An election doesn't change the set. The new leader drops the old one if it lags.
