@@ -1,5 +1,6 @@
 // The controller records the leader and the in-sync set. It replaces a leader that stops answering,
-// or that's to blame for having too few followers. It changes the set only when the leader asks.
+// or that's to blame for having too few followers, or when the operator names another. It changes
+// the set only when the leader asks.
 import ./leader { max_lag }
 import ./protocol { Assignment, Event, Heartbeat, Ping, Proposal, ReplicaId, Time, tick_interval }
 
@@ -16,6 +17,9 @@ const outage_window = max_lag
 
 // A leader that can't reach enough followers finds that out well within this time.
 const trial_period = max_lag * 2
+
+// Why a handover can't go ahead. Only the controller's caller can know of the first.
+pub type Obstacle = controller_down | already_leader | not_answering | not_in_sync
 
 pub type Controller {
   pub readonly assignment: Assignment,  // The only field that survives a crash.
@@ -42,13 +46,13 @@ pub type Controller {
     @assignment.leader == (old @assignment).leader or @assignment.epoch > (old @assignment).epoch
   }
 
-  // Only a tick holds an election, and only a heartbeat can count against the leader.
-  claim every pub method except [tick] { not @has_elected_since(old self) }
-  claim every pub method except [tick, on_heartbeat] { @has_no_new_complaint(old self) }
+  // Only a tick or a handover holds an election, and only a heartbeat can count against the leader.
+  claim every pub method except [tick, hand_over] { not @has_elected_since(old self) }
+  claim every pub method except [tick, hand_over, on_heartbeat] { @has_no_new_complaint(old self) }
   claim every pub method except [restart, on_heartbeat] { @last_heard == old @last_heard }
 
-  // Apart from what `tick` says, only a restart gives any tries back.
-  claim every pub method except [tick, restart] {
+  // Apart from what `tick` and `hand_over` say, only a restart gives any tries back.
+  claim every pub method except [tick, hand_over, restart] {
     @tries_left() == (old self).tries_left() and @watching_since == old @watching_since
   }
 
@@ -237,6 +241,47 @@ pub fn Controller.tick(edit self, now: Time, edit events: List<Event>) -> Ping {
   }
 
   Ping { assignment: @assignment, sent_at: now }
+}
+
+// Elects the replica that the operator names. The replicas hear of it from the next tick's ping.
+pub fn Controller.hand_over(edit self, id: ReplicaId, now: Time, edit events: List<Event>) {
+  require id < @last_heard.size
+
+  spec before = old self
+  spec was = before.assignment
+
+  claim if id == was.leader {
+    fails Obstacle.already_leader
+  } else if not before.hears_from(id, now) {
+    fails Obstacle.not_answering
+  } else if not was.in_sync.has(id) {
+    fails Obstacle.not_in_sync
+  } else {
+    succeeds
+  }
+
+  claim if fails { identical(self, before) and identical(events, old events) }
+  claim if succeeds {
+    identical(@assignment, Assignment { ..was, epoch: was.epoch + 1, leader: id, version: 0 })
+      and events == old events + [:elected(@assignment)]
+  }
+
+  // The new leader isn't blamed for the last one, and the last one hasn't given way.
+  claim if succeeds {
+    @watching_since == now
+      and @is_leader_short == (@assignment.in_sync.size < @minimum)
+      and @is_leader_up(now)
+      and every other, heard in @last_heard { heard > now or not @is_neglected(other) }
+  }
+
+  claim @tried == before.tried
+
+  if id == @assignment.leader { fail Obstacle.already_leader }
+  if not @is_responsive(id, now) { fail Obstacle.not_answering }
+
+  // An outsider may lack records that have been read.
+  if not @assignment.in_sync.has(id) { fail Obstacle.not_in_sync }
+  @elect(id, now, edit events)
 }
 
 pub fn Controller.on_heartbeat(edit self, heartbeat: Heartbeat) {

@@ -213,3 +213,63 @@ test "a restarted controller lets a set grow at once, even if it's still below t
   controller.propose(1, 1, [0, 1, 2], now: 2s)
   expect controller.assignment.in_sync == Set.of([0, 1, 2])
 }
+
+fn Controller.events_of_handover(edit self, id: ReplicaId, now: Time) -> List<Event> {
+  var events = List<Event>()
+  @hand_over(id, now, edit events)
+  events
+}
+
+test "a handover elects the member that it names, though another answered later" {
+  var controller = started()
+  controller.hear(1, 180ms)
+  expect controller.events_of_handover(2, 200ms)
+    == [:elected(Assignment { epoch: 2, leader: 2, version: 0, in_sync: Set.of([0, 1, 2]) })]
+}
+
+test "a handover that can't go ahead gives the first reason, and changes nothing" {
+  var controller = started()
+  controller.propose(1, 0, [0, 1])
+  before = copy controller
+  expect controller.events_of_handover(0, each(200ms, 201ms)) fails :already_leader
+  expect controller.events_of_handover(each(1, 2), 201ms) fails :not_answering
+  expect controller.events_of_handover(2, 200ms) fails :not_in_sync
+  expect controller == before
+}
+
+test "a restarted controller takes every member to be answering for one session" {
+  var controller = started()
+  controller.restart(5s)
+  expect controller.events_of_handover(1, 5200ms) is [:elected(_)]
+  expect controller.events_of_handover(2, 5201ms) fails :not_answering
+}
+
+test "a leader that's handed its place isn't blamed for the last one's neglect" {
+  var controller = started()
+  for tick in 1..=50 { controller.hear_all(20ms * tick, [false]) }
+  _ = controller.events_of_handover(1, 1s)
+  controller.propose(2, 0, [1], now: 1s)
+  expect controller.events_at(1s).is_empty()
+}
+
+// The leader neglects its followers for the second after `start`, and then asks to drop them both.
+fn Controller.leader_after_neglect(edit self, start: Time) -> ReplicaId {
+  for tick in 1..=50 { @hear_all(start + 20ms * tick, [false]) }
+  @propose(@assignment.epoch, 0, [@assignment.leader], now: start + 1s)
+  _ = @events_at(start + 1s)
+  @assignment.leader
+}
+
+test "a leader that handed over can take over again" {
+  var controller = started()
+  _ = controller.events_of_handover(1, 0s)
+  expect controller.leader_after_neglect(0s) == 0
+}
+
+test "a leader that gave way can be named, but no handover gives it another try" {
+  var controller = started()
+  expect controller.leader_after_neglect(0s) == 1
+  if each(false, true) { _ = controller.events_of_handover(0, 1s) }
+  _ = controller.events_of_handover(2, 1s)
+  expect controller.leader_after_neglect(1s) == 1
+}
