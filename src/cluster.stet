@@ -1,5 +1,6 @@
 // The controller, the replicas and the packets between them. Its caller decides what happens next:
-// which node runs or restarts, and which packet arrives, arrives again or is lost.
+// which node runs or restarts, when leadership is handed over, and which packet arrives, arrives
+// again or is lost.
 //
 // Its claims hold whatever the caller decides. safety/ has their proof, which each method keeps up
 // by noting what its node did in `history`.
@@ -316,6 +317,15 @@ pub fn Cluster.restart(edit self, node: Node, now: Time) {
     :controller => @controller.restart(now)
     :replica(id) => @replicas[id].restart()
   }
+}
+
+// The operator reaches the controller directly, so this sends no packet.
+pub fn Cluster.hand_over(edit self, id: ReplicaId, now: Time, edit events: List<Event>) {
+  require id < @replicas.size
+
+  spec before = @controller.assignment
+  @controller.hand_over(id, now, edit events)
+  @history = proof_only(after_election(@history, before, @controller.assignment))
 }
 
 pub fn Cluster.tick(edit self, node: Node, now: Time, edit events: List<Event>) {

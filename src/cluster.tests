@@ -11,6 +11,7 @@ const small_hand = 4
 type Audit {
   cluster: Cluster,
   producer: Producer,
+  has_operator: Bool,  // Handovers leave a leader less time to drop anyone, so some runs have none.
   sender: Sender = Sender(small_hand),
   model: Model = Model(small_hand),
   sent: List<Text> = [],
@@ -23,6 +24,7 @@ type Audit {
   acknowledged_count: Size = 0,
   trim_count: Size = 0,
   send_news: List<Text> = [],
+  handovers: List<Text> = [],  // What came of each.
 }
 
 fn Audit.promise(edit self, offset: Offset, record: Record) {
@@ -136,6 +138,24 @@ fn Audit.deliver(edit self, packet_id: PacketId) {
   @wake(node, (edit cluster, edit events) => cluster.deliver(packet_id, now, edit events))
 }
 
+fn Audit.hand_over(edit self, id: ReplicaId) {
+  (before, now) = (copy @cluster.controller, @now)
+  var outcome = "asleep"
+  @wake(:controller, (edit cluster, edit events) => {
+    cluster.hand_over(id, now, edit events) catch obstacle {
+      expect cluster.controller == before and events.is_empty()
+      outcome = obstacle.name
+      return
+    }
+
+    expect events == [:elected(cluster.controller.assignment)]
+    expect cluster.controller.assignment.leader == id
+    outcome = "elected"
+  })
+
+  @handovers.push(outcome)
+}
+
 fn Audit.take_random_step(edit self, edit rng: random.Rng) {
   id = Size(rng.below(@cluster.replicas.size))
   node: Node = if rng.below(@cluster.replicas.size + 1) == 0 { :controller } else { :replica(id) }
@@ -157,6 +177,7 @@ fn Audit.take_random_step(edit self, edit rng: random.Rng) {
   if rng.chance(0.2) { @listen(id) }
   if rng.chance(0.004) { @send(Size(rng.between(1, small_hand + 1))) }
   if rng.chance(0.05) { @run_sender() }
+  if @has_operator and rng.chance(0.004) { @hand_over(id) }
 }
 
 // Every node acts, and what it sends arrives. Random steps alone seldom get as far as replacing a
@@ -175,12 +196,21 @@ fn Audit.take_fair_turn(edit self, edit rng: random.Rng, nodes: [Node]) {
   @read(id)
   @write(id, 1)
   if rng.chance(0.2) { @send(Size(rng.between(1, 2))) }
+
+  // An outsider is the dangerous one to name, and there seldom is one.
+  is_member = @cluster.controller.assignment.in_sync.has(id)
+  if @has_operator and rng.chance(if is_member { 0.05 } else { 0.5 }) { @hand_over(id) }
   @run_sender()
 }
 
-fn attacked(seed: u32, config: Config) -> Audit {
+fn attacked(seed: u32, config: Config, has_operator: Bool = false) -> Audit {
   var rng = random.new(seed)
-  var audit = Audit { cluster: Cluster(config), producer: Producer(config.replica_count) }
+  var audit = Audit {
+    cluster: Cluster(config),
+    producer: Producer(config.replica_count),
+    has_operator,
+  }
+
   nodes = [Node.controller] + List.filled_by(config.replica_count, id => Node.replica(id))
   for _ in 0..30 {
     audit.asleep = nodes.filter(_ => rng.chance(0.25))
@@ -210,5 +240,24 @@ test "the adversary does cause elections, acknowledgments, strays, trims and ret
   expect runs.sum(audit => audit.trim_count) >= 20
   for word in ["acknowledged", "held", "down", "not_leader", "too_few_in_sync"] {
     expect runs.sum(audit => audit.send_news.count(line => line.contains(word))) >= 20
+  }
+}
+
+test "no handover breaks a rule, whenever it comes" (
+  seed: u32,
+  replica_count: ReplicaCount,
+  spare: u8,
+) {
+  set_time_limit(120s)
+  config = Config { replica_count, minimum: Size(replica_count - spare % replica_count) }
+  _ = attacked(seed, config, has_operator: true)
+}
+
+test "the adversary's handovers go ahead, and meet each obstacle" {
+  config = Config { replica_count: 3, minimum: 2 }
+  runs = List.filled_by(10, seed => attacked(u32(seed), config, has_operator: true))
+  expect runs.sum(audit => audit.promised.size) >= 100
+  for outcome in ["elected", "already_leader", "not_answering", "not_in_sync"] {
+    expect runs.sum(audit => audit.handovers.count(it => it == outcome)) >= 10
   }
 }

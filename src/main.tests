@@ -203,3 +203,49 @@ test "a write that times out doesn't say that its leader stopped leading" with s
     expect output.contains("producer    [a] at offset 0 unconfirmed: r1 was replaced\n")
   })
 }
+
+test "a leader that handed over takes over again from a bad one" with scenarios {
+  input = "cut r2 r1\ncut r2 r3\nwait 100ms\nhandover r2\nwait 3s\nhandover r1\n"
+  expected = """
+       0.000s  controller  elects r1 for epoch 1, from \{r1 r2 r3}
+       0.100s  script      >>> cut r2 r1
+       0.100s  script      >>> cut r2 r3
+       0.200s  script      >>> handover r2
+       0.200s  controller  elects r2 for epoch 2, from \{r1 r2 r3}
+       1.260s  controller  elects r1 for epoch 3, from \{r1 r2 r3}
+       2.282s  controller  changes the in-sync set from \{r1 r2 r3} to \{r1 r3}
+       3.200s  script      >>> handover r1
+       3.200s  operator    can't hand over to r1: r1 is already the leader
+
+    At 3.200s: epoch 3, leader r1, in sync \{r1 r3}, minimum 2
+      r1: leading in epoch 3, 0 records, 0 committed
+      r2: following r1 in epoch 3, 0 records, 0 committed
+      r3: following r1 in epoch 3, 0 records, 0 committed
+
+    """
+  with_tool(() => {
+    expect run_command("play --quiet -", input: input) == CommandResult { stdout: expected }
+  })
+}
+
+test "a handover to the controller is a mistake, and nothing is played" with scenarios {
+  with_tool(() => {
+    expect run_command("play -", input: "write a\nhandover controller\n") == CommandResult {
+      exit_code: 2,
+      stderr: "insync: line 2: expected a replica from r1 to r3, but found `controller`\n",
+    }
+  })
+}
+
+test "a handover gets through any fault, and a quiet run keeps its lines" with scenarios {
+  fault = each("isolate controller", "lose 100%", "slow controller 1m")
+  with_tool(() => {
+    output = run_command("play -q -", input: "{fault}\nhandover r2\nhandover r2").stdout
+    expect output.lines()[2..6] == [
+      "   0.100s  script      >>> handover r2",
+      "   0.100s  controller  elects r2 for epoch 2, from \{r1 r2 r3}",
+      "   0.100s  script      >>> handover r2",
+      "   0.100s  operator    can't hand over to r2: r2 is already the leader",
+    ]
+  })
+}

@@ -1,4 +1,5 @@
 // Puts what happened, and the state of the cluster, into words.
+import ./controller { Obstacle }
 import ./log { Offset, Record }
 import ./producer { Batch, Rejection }
 import ./protocol { Event, ReplicaId, Time, Trim }
@@ -9,9 +10,10 @@ import ./simulation { Entry, Happening, Simulation }
 
 const line_width = 100
 
-// Whether this is a fault, an election, a change to the set or a truncation.
+// Whether this is a fault, a handover, an election, a change to the set or a truncation.
 pub fn is_major(happening: Happening) -> Bool {
   happening is :step(_)
+    | :handover_refused(_, _)
     | :event(:elected(_) | :no_candidate(_) | :set_changed(_, _) | :trimmed(_, _))
 }
 
@@ -37,6 +39,8 @@ fn describe(happening: Happening) -> (Text, Text)? {
     :send(news) => describe_news(news)
     :read(batch) => ("consumer", "reads {placed(batch)} from {replica_name(batch.replica)}")
     :read_refused(id, rejection) => ("consumer", "can't read: {reason(id, rejection)}")
+    :handover_refused(id, obstacle) =>
+      ("operator", "can't hand over to {replica_name(id)}: {describe_obstacle(id, obstacle)}")
   }
 }
 
@@ -88,6 +92,15 @@ fn reason(id: ReplicaId, rejection: Rejection) -> Text {
     :down => "{replica_name(id)} is down"
     :not_leader => "{replica_name(id)} isn't leading"
     :too_few_in_sync => "{replica_name(id)} has too few replicas in sync"
+  }
+}
+
+fn describe_obstacle(id: ReplicaId, obstacle: Obstacle) -> Text {
+  match obstacle {
+    :controller_down => "the controller is down"
+    :already_leader => "{replica_name(id)} is already the leader"
+    :not_answering => "{replica_name(id)} isn't answering"
+    :not_in_sync => "{replica_name(id)} isn't in the in-sync set"
   }
 }
 

@@ -19,6 +19,7 @@ pub type Step =
   | rewind
   | crash(Node)
   | restart(Node)
+  | handover(ReplicaId)
   | fault(Fault)
   | heal
   | show
@@ -78,6 +79,7 @@ fn parse_step(words: [Str], replica_count: Size) -> Step {
     ["rewind"] => :rewind
     ["crash", name] => :crash(parse_node(name, replica_count))
     ["restart", name] => :restart(parse_node(name, replica_count))
+    ["handover", name] => :handover(parse_replica(name, replica_count))
     ["isolate", name] => :fault(:isolate(parse_node(name, replica_count)))
     ["cut", first, second] => {
       (a, b) = (parse_node(first, replica_count), parse_node(second, replica_count))
@@ -101,6 +103,7 @@ table form_of(first_word: Str) -> Str {
   "send"                                 => "`send VALUE...`"
   "via"                                  => "`via REPLICA write VALUE...` or `via REPLICA read`"
   "crash" or "restart" or "isolate"      => "one node after the step's name"
+  "handover"                             => "`handover REPLICA`"
   "cut"                                  => "`cut NODE NODE`"
   "slow"                                 => "`slow NODE TIME`"
   "lose" or "duplicate"                  => "one percentage after the step's name"
@@ -164,6 +167,7 @@ pub fn Step.line(self) -> Text {
     :rewind => "rewind"
     :crash(node) => "crash {node_name(node)}"
     :restart(node) => "restart {node_name(node)}"
+    :handover(id) => "handover {replica_name(id)}"
     :fault(:isolate(node)) => "isolate {node_name(node)}"
     :fault(:cut(a, b)) => "cut {node_name(a)} {node_name(b)}"
     :fault(:slow(node, span)) => "slow {node_name(node)} {time.format_duration(span)}"

@@ -5,6 +5,7 @@ import ./cluster {
   Cluster, PacketId, enough_hold_what_was_committed, members_hold_what_was_committed,
   nothing_ruled_out_is_committed,
 }
+import ./controller { Obstacle }
 import ./log { Offset }
 import ./network { Arrival, Network, Transit }
 import ./producer { Batch, Doubt, Producer, Rejection, rejection_for }
@@ -24,6 +25,7 @@ pub type Happening =
   | send(News)
   | read(Batch)
   | read_refused(ReplicaId, Rejection)
+  | handover_refused(ReplicaId, Obstacle)
 
 pub data Entry { at: Time, happening: Happening }
 
@@ -160,6 +162,7 @@ pub fn Simulation.play(edit self, step: Step) {
       @down.swap_remove(node)
       @cluster.restart(node, @now)
     }
+    :handover(id) => @hand_over(id)
     :fault(fault) => @network.inject(fault)
     :heal => @network.heal()
     :show => {}
@@ -175,6 +178,17 @@ fn Simulation.note(edit self, take happening: Happening) {
 fn Simulation.crash(edit self, node: Node) {
   @down.add(node)
   if node is :replica(id) { @answer_writes(id) }
+}
+
+fn Simulation.hand_over(edit self, id: ReplicaId) {
+  if @down.has(:controller) { return @note(:handover_refused(id, :controller_down)) }
+
+  var events = List<Event>()
+  @cluster.hand_over(id, @now, edit events) catch obstacle {
+    return @note(:handover_refused(id, obstacle))
+  }
+
+  for event in take events { @note(:event(event)) }
 }
 
 fn Simulation.write(edit self, id: ReplicaId, values: [Text]) {
