@@ -27,13 +27,16 @@ test "after any faults, every replica is back in sync with all that was read or 
   spare: u8,
 ) {
   set_time_limit(120s)
-  made = random_script(config(replica_count, spare), seed, 20s)
+  expect_writes_kept(random_script(config(replica_count, spare), seed, 20s))
+}
+
+fn expect_writes_kept(made: Script) {
   var running = Simulation(made.config, made.seed)
   for step in made.steps { running.play(step) }
 
   happenings = running.take_entries().map(entry => entry.happening)
   [.., :read(whole)] = happenings else panic("the last read was refused")
-  expect running.cluster.controller.assignment.in_sync.size == replica_count
+  expect running.cluster.controller.assignment.in_sync.size == made.config.replica_count
   expect running.cluster.replicas.all(replica => replica.log == whole.records)
   for happening in happenings {
     if happening is :read(batch) | :acknowledged(batch) {
@@ -57,7 +60,10 @@ test "after any faults, the last read has every sent value once, in order, where
   spare: u8,
 ) {
   set_time_limit(120s)
-  made = with_sends(random_script(config(replica_count, spare), seed, 20s))
+  expect_sends_kept(with_sends(random_script(config(replica_count, spare), seed, 20s)))
+}
+
+fn expect_sends_kept(made: Script) {
   var running = Simulation(made.config, made.seed), sent = List<Text>()
   for step in made.steps {
     running.play(step)
@@ -83,4 +89,52 @@ test "after any faults, the last read has every sent value once, in order, where
   }
 
   expect acknowledged == sent
+}
+
+// The same script, with a handover before some of its steps, up to the wait for it all to settle.
+fn with_handovers(made: Script) -> Script {
+  var rng = random.stream(made.seed, 2), steps = List<Step>()
+  for at, step in made.steps {
+    if at <= made.steps.size - 3 and rng.chance(0.1) {
+      steps.push(:handover(ReplicaId(rng.below(made.config.replica_count))))
+    }
+
+    steps.push(step)
+  }
+
+  Script { ..made, steps }
+}
+
+test "handovers among the faults lose nothing, and leave no write or send unanswered" (
+  seed: u64,
+  replica_count: ReplicaCount,
+  spare: u8,
+) {
+  set_time_limit(120s)
+  made = with_handovers(random_script(config(replica_count, spare), seed, 20s))
+  expect_writes_kept(made)
+  expect_sends_kept(with_sends(made))
+}
+
+test "a run is the same without the handovers that were refused" (
+  seed: u64,
+  replica_count: ReplicaCount,
+  spare: u8,
+) {
+  set_time_limit(120s)
+  made = with_handovers(random_script(config(replica_count, spare), seed, 10s))
+  var asked = Simulation(made.config, made.seed), spared = Simulation(made.config, made.seed)
+  expect asked.take_entries() == spared.take_entries()
+  for step in made.steps {
+    asked.play(step)
+    entries = asked.take_entries()
+    if step is :handover(id) {
+      expect entries.size == 2
+      if entries[1].happening is :handover_refused(named, _) and named == id { continue }
+      expect entries[1].happening is :event(:elected(assignment)) and assignment.leader == id
+    }
+
+    spared.play(step)
+    expect entries == spared.take_entries()
+  }
 }

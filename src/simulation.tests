@@ -415,3 +415,32 @@ test "a backlog of sends puts no follower out of the set" {
   expect sends_acknowledged(happenings) == 600
   expect happenings.all(it => it is not :event(:set_changed(_, _)))
 }
+
+test "with a write every 20 ms, a handover before maintenance fails at most four" {
+  var simulation = three_replicas(), count = 0
+  for n in 0..200 {
+    if n == 50 { simulation.run([:handover(2)]) }
+    if n == 60 { count += acknowledged(simulation.run([:crash(r1)])) }
+    count += acknowledged(simulation.run([write("a"), :wait(20ms)]))
+  }
+
+  expect count + acknowledged(simulation.run([:wait(100ms)])) >= 196
+  expect simulation.epoch() == 2 and simulation.members() == [1, 2]
+}
+
+test "a handover during a burst leaves the new leader in place, whatever it held" {
+  var simulation = three_replicas()
+  simulation.run(each<List<Step>>([], [:crash(r2)]) + [write_many(20_000)])
+  simulation.run([:wait(Span(each(0..10) * 100ms)), :handover(2), write_many(1), :wait(100ms)])
+  expect acknowledged(simulation.run([write_many(20_000), :wait(20s)])) == 1
+  expect simulation.epoch() == 2
+}
+
+test "a handover while the set is below the minimum lets no write in, and loses nothing" {
+  var simulation = Simulation(Config { replica_count: 3, minimum: 3 }, 1)
+  simulation.run([write("a"), :wait(100ms), :read(none), :crash(r3), :wait(2s)])
+  expect simulation.run([:handover(1), :wait(100ms), write("b")])
+    is [_, :event(:elected(_)), .., :write_refused(1, _, :too_few_in_sync)]
+  simulation.run([:restart(r3), :wait(200ms)])
+  expect simulation.visible() == "a"
+}

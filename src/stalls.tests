@@ -259,3 +259,51 @@ test "a replica whose links keep failing and coming back doesn't stall the strea
 
   outcome_of(config, faults, Size(min(rng.between(1, 200), 100)), 10s).expect_no_stall()
 }
+
+// The fewest stretches of 3 s that cover all the writes that failed.
+fn Outcome.failing_stretch_count(self) -> Int {
+  var count = 0, end = 0s
+  for at in @waits.keys().sorted() {
+    if @waits[at] is none and at > end { (count, end) = (count + 1, at + 3s) }
+  }
+
+  count
+}
+
+// The handovers come before or after the fault, and half of them name the bad replica.
+test "handovers don't let one bad replica stall the stream" (seed: u32) {
+  set_time_limit(120s)
+  var rng = random.new(seed)
+  replica_count = Size(rng.between(2, 5))
+  config = Config { replica_count, minimum: Size(rng.between(1, replica_count - 1)) }
+  bad_id = Size(rng.below(replica_count))
+  bad = Node.replica(bad_id)
+  peers = List.filled_by(replica_count, id => Node.replica(id)).filter(node => node != bad)
+  fault: List<Step> = match rng.below(6) {
+    0 => [:crash(bad)]
+    1 => [:fault(:isolate(bad))]
+    2..=3 => [:fault(:slow(bad, Span(rng.between(5, 120) * 1ms)))]
+    else => peers.filter(_ => rng.chance(0.7)).map(peer => Step.fault(:cut(bad, peer)))
+  }
+
+  var plan = all_at(rng.below(2000) * 1ms, fault), last = 0s
+  handover_count = rng.between(1, 3)
+  for _ in 0..handover_count {
+    last += rng.below(2000) * 1ms
+    plan += all_at(last, [
+      :handover(if rng.chance(0.5) { bad_id } else { Size(rng.below(replica_count)) }),
+    ])
+  }
+
+  outcome = outcome_of(config, plan, Size(min(rng.between(1, 200), 100)), last + 8s)
+  expect outcome.waits.size == outcome.write_count
+  expect outcome.waits.all((_, wait) => (wait else 0s) <= 3s)
+  expect outcome.failing_stretch_count() <= 1 + handover_count
+  expect outcome.waits.all((at, wait) => wait is not none or at <= max(last, 2s) + 5s)
+
+  expect outcome.send_waits.size == outcome.write_count
+  for n, wait in outcome.send_waits { expect wait <= max(last - write_interval * n, 0s) + 5s }
+
+  // The bad replica may need replacing once at first, and once after each handover.
+  expect max(outcome.election_count, outcome.send_election_count) <= 1 + 2 * handover_count
+}
