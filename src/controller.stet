@@ -131,6 +131,14 @@ pub spec fn Controller.has_no_new_complaint(self, earlier: Controller) -> Bool {
   }
 }
 
+// The first reason for a running controller not to hand over to this replica.
+pub spec fn Controller.obstacle_to(self, id: ReplicaId, now: Time) -> Obstacle? {
+  if id == @assignment.leader { return :already_leader }
+  if not @hears_from(id, now) { return :not_answering }
+  if not @assignment.in_sync.has(id) { return :not_in_sync }
+  none
+}
+
 // How many replicas could still have a try at taking over from a leader that's up.
 pub spec fn Controller.tries_left(self) -> Int {
   range_list(0, @last_heard.size).count(id => @has_try_left(id))
@@ -250,14 +258,12 @@ pub fn Controller.hand_over(edit self, id: ReplicaId, now: Time, edit events: Li
   spec before = old self
   spec was = before.assignment
 
-  claim if id == was.leader {
-    fails Obstacle.already_leader
-  } else if not before.hears_from(id, now) {
-    fails Obstacle.not_answering
-  } else if not was.in_sync.has(id) {
-    fails Obstacle.not_in_sync
-  } else {
-    succeeds
+  claim match before.obstacle_to(id, now) {
+    some(:controller_down) => false
+    some(:already_leader) => fails Obstacle.already_leader
+    some(:not_answering) => fails Obstacle.not_answering
+    some(:not_in_sync) => fails Obstacle.not_in_sync
+    none => succeeds
   }
 
   claim if fails { identical(self, before) and identical(events, old events) }

@@ -60,6 +60,27 @@ pub spec fn Simulation.stands_by(self, happening: Happening) -> Bool {
   }
 }
 
+// Whether a handover since the earlier state has elected just that replica for the next epoch, or
+// else has changed nothing and given the first reason that applies.
+spec fn Simulation.has_answered_handover(self, earlier: Simulation, id: ReplicaId) -> Bool {
+  (was, recorded) = (earlier.cluster.controller.assignment, @cluster.controller.assignment)
+  obstacle: Obstacle? = if earlier.down.has(:controller) {
+    :controller_down
+  } else {
+    earlier.cluster.controller.obstacle_to(id, earlier.now)
+  }
+
+  if obstacle is some(reason) {
+    identical(self, Simulation { ..earlier, entries: @entries })
+      and @entries.last()?.happening == :handover_refused(id, reason)
+  } else {
+    recorded.leader == id
+      and recorded.epoch == was.epoch + 1
+      and recorded.in_sync == was.in_sync
+      and @entries.last()?.happening == :event(:elected(recorded))
+  }
+}
+
 // An acknowledged write is never lost. At any later time, every member of the recorded set holds
 // each of its records, at the position that the producer was told, and so do at least the minimum
 // of replicas. So it is with a read.
@@ -145,6 +166,8 @@ pub fn Simulation.play(edit self, step: Step) {
   } else {
     @cluster.sent() == sent and @sender.sends() == sends
   }
+
+  claim if step is :handover(id) { @has_answered_handover(old self, id) }
 
   @note(:step(step))
   match step {
