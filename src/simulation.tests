@@ -444,3 +444,9 @@ test "a handover while the set is below the minimum lets no write in, and loses 
   simulation.run([:restart(r3), :wait(200ms)])
   expect simulation.visible() == "a"
 }
+
+test "a write that the old leader commits before it hears of a handover is acknowledged, and kept" {
+  var simulation = three_replicas()
+  expect acknowledged(simulation.run([write("a"), :wait(30ms), :handover(1), :wait(100ms)])) == 1
+  expect simulation.visible() == "a"
+}

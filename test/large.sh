@@ -1,5 +1,6 @@
 #!/bin/sh
-# Runs the built program, $PROGRAM, on a long run, a wide cluster, a long log and a long backlog.
+# Runs the built program, $PROGRAM, on a long run, a wide cluster, a long log, a long backlog and
+# many handovers.
 set -eu
 
 # After the faults, every other replica has the first one's log.
@@ -51,3 +52,10 @@ grep -q '^  sends: 1 acknowledged, 0 waiting' out
 "$PROGRAM" random --sends --duration 1h --print-script | sed -n 's/^send //p' > sent
 "$PROGRAM" random --sends --duration 1h | grep ' reads \[' | tail -n 1 | grep -o 'v[0-9][0-9]*' > read
 grep -Fxf sent read | cmp - sent
+
+# 100,000 handovers go round the replicas, each with a send under way.
+seq 100000 | awk '{ print "send v" $1 "\nhandover r" $1 % 3 + 1 "\nwait 100ms" }' > script
+timeout 60 "$PROGRAM" play --quiet script > out
+grep -q '^At .*: epoch 100001, leader r2, in sync {r1 r2 r3}' out
+grep -q '^  sends: 100,000 acknowledged, 0 waiting' out
+expect_twins 2
