@@ -37,6 +37,7 @@ A script has one step on each line, and a word that starts with `#` begins a com
 | `read`, `rewind` | The consumer reads on from where it was, or goes back to offset 0 |
 | `via REPLICA write VALUE...`, `via REPLICA read` | Uses that replica, as a client that's out of date would |
 | `crash NODE`, `restart NODE` | Stops a node, or starts it again with only what it had on disk |
+| `handover REPLICA` | The controller elects that replica at once, or the operator is told why it can't |
 | `isolate NODE`, `cut NODE NODE` | Loses all packets to and from a node, or between two |
 | `slow NODE TIME`, `jitter TIME` | Delays a node's packets, or every packet by a random amount |
 | `lose N%`, `duplicate N%` | Loses or repeats that share of the packets |
@@ -67,6 +68,24 @@ the step to its acknowledgment, or to now.
 
       sends: 2 acknowledged, 0 waiting, longest wait 1.300s
 
+## Handovers
+`handover r3` moves leadership before planned maintenance. The step reaches the controller whatever
+the network's faults, and the replicas hear of the election from the next ping. It's an election
+like any other: writes that the old leader hasn't committed by then are unconfirmed, and sends are
+retried. But the old leader hasn't given way, so it can take over again if the new one does badly.
+
+A handover that can't go ahead changes nothing, and isn't tried again. It prints the first of these
+reasons that applies, even with `--quiet`:
+1. `the controller is down`
+2. `r3 is already the leader`, if it's the recorded leader.
+3. `r3 isn't answering`, if it isn't *up* as "What's proved" defines that. So a replica that has only
+   just died may be elected, and is then replaced as usual.
+4. `r3 isn't in the in-sync set`, since it may then lack records that have been read.
+
+This line is from `tmp/main play examples/handover-outsider.txt`:
+
+       1.300s  operator    can't hand over to r3: r3 isn't in the in-sync set
+
 ## When a leader gives way
 A follower is *unserved* while the leader doesn't answer its fetches, or is over 20 ms slower than
 it at the controller's pings. The leader has *neglected* it once that has lasted over 500 ms
@@ -88,10 +107,10 @@ and go on alone. If it dies, the stream waits for it, however healthy the others
 
 ## What's proved
 These hold for the nodes' real code, for any number of replicas, however packets are lost, delayed,
-repeated or reordered, and whenever nodes restart. They assume that a crash keeps a node's disk, and
-assume nothing about clocks. The claims are in src/cluster.stet, src/producer.stet,
-src/sender.stet and src/simulation.stet. They reach as far as what the simulation reports, but not
-to how it's printed.
+repeated or reordered, and whenever nodes restart or leadership is handed over. They assume that a
+crash keeps a node's disk, and assume nothing about clocks. The claims are in src/cluster.stet,
+src/producer.stet, src/sender.stet and src/simulation.stet. They reach as far as what the simulation
+reports, but not to how it's printed.
 - A record that a consumer has read, or that the producer has heard acknowledged, stays at its
   position, unchanged, on every member of the recorded in-sync set, from that moment on. No two
   reads find different records at one position.
@@ -106,6 +125,8 @@ to how it's printed.
   and what's said of writes below holds for the sent values that it appends.
 - The controller only elects a member of the recorded set. No two replicas lead in one epoch, and
   only the recorded leader leads in the latest one.
+- If none of the four reasons applies, a handover elects the replica that it names for the next
+  epoch, and leaves the set as it was. Otherwise it changes nothing, and reports the first that does.
 - While the recorded set is below the minimum, every replica refuses writes, except one that still
   leads in an epoch that has been replaced (see NOTES.md). What that one appends then is never
   committed, acknowledged or read, under any leader. No part of a refused write is stored.
@@ -116,17 +137,18 @@ to how it's printed.
 These are proved of each call of the controller, in src/controller.stet. A replica is *up* if it has
 answered a ping from the last 200 ms, or the controller restarted within that time. A leader that
 says it has restarted isn't up as the leader, but it's still a member that can be elected.
-- A leader that's up is only replaced if its set is below the minimum, or it has asked for one that
-  is. It must also have neglected a follower that's up, until at most 500 ms before the latest ping
-  that this follower answered. A follower's heartbeat never begins neglect or adds to its total if
-  the leader has answered it and is as quick, or if the follower has been away. A leader answers
-  every fetch in its epoch, however far behind the follower is (src/replica.stet).
+- Short of a handover, a leader that's up is only replaced if its set is below the minimum, or it
+  has asked for one that is. It must also have neglected a follower that's up, until at most 500 ms
+  before the latest ping that this follower answered. A follower's heartbeat never begins neglect or
+  adds to its total if the leader has answered it and is as quick, or if the follower has been away.
+  A leader answers every fetch in its epoch, however far behind the follower is (src/replica.stet).
 - A follower's total only counts pings that it answered, each once, from its last second and since
   the latest election or restart. A total of over 500 ms is always noted as neglect.
-- Replacing a leader that's up uses a try, and there are fewer tries than replicas. Tries only come
-  back when the controller restarts, when a leader that isn't up is replaced, or when one has led
-  for 2 s and isn't short of the minimum. That doesn't make elections stop: with several bad
-  replicas, tries can keep coming back.
+- Replacing a leader that's up in that way uses a try, and there are fewer tries than replicas.
+  Tries only come back when the controller restarts, when a leader that isn't up is replaced, when
+  one has led for 2 s and isn't short of the minimum, or at a handover. That doesn't make elections
+  stop: with several bad replicas, tries can keep coming back.
+- A handover starts the measure of neglect afresh, and doesn't change who counts as having given way.
 - If the leader isn't up and a member of the set is, the next tick holds an election. Only a replica
   that's up is elected. A leader only succeeds itself if it has answered a later ping than every
   other member.
@@ -143,7 +165,7 @@ says it has restarted isn't up as the leader, but it's still a member that can b
   src/stalls.tests tries every minimum and every set of cuts for up to five replicas, and a range of
   delays and loads. It also tries a replica that keeps restarting, links that keep failing, and
   faults that get worse, move or lift for a moment. It plays each run again with sends, none of
-  which may wait over 5 s.
+  which may wait over 5 s. Some runs have handovers too, after each of which the limits begin again.
 - That every unserved ping is added to the total, and that a neglectful leader does give way.
 - That a healthy leader's packets arrive in time for the controller to see it as healthy, so that it
   keeps its place through a whole run with dead followers or a burst, or with followers that keep
