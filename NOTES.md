@@ -3,7 +3,7 @@
 ## Open questions
 - The ticket for `handover` gives no reason to refuse a replica that's up but outside the in-sync
   set. Electing it would break rule 3, and could lose records that were read. So it's refused with
-  `r3 isn't in the in-sync set`, if none of the ticket's three reasons applies. Is that wording right?
+  `r3 isn't in the in-sync set`, if none of the ticket's three reasons applies. Is that all right?
 - That ticket lets a handover fail writes, and elect a bad replica, at any time. So the limits in
   rules 6 and 12 are taken to begin again at each one, and no handover is refused for their sake.
   Is that what's wanted?

@@ -78,8 +78,8 @@ A handover that can't go ahead changes nothing, and isn't tried again. It prints
 reasons that applies, even with `--quiet`:
 1. `the controller is down`
 2. `r3 is already the leader`, if it's the recorded leader.
-3. `r3 isn't answering`, if it isn't *up* as "What's proved" defines that. So a replica that has only
-   just died may be elected, and is then replaced as usual.
+3. `r3 isn't answering`, if it isn't *up* as "What's proved" defines that. So a replica that has
+   only just died may be elected, and is then replaced as usual.
 4. `r3 isn't in the in-sync set`, since it may then lack records that have been read.
 
 This line is from `tmp/main play examples/handover-outsider.txt`:
@@ -126,7 +126,7 @@ reports, but not to how it's printed.
 - The controller only elects a member of the recorded set. No two replicas lead in one epoch, and
   only the recorded leader leads in the latest one.
 - If none of the four reasons applies, a handover elects the replica that it names for the next
-  epoch, and leaves the set as it was. Otherwise it changes nothing, and reports the first that does.
+  epoch, and leaves the set as it was. Otherwise it changes nothing, and reports the first one.
 - While the recorded set is below the minimum, every replica refuses writes, except one that still
   leads in an epoch that has been replaced (see NOTES.md). What that one appends then is never
   committed, acknowledged or read, under any leader. No part of a refused write is stored.
@@ -148,7 +148,7 @@ says it has restarted isn't up as the leader, but it's still a member that can b
   Tries only come back when the controller restarts, when a leader that isn't up is replaced, when
   one has led for 2 s and isn't short of the minimum, or at a handover. That doesn't make elections
   stop: with several bad replicas, tries can keep coming back.
-- A handover starts the measure of neglect afresh, and doesn't change who counts as having given way.
+- A handover starts the measure of neglect afresh, and doesn't change who has given way.
 - If the leader isn't up and a member of the set is, the next tick holds an election. Only a replica
   that's up is elected. A leader only succeeds itself if it has answered a later ping than every
   other member.
