@@ -109,11 +109,12 @@ and go on alone. If it dies, the stream waits for it, however healthy the others
 These hold for the nodes' real code, for any number of replicas, however packets are lost, delayed,
 repeated or reordered, and whenever nodes restart or leadership is handed over. They assume that a
 crash keeps a node's disk, and assume nothing about clocks. The claims are in src/cluster.stet,
-src/producer.stet, src/sender.stet and src/simulation.stet. They reach as far as what the simulation
-reports, but not to how it's printed.
+src/producer.stet, src/sender.stet and src/simulation.stet. They cover the reads, acknowledgments
+and handovers that the simulation reports, but not its other reports, or how any is printed.
 - A record that a consumer has read, or that the producer has heard acknowledged, stays at its
   position, unchanged, on every member of the recorded in-sync set, from that moment on. No two
-  reads find different records at one position.
+  reads find different records at one position. But a new leader may be unable to show such a record
+  for a while.
 - At least the minimum of replicas hold it too, at that moment and ever after, even if the set
   shrinks.
 - The same goes for every record that was ever below a replica's watermark, its count of committed
@@ -125,8 +126,9 @@ reports, but not to how it's printed.
   and what's said of writes below holds for the sent values that it appends.
 - The controller only elects a member of the recorded set. No two replicas lead in one epoch, and
   only the recorded leader leads in the latest one.
-- If none of the four reasons applies, a handover elects the replica that it names for the next
-  epoch, and leaves the set as it was. Otherwise it changes nothing, and reports the first one.
+- If none of the four reasons under "Handovers" applies, a handover elects the replica that it names
+  for the next epoch, and leaves the set as it was. Otherwise it changes nothing, and reports the
+  first one. Whether the replica is up goes by the controller's notes, as below.
 - While the recorded set is below the minimum, every replica refuses writes, except one that still
   leads in an epoch that has been replaced (see NOTES.md). What that one appends then is never
   committed, acknowledged or read, under any leader. No part of a refused write is stored.
@@ -136,18 +138,21 @@ reports, but not to how it's printed.
 
 These are proved of each call of the controller, in src/controller.stet. A replica is *up* if it has
 answered a ping from the last 200 ms, or the controller restarted within that time. A leader that
-says it has restarted isn't up as the leader, but it's still a member that can be elected.
+says it has restarted isn't up as the leader, but it's still a member that can be elected. The
+proofs go by the controller's own notes of who is up and who is neglected. That those notes are
+right is partly proved and partly only tested, as the next section says.
 - Short of a handover, a leader that's up is only replaced if its set is below the minimum, or it
   has asked for one that is. It must also have neglected a follower that's up, until at most 500 ms
-  before the latest ping that this follower answered. A follower's heartbeat never begins neglect or
-  adds to its total if the leader has answered it and is as quick, or if the follower has been away.
-  A leader answers every fetch in its epoch, however far behind the follower is (src/replica.stet).
-- A follower's total only counts pings that it answered, each once, from its last second and since
+  before the latest ping that this follower answered. That's *giving way*.
+- Giving way uses up a *try*, and there are fewer tries than replicas. Tries only come back when the
+  controller restarts, when a leader that isn't up is replaced, when one has led for 2 s and isn't
+  short of the minimum, or at a handover. That doesn't make elections stop: with several bad
+  replicas, tries can keep coming back.
+- A follower's answer to a ping never begins neglect, or adds to its total of unserved time, if the
+  leader has answered its fetch and is as quick at pings, or if the follower has been away. A leader
+  answers every fetch in its epoch, however far behind the follower is (src/replica.stet).
+- That total only counts pings that the follower answered, each once, from its last second and since
   the latest election or restart. A total of over 500 ms is always noted as neglect.
-- Replacing a leader that's up in that way uses a try, and there are fewer tries than replicas.
-  Tries only come back when the controller restarts, when a leader that isn't up is replaced, when
-  one has led for 2 s and isn't short of the minimum, or at a handover. That doesn't make elections
-  stop: with several bad replicas, tries can keep coming back.
 - A handover starts the measure of neglect afresh, and doesn't change who has given way.
 - If the leader isn't up and a member of the set is, the next tick holds an election. Only a replica
   that's up is elected. A leader only succeeds itself if it has answered a later ping than every
@@ -166,7 +171,11 @@ says it has restarted isn't up as the leader, but it's still a member that can b
   delays and loads. It also tries a replica that keeps restarting, links that keep failing, and
   faults that get worse, move or lift for a moment. It plays each run again with sends, none of
   which may wait over 5 s. Some runs have handovers too, after each of which the limits begin again.
-- That every unserved ping is added to the total, and that a neglectful leader does give way.
+  REVIEWS.md has two runs that these tests miss, and that break the rule.
+- That the controller keeps its notes right: it takes the leader to have restarted just when the
+  leader says so, takes every follower to be up after its own restart, measures an unserved stretch
+  from when it began, and adds every unserved ping to the total.
+- That a neglectful leader does give way, and that one that has handed over can take over again.
 - That a healthy leader's packets arrive in time for the controller to see it as healthy, so that it
   keeps its place through a whole run with dead followers or a burst, or with followers that keep
   restarting (but see the exception to rule 10 in NOTES.md). And that elections stop under any set
