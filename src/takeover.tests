@@ -1,0 +1,102 @@
+// A leader that dies, or stays cut from its followers, is replaced if the other replicas are
+// healthy and make up the minimum, whatever came before.
+import ./log { Epoch, Offset }
+import ./network { Span }
+import ./protocol { Assignment, Node, Time }
+import ./replica { Config }
+import ./script { Step }
+import ./sender { Tally }
+import ./simulation { Simulation }
+
+const two_of_three = Config { replica_count: 3, minimum: 2 }
+const r1 = Node.replica(0)
+const cuts: List<Step> = [:fault(:cut(r1, :replica(1))), :fault(:cut(r1, :replica(2)))]
+
+fn write_of(size: Size) -> Step { :write(List.filled(size, "x"), none) }
+
+fn repeated(count: Int, steps: [Step]) -> List<Step> {
+  var all = List<Step>()
+  for _ in 0..count { all.extend(steps) }
+  all
+}
+
+fn writes(count: Int) -> List<Step> { repeated(count, [write_of(100), :wait(50ms)]) }
+
+fn backlog(count: Int) -> List<Step> { repeated(count, [:send(["s"])]) }
+
+// In each round, r1 is a little slow, and its links fail for some writes and come back for others.
+fn flapping(rounds: Int, down: Int, up: Int) -> List<Step> {
+  slow = Step.fault(:slow(r1, 9ms))
+  repeated(rounds, [slow] + cuts + writes(down) + [:heal, slow] + writes(up))
+}
+
+// `wait` is none unless it was acknowledged.
+data Write { at: Time, wait: Duration? = none }
+
+data Outcome { recorded: Assignment, writes: List<Write>, sends: Tally }
+
+fn outcome_of(steps: [Step], config: Config = two_of_three) -> Outcome {
+  var simulation = Simulation(config, 1)
+  for step in steps { simulation.play(step) }
+
+  var made = List<Write>(), index_of = Map<(Epoch, Offset), Int>()
+  for entry in simulation.take_entries() {
+    match entry.happening {
+      :step(:write(_, _)) => made.push(Write { at: entry.at })
+      :appended(batch) => index_of[(batch.records[0].epoch, batch.from)] = made.size - 1
+      :acknowledged(batch) => {
+        edit write = made[index_of[(batch.records[0].epoch, batch.from)]]
+        write.wait = entry.at - write.at
+      }
+      else => {}
+    }
+  }
+
+  no_sends = Tally { acknowledged: 0, waiting: 0, longest_wait: 0s }
+  Outcome {
+    recorded: simulation.cluster.controller.assignment,
+    writes: made,
+    sends: simulation.sender.tally(simulation.now) else no_sends,
+  }
+}
+
+// After these steps, there's a minute of writes.
+fn expect_takeover(steps: [Step]) {
+  outcome = outcome_of(steps + writes(1200) + [:wait(5s)])
+  expect outcome.recorded.leader != 0
+  failures = outcome.writes.filter(write => write.wait is none)
+  expect failures.all(write => write.at - failures[0].at <= 3s)
+  expect outcome.writes.all(write => (write.wait else 0s) <= 3s)
+  expect outcome.sends.waiting == 0
+}
+
+test "a leader that goes bad during a backlog of sends is replaced" {
+  expect_takeover(backlog(10_000) + writes(40) + each(cuts, [:fault(:slow(r1, 80ms))]))
+}
+
+test "a slow leader whose links have flapped is replaced when it dies or stays cut off" {
+  expect_takeover(each(flapping(6, 4, 6) + [:crash(r1)], flapping(2, 9, 11) + cuts))
+}
+
+test "no send waits over 5 s when a slow leader's links flap and it then dies" {
+  steps = flapping(6, 4, 6) + [:crash(r1)] + writes(1200) + [:wait(5s)]
+  outcome =
+    outcome_of(steps.map(step => if step is :write(values, _) { :send(values) } else { step }))
+  expect outcome.sends.waiting == 0 and outcome.sends.longest_wait <= 5s
+}
+
+test "a leader that dies after a burst is replaced" {
+  expect_takeover([write_of(6000), :wait(1100ms), :crash(r1)])
+}
+
+test "a write is acknowledged 3 s after the leader dies, however far a large burst had got" {
+  crash: List<Step> = [write_of(20_000), :wait(each(1100ms, 2s, 3s)), :crash(r1)]
+  expect outcome_of(crash + [:wait(3s), write_of(1), :wait(1s)]).writes[1].wait is not none
+}
+
+test "a healthy leader keeps its place and its followers after a burst, and takes writes again" {
+  outcome = outcome_of([write_of(20_000), :wait(10s), write_of(1), :wait(1s)])
+  expect outcome.writes.all(write => write.wait is not none)
+  recorded = outcome.recorded
+  expect recorded.leader == 0 and recorded.epoch == 1 and recorded.in_sync.size == 3
+}
