@@ -46,6 +46,9 @@ pub type Controller {
     @assignment.leader == (old @assignment).leader or @assignment.epoch > (old @assignment).epoch
   }
 
+  // Only a request from the leader changes the set.
+  claim every pub method except [on_proposal] { @assignment.in_sync == (old @assignment).in_sync }
+
   // Only a tick or a handover holds an election, and only a heartbeat can count against the leader.
   claim every pub method except [tick, hand_over] { not @has_elected_since(old self) }
   claim every pub method except [tick, hand_over, on_heartbeat] { @has_no_new_complaint(old self) }
@@ -96,6 +99,12 @@ pub spec fn Controller.hears_from(self, id: ReplicaId, now: Time) -> Bool {
 
 pub spec fn Controller.is_leader_up(self, now: Time) -> Bool {
   not @has_leader_resigned and @hears_from(@assignment.leader, now)
+}
+
+pub spec fn Controller.followers_up(self, now: Time) -> Int {
+  range_list(0, @last_heard.size).count(
+    id => id >= 0 and id != @assignment.leader and @hears_from(ReplicaId(id), now)
+  )
 }
 
 pub spec fn Controller.is_neglected(self, id: ReplicaId) -> Bool {
@@ -340,6 +349,12 @@ pub fn Controller.on_proposal(edit self, proposal: Proposal, now: Time, edit eve
   // The controller never keeps a leader waiting for a follower that it can do without.
   claim if is_up_to_date and proposal.in_sync.size >= @minimum {
     @assignment.in_sync == proposal.in_sync
+  }
+
+  // While the followers that are up could go on without the leader, a set below the minimum costs
+  // none of them its place, and so its chance to take over.
+  claim if @assignment.in_sync.size < @minimum and (old self).followers_up(now) >= @minimum {
+    every id in was.in_sync { @assignment.in_sync.has(id) or not (old self).hears_from(id, now) }
   }
 
   claim @is_leader_short

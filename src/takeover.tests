@@ -1,5 +1,6 @@
 // A leader that dies, or stays cut from its followers, is replaced if the other replicas are
 // healthy and make up the minimum, whatever came before.
+import random
 import ./log { Epoch, Offset }
 import ./network { Span }
 import ./protocol { Assignment, Node, Time }
@@ -99,4 +100,47 @@ test "a healthy leader keeps its place and its followers after a burst, and take
   expect outcome.writes.all(write => write.wait is not none)
   recorded = outcome.recorded
   expect recorded.leader == 0 and recorded.epoch == 1 and recorded.in_sync.size == 3
+}
+
+fn followers_of_r1(config: Config) -> List<Node> {
+  List.filled_by(config.replica_count - 1, n => Node.replica(Size(n + 1)))
+}
+
+// Up to 1.5 s of any load, while r1 may be slow, or cut from any of its followers.
+fn random_stage(edit rng: random.Rng, config: Config) -> List<Step> {
+  var steps: List<Step> = [:heal]
+  if rng.chance(0.5) {
+    steps.push(:fault(:slow(r1, Span(rng.between(1, 100) * 1ms))))
+  }
+
+  share_cut = if rng.chance(0.5) { 0 } else { rng.between(50, 100) }
+  for follower in followers_of_r1(config) {
+    if rng.below(100) < share_cut { steps.push(:fault(:cut(r1, follower))) }
+  }
+
+  match rng.below(4) {
+    0..=1 => steps.push(write_of(Size(rng.between(1, 12_000))))
+    2 => steps += backlog(rng.between(1, 5000))
+    else => {}
+  }
+
+  steps + writes(rng.below(30)) + [:wait(Span(rng.below(50) * 1ms))]
+}
+
+test "whatever came before, the healthy replicas go on when r1 dies or stays cut off" (seed: u32) {
+  set_time_limit(120s)
+  var rng = random.new(seed), steps = List<Step>()
+  replica_count = Size(rng.between(3, 5))
+  config = Config { replica_count, minimum: Size(rng.between(2, replica_count - 1)) }
+  for _ in 0..rng.between(1, 6) { steps += random_stage(edit rng, config) }
+  steps += if rng.chance(0.5) {
+    [:crash(r1)]
+  } else {
+    followers_of_r1(config).map(follower => Step.fault(:cut(r1, follower)))
+  }
+
+  // That's long enough to copy the most that the stages can leave.
+  outcome = outcome_of(steps + [:wait(20s), write_of(1), :wait(1s)], config)
+  expect outcome.recorded.leader != 0 and outcome.recorded.in_sync.size == replica_count - 1
+  expect outcome.writes.last()?.wait is not none and outcome.sends.waiting == 0
 }
