@@ -102,9 +102,8 @@ pub spec fn Controller.is_leader_up(self, now: Time) -> Bool {
 }
 
 pub spec fn Controller.followers_up(self, now: Time) -> Int {
-  range_list(0, @last_heard.size).count(
-    id => id >= 0 and id != @assignment.leader and @hears_from(ReplicaId(id), now)
-  )
+  range_list(0, @last_heard.size)
+    .count(id => id >= 0 and id != @assignment.leader and @hears_from(ReplicaId(id), now))
 }
 
 pub spec fn Controller.is_neglected(self, id: ReplicaId) -> Bool {
@@ -354,7 +353,9 @@ pub fn Controller.on_proposal(edit self, proposal: Proposal, now: Time, edit eve
   // While the followers that are up could go on without the leader, a set below the minimum costs
   // none of them its place, and so its chance to take over.
   claim if @assignment.in_sync.size < @minimum and (old self).followers_up(now) >= @minimum {
-    every id in was.in_sync { @assignment.in_sync.has(id) or not (old self).hears_from(id, now) }
+    every id in was.in_sync {
+      @assignment.in_sync.has(id) or not (old self).hears_from(id, now)
+    }
   }
 
   claim @is_leader_short
@@ -363,7 +364,10 @@ pub fn Controller.on_proposal(edit self, proposal: Proposal, now: Time, edit eve
   if not accepts(@assignment, proposal) { return }
 
   @is_leader_short = proposal.in_sync.size < @minimum
-  if @is_leader_short and @should_keep_members(proposal, now) { return }
+  if @is_leader_short and @drops_a_successor(proposal, now) {
+    if proposal.is_withdrawn { @allow_withdrawal(now) }
+    return
+  }
 
   events.push(:set_changed(@assignment.in_sync, proposal.in_sync))
   @assignment.in_sync = proposal.in_sync
@@ -377,13 +381,20 @@ pub fn accepts(assignment: Assignment, proposal: Proposal) -> Bool {
     and proposal.in_sync.has(assignment.leader)
 }
 
-// Recording a set below the minimum could drop the very members that can take over. So they stay
-// if the leader is to blame, or if it's too soon to tell.
-fn Controller.should_keep_members(self, proposal: Proposal, now: Time) -> Bool {
-  if proposal.in_sync.has_all(@assignment.in_sync) or @successor(now) is none { return false }
-  now - @watching_since <= patience + session_timeout
-    or @is_leader_to_blame(now)
-    or @are_too_few(now, id => @last_heard[id] - @last_served[id] <= session_timeout)
+// Whether a follower that's up would lose its place, though those that are up could go on without
+// the leader. However healthy the leader is now, it may fail before that follower is readmitted.
+fn Controller.drops_a_successor(self, proposal: Proposal, now: Time) -> Bool {
+  followers = @responsive_followers(now)
+  followers.size >= @minimum
+    and followers.any(id => @assignment.in_sync.has(id) and not proposal.in_sync.has(id))
+}
+
+// The new version tells the leader that no copy of its proposal can be recorded any more. A leader
+// that's to blame is left to give way at the next tick.
+fn Controller.allow_withdrawal(edit self, now: Time) {
+  if @is_leader_to_blame(now) and @successor(now) is not none { return }
+  @assignment.version += 1
+  @is_leader_short = @assignment.in_sync.size < @minimum
 }
 
 // Each member gets one try, so that elections end if none of them can do better.
@@ -433,16 +444,11 @@ fn Controller.excuses_leader(self, heartbeat: Heartbeat) -> Bool {
 
 // Whether the leader serves too few followers to make up the minimum, however little is written.
 fn Controller.is_leader_to_blame(self, now: Time) -> Bool {
-  @are_too_few(now, id => not @was_lately_neglected(id))
+  1 + @responsive_followers(now).count(id => not @was_lately_neglected(id)) < @minimum
 }
 
 fn Controller.was_lately_neglected(self, id: ReplicaId) -> Bool {
   @last_neglected[id] is some(time) and @last_heard[id] - time <= patience
-}
-
-// Whether the leader, and the responsive followers that count, fall short of the minimum.
-fn Controller.are_too_few(self, now: Time, counts: fn(ReplicaId) -> Bool) -> Bool {
-  1 + @responsive_followers(now).count(id => counts(id)) < @minimum
 }
 
 // Who follows a leader that isn't up. One that has restarted may well do so again, so it loses a

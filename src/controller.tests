@@ -111,44 +111,43 @@ fn record_after_neglect(length: Duration, ago: Duration) -> Assignment {
   record_after(age => [not (ago <= age < ago + length)])
 }
 
-const shrunk = Assignment { epoch: 1, leader: 0, version: 1, in_sync: Set.of([0]) }
 const held_back = Assignment { epoch: 1, leader: 0, version: 0, in_sync: Set.of([0, 1, 2]) }
 const replaced = Assignment { epoch: 2, leader: 1, version: 0, in_sync: Set.of([0, 1, 2]) }
 
 test "a leader that asks for too small a set gives way only after 500 ms of neglect" {
   expect record_after_neglect(500ms, ago: 0s) == held_back
-  expect record_after_neglect(500ms, ago: 20ms) == shrunk
+  expect record_after_neglect(500ms, ago: 20ms) == held_back
   expect record_after_neglect(520ms, ago: 0s) == replaced
 }
 
-test "too small a set is held back once the followers have gone unanswered for over 200 ms" {
-  expect record_after_neglect(200ms, ago: 0s) == shrunk
-  expect record_after_neglect(220ms, ago: 0s) == held_back
+test "too small a set is held back while the followers are up, however well they're served" {
+  expect record_after_neglect(each(0ms, 200ms, 220ms), ago: 0s) == held_back
 }
 
 // An outage of 520 ms is all within the last second for 480 ms more.
 test "neglect counts against the leader for 500 ms after it ends" {
   expect record_after_neglect(520ms, ago: 500ms) == replaced
   expect record_after_neglect(520ms, ago: 980ms) == replaced
-  expect record_after_neglect(520ms, ago: 1s) == shrunk
+  expect record_after_neglect(520ms, ago: 1s) == held_back
 }
 
 test "short outages are neglect once they add up to over 500 ms within a second" {
-  expect record_after(age => [age.ms() % 40 == 0]) == shrunk
+  expect record_after(age => [age.ms() % 40 == 0]) == held_back
   expect record_after(age => [age.ms() % 40 == 0 and age != 40ms]) == replaced
   expect record_after(age => [not (20ms <= age < 520ms or age == 1s)]) == replaced
-  expect record_after(age => [not (20ms <= age < 520ms or age == 1020ms)]) == shrunk
+  expect record_after(age => [not (20ms <= age < 520ms or age == 1020ms)]) == held_back
 }
 
 test "a ping that's answered again adds nothing, and is served if either answer says so" {
-  expect record_after(age => List.filled(3, age.ms() % 40 == 0)) == shrunk
+  expect record_after(age => List.filled(3, age.ms() % 40 == 0)) == held_back
   expect record_after(age => List.filled(3, age.ms() % 60 == 0)) == replaced
   replies: List<Bool> = each([true, false], [false, true])
-  expect record_after(_ => replies) == shrunk
+  expect record_after(_ => replies) == held_back
 }
 
 test "a ping that a follower didn't answer adds nothing" {
-  expect record_after(age => if age.ms() % 200 < 40 { [age.ms() % 200 == 0] } else { [] }) == shrunk
+  expect record_after(age => if age.ms() % 200 < 40 { [age.ms() % 200 == 0] } else { [] })
+    == held_back
 }
 
 test "the total starts afresh at an election or a restart, even if old answers are still coming" {
@@ -172,7 +171,7 @@ test "the total starts afresh at an election or a restart, even if old answers a
   for tick in 52..=65 { controller.hear_all(20ms * tick, [true]) }
   Assignment { epoch, leader, .. } = copy controller.assignment
   controller.propose(epoch, 0, [leader], now: 1.3s)
-  expect controller.events_at(1.3s).is_empty() and controller.assignment.in_sync.size == 1
+  expect controller.events_at(1.3s).is_empty() and controller.assignment.in_sync.size == 3
 }
 
 // This keeps every ping, and works the rule out afresh from them. No follower is ever away for
@@ -201,7 +200,7 @@ test "a leader gives way just when some second that ended lately had over 500 ms
       and earlier + (if is_served { 0 } else { 1 }) > 25
   })
 
-  expect record_after(age => answers[age]) == if is_neglected { replaced } else { shrunk }
+  expect record_after(age => answers[age]) == if is_neglected { replaced } else { held_back }
 }
 
 test "a restarted controller lets a set grow at once, even if it's still below the minimum" {
@@ -272,4 +271,31 @@ test "a leader that gave way can be named, but no handover gives it another try"
   if each(false, true) { _ = controller.events_of_handover(0, 1s) }
   _ = controller.events_of_handover(2, 1s)
   expect controller.leader_after_neglect(1s) == 1
+}
+
+fn Controller.withdraw(edit self, members: [ReplicaId], now: Time) {
+  var events = List<Event>()
+  proposal = Proposal { epoch: 1, version: 0, in_sync: Set.of(members), is_withdrawn: true }
+  @on_proposal(proposal, now, edit events)
+}
+
+test "a request that's withdrawn leaves the set as it was, and no late copy of it counts" {
+  var controller = started()
+  for tick in 1..=50 { controller.hear_all(20ms * tick, [true]) }
+  controller.propose(1, 0, [0], now: 1s)
+  controller.withdraw([0], 1s)
+  expect controller.assignment == Assignment { ..held_back, version: 1 }
+
+  // Nor is the leader taken to be short any more, so neglect alone doesn't replace it.
+  for tick in 51..=100 { controller.hear_all(20ms * tick, [false]) }
+  controller.propose(1, 0, [0], now: 2s)
+  expect controller.events_at(2s).is_empty() and controller.assignment.in_sync.size == 3
+}
+
+test "a neglectful leader can't keep its place by withdrawing its request" {
+  var controller = started()
+  for tick in 1..=50 { controller.hear_all(20ms * tick, [false]) }
+  controller.withdraw([0], 1s)
+  _ = controller.events_at(1s)
+  expect controller.assignment == replaced
 }

@@ -96,10 +96,11 @@ pub fn Leader.committable(self, log_size: Offset, minimum: Size, now: Time) -> O
 }
 
 // Returns the proposal to send, if the set should change. One proposal is repeated until it's
-// settled, since a copy of it may still be on its way.
+// settled, even if it's withdrawn, since a copy of it may still be on its way.
 pub fn Leader.review(
   edit self,
   watermark: Offset,
+  minimum: Size,
   now: Time,
   edit events: List<Event>,
 ) -> Proposal? {
@@ -110,7 +111,9 @@ pub fn Leader.review(
     @proposed = wanted
   }
 
-  Proposal { epoch: @assignment.epoch, version: @assignment.version, in_sync: try @proposed }
+  in_sync = try @proposed
+  is_withdrawn = in_sync.size < minimum and @wanted_set(watermark, now).size >= minimum
+  Proposal { epoch: @assignment.epoch, version: @assignment.version, in_sync, is_withdrawn }
 }
 
 // Whether it has ever caught up with this leader, which takes a fetch from a log that matches.

@@ -9,7 +9,7 @@ fn leader_of(members: [ReplicaId], start: Offset = 0) -> Leader {
 
 fn Leader.asks_for(edit self, watermark: Offset, now: Time) -> List<ReplicaId>? {
   var events = List<Event>()
-  (try @review(watermark, now, edit events)).in_sync.keys()
+  (try @review(watermark, 2, now, edit events)).in_sync.keys()
 }
 
 test "the slowest member decides what's committable" {
@@ -98,4 +98,20 @@ test "a member that has never fetched is dropped with any other, whatever the cl
   expect leader.asks_for(0, 7s) == [0]
   leader.learn(version(1, [0]))
   expect leader.asks_for(0, 5s) is none
+}
+
+fn Leader.withdraws(edit self, now: Time) -> Bool? {
+  var events = List<Event>()
+  @review(0, 2, now, edit events)?.is_withdrawn
+}
+
+test "too small a set is withdrawn once enough keep up, and writes resume when that's settled" {
+  var leader = leader_of([0, 1, 2])
+  expect leader.withdraws(2s) == false
+  leader.note_fetch(1, 0, 0, 2s)
+  expect leader.withdraws(2s) == true and not leader.takes_writes(2)
+  leader.learn(version(1, [0, 1, 2]))
+  expect leader.takes_writes(2) and leader.asks_for(0, 2s) == [0, 1]
+  leader.note_fetch(2, 0, 0, 2s)
+  expect leader.withdraws(2s) == false
 }

@@ -10,7 +10,7 @@ pub type Time = Duration
 // How often each node acts.
 pub const tick_interval = 20ms
 
-// The controller's record. `version` counts the changes to the set within this epoch.
+// The controller's record. `version` counts the proposals that it has settled in this epoch.
 pub data Assignment { epoch: Epoch, leader: ReplicaId, version: Size, in_sync: Set<ReplicaId> }
 
 // From the controller to each replica, on every tick.
@@ -26,8 +26,14 @@ pub data Heartbeat {
   ping_sent_at: Time,
 }
 
-// A leader's request to replace this version of the in-sync set.
-pub data Proposal { epoch: Epoch, version: Size, in_sync: Set<ReplicaId> }
+// A leader's request to replace this version of the in-sync set. The controller may hold back a set
+// that's below the minimum, so the leader withdraws that once enough followers are keeping up.
+pub data Proposal {
+  epoch: Epoch,
+  version: Size,
+  in_sync: Set<ReplicaId>,
+  is_withdrawn: Bool = false,
+}
 
 // A follower's request for what comes after its tip. It also tells the leader what it holds.
 pub data Fetch { follower: ReplicaId, epoch: Epoch, tip: Tip }

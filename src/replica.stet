@@ -81,7 +81,7 @@ pub fn Replica.tick(edit self, now: Time, edit events: List<Event>) -> Packet? {
         events.push(:committed(@id, @epoch, committable))
       }
 
-      proposal = try leader.review(@watermark, now, edit events)
+      proposal = try leader.review(@watermark, @config.minimum, now, edit events)
       Packet { from: :replica(@id), to: :controller, message: :proposal(proposal) }
     }
   }
