@@ -21,7 +21,9 @@ fn repeated(count: Int, steps: [Step]) -> List<Step> {
   all
 }
 
-fn writes(count: Int) -> List<Step> { repeated(count, [write_of(100), :wait(50ms)]) }
+fn writes(count: Int, size: Size = 100) -> List<Step> {
+  repeated(count, [write_of(size), :wait(50ms)])
+}
 
 fn backlog(count: Int) -> List<Step> { repeated(count, [:send(["s"])]) }
 
@@ -100,6 +102,23 @@ test "a healthy leader keeps its place and its followers after a burst, and take
   expect outcome.writes.all(write => write.wait is not none)
   recorded = outcome.recorded
   expect recorded.leader == 0 and recorded.epoch == 1 and recorded.in_sync.size == 3
+}
+
+// r1 is cut from its followers throughout, and the controller is isolated for the second writes.
+fn controller_cut_off(before: [Step], during: [Step]) -> List<Step> {
+  cuts + before + [:fault(:isolate(:controller))] + during + [:heal] + cuts
+}
+
+test "a leader that's cut off is replaced, though the controller was briefly isolated" {
+  expect_takeover(controller_cut_off(writes(16), writes(5)))
+}
+
+test "writes are acknowledged 3 s after the controller is back, whenever it was isolated" {
+  (start, length) = each((800ms, 250ms), (500ms, 500ms), (600ms, 2s), (0s, 5s))
+  steps = controller_cut_off(writes(start.ms() / 50, 1), writes(length.ms() / 50, 1))
+  made = outcome_of(steps + writes(1200, 1) + [:wait(5s)]).writes
+  healed_at = made[0].at + start + length
+  expect made.all(write => write.at < healed_at + 3s or write.wait is not none)
 }
 
 fn followers_of_r1(config: Config) -> List<Node> {
