@@ -127,11 +127,9 @@ fn followers_of_r1(config: Config) -> List<Node> {
 
 // Up to 1.5 s of any load, while r1 may be slow, or cut from any of its followers.
 fn random_stage(edit rng: random.Rng, config: Config) -> List<Step> {
-  var steps: List<Step> = [:heal]
-  if rng.chance(0.5) {
-    steps.push(:fault(:slow(r1, Span(rng.between(1, 100) * 1ms))))
-  }
-
+  var steps = List<Step>()
+  delay = random_span(edit rng, if rng.chance(0.7) { 10 } else { 100 })
+  if rng.chance(0.5) { steps.push(:fault(:slow(r1, delay))) }
   share_cut = if rng.chance(0.5) { 0 } else { rng.between(50, 100) }
   for follower in followers_of_r1(config) {
     if rng.below(100) < share_cut { steps.push(:fault(:cut(r1, follower))) }
@@ -143,20 +141,41 @@ fn random_stage(edit rng: random.Rng, config: Config) -> List<Step> {
     else => {}
   }
 
-  steps + writes(rng.below(30)) + [:wait(Span(rng.below(50) * 1ms))]
+  steps + writes(rng.below(30)) + [:wait(random_span(edit rng, 50))]
 }
+
+// Plays the steps while the controller may be isolated, down or both, and then ends those faults.
+fn with_random_outage(edit rng: random.Rng, steps: [Step]) -> List<Step> {
+  var all: List<Step> = [:heal]
+  if rng.chance(0.4) { all.push(:fault(:isolate(:controller))) }
+  if rng.chance(0.8) { return all + steps + [:heal] }
+  all
+    + [:crash(:controller)]
+    + steps
+    + [:restart(:controller), :wait(random_span(edit rng, 400))]
+    + [:heal]
+}
+
+fn random_span(edit rng: random.Rng, most_ms: Int) -> Span { Span(rng.between(1, most_ms) * 1ms) }
 
 test "whatever came before, the healthy replicas go on when r1 dies or stays cut off" (seed: u32) {
   set_time_limit(120s)
   var rng = random.new(seed), steps = List<Step>()
   replica_count = Size(rng.between(3, 5))
   config = Config { replica_count, minimum: Size(rng.between(2, replica_count - 1)) }
-  for _ in 0..rng.between(1, 6) { steps += random_stage(edit rng, config) }
-  steps += if rng.chance(0.5) {
+  for _ in 0..rng.between(1, 6) {
+    stage = random_stage(edit rng, config)
+    steps += with_random_outage(edit rng, stage)
+  }
+
+  loss: List<Step> = if rng.chance(0.5) {
     [:crash(r1)]
   } else {
     followers_of_r1(config).map(follower => Step.fault(:cut(r1, follower)))
   }
+
+  pause = Step.wait(random_span(edit rng, 1500))
+  steps += with_random_outage(edit rng, loss + [pause]) + loss
 
   // That's long enough to copy the most that the stages can leave.
   outcome = outcome_of(steps + [:wait(20s), write_of(1), :wait(1s)], config)
