@@ -7,6 +7,10 @@ import ./protocol { Assignment, Event, Heartbeat, Ping, Proposal, ReplicaId, Tim
 // A replica is responsive if it has answered a ping that's no older than this.
 pub const session_timeout = 200ms
 
+// Silence alone may only mean that the controller was cut off. So a follower is presumed dead once
+// the leader has answered this many later pings, which is all of a session's but the newest.
+const pings_to_miss = 9
+
 // A follower is neglected if it has answered pings for this long without being served. That has to
 // show before the leader asks to drop it, and mustn't come about by a few lost packets. It counts
 // for as long again once it's over, since the follower may still be dropped for it.
@@ -25,6 +29,7 @@ pub type Controller {
   pub readonly assignment: Assignment,  // The only field that survives a crash.
   pub readonly minimum: Size,
   last_heard: List<Time>,
+  leader_pings: List<Time> = [],  // The last few that a leader answered, oldest first.
   last_served: List<Time>,  // The latest ping at which it had no complaint about the leader.
   unserved_pings: List<Set<Time>>,  // The recent pings at which it had one.
   last_neglected: List<Time?>,  // The latest ping by which it had gone unserved for too long.
@@ -53,6 +58,12 @@ pub type Controller {
   claim every pub method except [tick, hand_over] { not @has_elected_since(old self) }
   claim every pub method except [tick, hand_over, on_heartbeat] { @has_no_new_complaint(old self) }
   claim every pub method except [restart, on_heartbeat] { @last_heard == old @last_heard }
+
+  // A ping only counts against a silent follower once, and only by a heartbeat.
+  claim every at in 1..@leader_pings.size { @leader_pings[at - 1] < @leader_pings[at] }
+  claim every pub method except [on_heartbeat] {
+    @leader_pings == old @leader_pings or @leader_pings.is_empty()
+  }
 
   // Apart from what `tick` and `hand_over` say, only a restart gives any tries back.
   claim every pub method except [tick, hand_over, restart] {
@@ -101,9 +112,17 @@ pub spec fn Controller.is_leader_up(self, now: Time) -> Bool {
   not @has_leader_resigned and @hears_from(@assignment.leader, now)
 }
 
-pub spec fn Controller.followers_up(self, now: Time) -> Int {
-  range_list(0, @last_heard.size)
-    .count(id => id >= 0 and id != @assignment.leader and @hears_from(ReplicaId(id), now))
+pub spec fn Controller.may_be_alive(self, id: ReplicaId, now: Time) -> Bool {
+  id < @last_heard.size
+    and (@hears_from(id, now) or @leader_pings.count(ping => ping > @last_heard[id]) < 9)
+}
+
+// Whether the followers that may be alive make up the minimum, and this set drops one of them.
+pub spec fn Controller.loses_a_successor(self, members: Set<ReplicaId>, now: Time) -> Bool {
+  follower_count = range_list(0, @last_heard.size)
+    .count(id => id >= 0 and id != @assignment.leader and @may_be_alive(ReplicaId(id), now))
+  follower_count >= @minimum
+    and any id in @assignment.in_sync { not members.has(id) and @may_be_alive(id, now) }
 }
 
 pub spec fn Controller.is_neglected(self, id: ReplicaId) -> Bool {
@@ -191,6 +210,7 @@ pub fn Controller.restart(edit self, now: Time) {
 
   @watch_afresh(now)
   @last_heard = List.filled(@last_heard.size, now)
+  @leader_pings.clear()
   @has_reported_no_candidate = false
   @tried.clear()
 }
@@ -317,6 +337,11 @@ pub fn Controller.on_heartbeat(edit self, heartbeat: Heartbeat) {
     }
   }
 
+  claim every ping in @leader_pings {
+    (old @leader_pings).has(ping)
+      or (heartbeat.replica == @assignment.leader and ping == heartbeat.ping_sent_at)
+  }
+
   (id, sent_at) = (heartbeat.replica, heartbeat.ping_sent_at)
   if @excuses_leader(heartbeat) {
     @last_served[id] = max(@last_served[id], sent_at)
@@ -331,6 +356,11 @@ pub fn Controller.on_heartbeat(edit self, heartbeat: Heartbeat) {
   unserved_in_all = tick_interval * @unserved_pings[id].size
   if heard - @last_served[id] > patience or unserved_in_all > patience {
     @last_neglected[id] = heard
+  }
+
+  if id == @assignment.leader and sent_at > (@leader_pings.last() else 0s) {
+    @leader_pings.push(sent_at)
+    if @leader_pings.size > pings_to_miss { _ = @leader_pings.remove(0) }
   }
 
   // A leader that restarts has forgotten what it proposed, so it never resumes its epoch.
@@ -350,16 +380,28 @@ pub fn Controller.on_proposal(edit self, proposal: Proposal, now: Time, edit eve
     @assignment.in_sync == proposal.in_sync
   }
 
-  // While the followers that are up could go on without the leader, a set below the minimum costs
-  // none of them its place, and so its chance to take over.
-  claim if @assignment.in_sync.size < @minimum and (old self).followers_up(now) >= @minimum {
-    every id in was.in_sync {
-      @assignment.in_sync.has(id) or not (old self).hears_from(id, now)
-    }
+  // While the followers could go on without the leader, a set below the minimum costs none of them
+  // its chance to take over. No other request is held back.
+  claim @assignment.in_sync.size >= @minimum
+    or not (old self).loses_a_successor(@assignment.in_sync, now)
+  claim if is_up_to_date and not (old self).loses_a_successor(proposal.in_sync, now) {
+    @assignment.in_sync == proposal.in_sync
+  }
+
+  // A request that's withdrawn is settled, unless the leader has neglected a follower that's up.
+  claim if is_up_to_date and proposal.is_withdrawn {
+    @assignment.version == was.version + 1
+      or any id: ReplicaId { @hears_from(id, now) and @is_neglected(id) }
   }
 
   claim @is_leader_short
-    == if is_up_to_date { proposal.in_sync.size < @minimum } else { old @is_leader_short }
+    == if not is_up_to_date {
+      old @is_leader_short
+    } else if @assignment.version == was.version {
+      proposal.in_sync.size < @minimum
+    } else {
+      @assignment.in_sync.size < @minimum
+    }
 
   if not accepts(@assignment, proposal) { return }
 
@@ -381,10 +423,10 @@ pub fn accepts(assignment: Assignment, proposal: Proposal) -> Bool {
     and proposal.in_sync.has(assignment.leader)
 }
 
-// Whether a follower that's up would lose its place, though those that are up could go on without
-// the leader. However healthy the leader is now, it may fail before that follower is readmitted.
+// Whether a live follower would lose its place, though the live ones could go on without the
+// leader. However healthy the leader is now, it may fail before that follower is readmitted.
 fn Controller.drops_a_successor(self, proposal: Proposal, now: Time) -> Bool {
-  followers = @responsive_followers(now)
+  followers = @followers().filter(id => not @is_presumed_dead(id, now))
   followers.size >= @minimum
     and followers.any(id => @assignment.in_sync.has(id) and not proposal.in_sync.has(id))
 }
@@ -469,9 +511,17 @@ fn Controller.successor(self, now: Time) -> ReplicaId? {
 }
 
 // These needn't be in the set.
+fn Controller.followers(self) -> List<ReplicaId> {
+  List.filled_by(@last_heard.size, id => ReplicaId(id)).filter(id => id != @assignment.leader)
+}
+
 fn Controller.responsive_followers(self, now: Time) -> List<ReplicaId> {
-  ids = List.filled_by(@last_heard.size, id => ReplicaId(id))
-  ids.filter(id => id != @assignment.leader and @is_responsive(id, now))
+  @followers().filter(id => @is_responsive(id, now))
+}
+
+fn Controller.is_presumed_dead(self, id: ReplicaId, now: Time) -> Bool {
+  not @is_responsive(id, now)
+    and @leader_pings.count(ping => ping > @last_heard[id]) >= pings_to_miss
 }
 
 fn Controller.is_responsive(self, id: ReplicaId, now: Time) -> Bool {

@@ -206,6 +206,7 @@ test "a leader gives way just when some second that ended lately had over 500 ms
 test "a restarted controller lets a set grow at once, even if it's still below the minimum" {
   var controller = Controller(5, 4)
   _ = controller.events_at(0s)
+  for tick in 1..=50 { controller.hear(0, 20ms * tick) }
   controller.propose(1, 0, [0, 1], now: 1s)
   controller.restart(2s)
   controller.propose(1, 1, [0], now: 2s)
@@ -298,4 +299,19 @@ test "a neglectful leader can't keep its place by withdrawing its request" {
   controller.withdraw([0], 1s)
   _ = controller.events_at(1s)
   expect controller.assignment == replaced
+}
+
+// Only the leader answers these pings. At 2 s it asks to drop both followers.
+fn set_size_after(pings: [Time]) -> Int {
+  var controller = started()
+  for ping in pings { controller.hear(0, ping) }
+  controller.propose(1, 0, [0], now: 2s)
+  controller.assignment.in_sync.size
+}
+
+test "silent followers are only dropped below the minimum once the leader has answered nine pings" {
+  first = each(20ms, 1820ms)
+  expect set_size_after([]) == 3 and set_size_after(List.filled(20, first)) == 3
+  expect set_size_after(List.filled_by(8, n => first + 20ms * n)) == 3
+  expect set_size_after(List.filled_by(9, n => first + 20ms * n)) == 1
 }
