@@ -117,11 +117,14 @@ pub spec fn Controller.may_be_alive(self, id: ReplicaId, now: Time) -> Bool {
     and (@hears_from(id, now) or @leader_pings.count(ping => ping > @last_heard[id]) < 9)
 }
 
+spec fn Controller.live_followers_below(self, end: Size, now: Time) -> Int {
+  range_list(0, end)
+    .count(id => id >= 0 and id != @assignment.leader and @may_be_alive(ReplicaId(id), now))
+}
+
 // Whether the followers that may be alive make up the minimum, and this set drops one of them.
 pub spec fn Controller.loses_a_successor(self, members: Set<ReplicaId>, now: Time) -> Bool {
-  follower_count = range_list(0, @last_heard.size)
-    .count(id => id >= 0 and id != @assignment.leader and @may_be_alive(ReplicaId(id), now))
-  follower_count >= @minimum
+  @live_followers_below(@last_heard.size, now) >= @minimum
     and any id in @assignment.in_sync { not members.has(id) and @may_be_alive(id, now) }
 }
 
@@ -426,15 +429,28 @@ pub fn accepts(assignment: Assignment, proposal: Proposal) -> Bool {
 // Whether a live follower would lose its place, though the live ones could go on without the
 // leader. However healthy the leader is now, it may fail before that follower is readmitted.
 fn Controller.drops_a_successor(self, proposal: Proposal, now: Time) -> Bool {
-  followers = @followers().filter(id => not @is_presumed_dead(id, now))
-  followers.size >= @minimum
-    and followers.any(id => @assignment.in_sync.has(id) and not proposal.in_sync.has(id))
+  proved require proposal.in_sync.has(@assignment.leader)
+  claim result == @loses_a_successor(proposal.in_sync, now)
+
+  var live_count = 0, drops_one = false
+  for id in 0..@last_heard.size {
+    invariant live_count == @live_followers_below(id, now)
+    invariant drops_one == any other in @assignment.in_sync {
+      other < id and not proposal.in_sync.has(other) and @may_be_alive(other, now)
+    }
+
+    if id == @assignment.leader or @is_presumed_dead(id, now) { continue }
+    live_count += 1
+    if @assignment.in_sync.has(id) and not proposal.in_sync.has(id) { drops_one = true }
+  }
+
+  live_count >= @minimum and drops_one
 }
 
 // The new version tells the leader that no copy of its proposal can be recorded any more. A leader
 // that's to blame is left to give way at the next tick.
 fn Controller.allow_withdrawal(edit self, now: Time) {
-  if @is_leader_to_blame(now) and @successor(now) is not none { return }
+  if @due_to_take_over(now) is not none { return }
   @assignment.version += 1
   @is_leader_short = @assignment.in_sync.size < @minimum
 }
@@ -445,7 +461,7 @@ fn Controller.review_leader(edit self, now: Time, edit events: List<Event>) {
 
   if not @is_leader_short {
     if now - @watching_since > trial_period { @tried.clear() }
-  } else if @is_leader_to_blame(now) and @successor(now) is some(successor) {
+  } else if @due_to_take_over(now) is some(successor) {
     spec before = self
     @tried.add(@assignment.leader)
     @elect(successor, now, edit events)
@@ -484,6 +500,13 @@ fn Controller.excuses_leader(self, heartbeat: Heartbeat) -> Bool {
     or not @is_responsive(heartbeat.replica, heartbeat.ping_sent_at)
 }
 
+// The member that the leader has to give way to, if it's short of the minimum.
+fn Controller.due_to_take_over(self, now: Time) -> ReplicaId? {
+  claim result is none or any id: ReplicaId { @hears_from(id, now) and @is_neglected(id) }
+
+  if @is_leader_to_blame(now) { @successor(now) } else { none }
+}
+
 // Whether the leader serves too few followers to make up the minimum, however little is written.
 fn Controller.is_leader_to_blame(self, now: Time) -> Bool {
   1 + @responsive_followers(now).count(id => not @was_lately_neglected(id)) < @minimum
@@ -511,15 +534,14 @@ fn Controller.successor(self, now: Time) -> ReplicaId? {
 }
 
 // These needn't be in the set.
-fn Controller.followers(self) -> List<ReplicaId> {
-  List.filled_by(@last_heard.size, id => ReplicaId(id)).filter(id => id != @assignment.leader)
-}
-
 fn Controller.responsive_followers(self, now: Time) -> List<ReplicaId> {
-  @followers().filter(id => @is_responsive(id, now))
+  ids = List.filled_by(@last_heard.size, id => ReplicaId(id))
+  ids.filter(id => id != @assignment.leader and @is_responsive(id, now))
 }
 
 fn Controller.is_presumed_dead(self, id: ReplicaId, now: Time) -> Bool {
+  claim result == not @may_be_alive(id, now)
+
   not @is_responsive(id, now)
     and @leader_pings.count(ping => ping > @last_heard[id]) >= pings_to_miss
 }

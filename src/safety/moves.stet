@@ -133,7 +133,7 @@ pub proof fn electing_is_safe(history: History, epoch: Epoch, leader: ReplicaId)
   claim grows(history, after), after.is_safe()
 }
 
-// The controller records the set that the current leader proposed.
+// The controller records the set that the current leader proposed, or keeps the one that it has.
 pub spec fn recorded(history: History, in_sync: Set<ReplicaId>) -> History {
   require history.current < history.terms.size
 
@@ -151,7 +151,8 @@ pub proof fn recording_is_safe(history: History, in_sync: Set<ReplicaId>) {
   spec term = history.term(history.current)
 
   require history.is_safe(), in_sync.has(term.leader)
-  require term.proposed is some(members) and identical(members, in_sync)
+  require term.proposed is some(members)
+    and (identical(members, in_sync) or identical(term.in_sync, in_sync))
 
   claim grows(history, recorded(history, in_sync)), recorded(history, in_sync).is_safe()
 }

@@ -86,8 +86,8 @@ pub spec fn is_true(history: History, message: Message) -> Bool {
   }
 }
 
-// A leader knows the recorded set, or else its own proposal has just replaced the one that it
-// knows.
+// A leader knows the recorded set, or else its own proposal has just been settled, which either
+// replaced the set that it knows or left it as it was.
 pub spec fn knows_the_set(leader: Leader, term: Term) -> Bool {
   if leader.assignment.version == term.version {
     identical(leader.assignment.in_sync, term.in_sync) and identical(leader.proposed, term.proposed)
@@ -95,7 +95,7 @@ pub spec fn knows_the_set(leader: Leader, term: Term) -> Bool {
     leader.assignment.version + 1 == term.version
       and term.proposed is none
       and leader.proposed is some(members)
-      and identical(members, term.in_sync)
+      and (identical(members, term.in_sync) or identical(leader.assignment.in_sync, term.in_sync))
   }
 }
 

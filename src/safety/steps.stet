@@ -135,7 +135,7 @@ pub spec fn after_proposal(
       and after.epoch == before.epoch
       and after.leader == before.leader
       and after.version == before.version + 1
-      and identical(after.in_sync, proposal.in_sync)
+      and (identical(after.in_sync, proposal.in_sync) or identical(after.in_sync, before.in_sync))
       and after.in_sync.has(after.leader))
   claim is_controller_step(history, result), is_recorded(result, after)
 
