@@ -196,6 +196,19 @@ test "random's options are checked" with scenarios {
   })
 }
 
+fn expect_too_many(refused: CommandResult) {
+  expect refused.exit_code == 2 and refused.stdout == "" and refused.stderr.contains("1 to 1000")
+}
+
+test "over 1000 replicas is a mistake, and no script is played or printed" with scenarios {
+  count = each("1001", "100000", "4294967295", "4294967296", "99999999999999999999")
+  with_tool(() => {
+    expect_too_many(run_command("random --replicas {count} --print-script"))
+    expect_too_many(run_command("random --replicas {count}"))
+    expect_too_many(run_command("play -", input: "replicas {count}\nwrite a\n"))
+  })
+}
+
 test "a write that times out doesn't say that its leader stopped leading" with scenarios {
   with_tool(() => {
     output = run_command("play -", input: "write a\nisolate r1\nwait 4s").stdout
