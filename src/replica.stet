@@ -11,7 +11,11 @@ import ./protocol {
 // The most records in one reply to a fetch, except as `reply_limit` says.
 const batch_size = 100
 
-pub data Config { replica_count: Size, minimum: Size } where 1 <= minimum <= replica_count
+// Every ping carries the set, so memory grows with the square of the count.
+pub const max_replica_count = 1000
+
+pub data Config { replica_count: Size, minimum: Size }
+  where 1 <= minimum <= replica_count <= max_replica_count
 
 // `has_reply` says whether the leader has answered a fetch since the last ping.
 pub type Role = idle | follower(leader: ReplicaId, has_reply: Bool) | leader(Leader)
