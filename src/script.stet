@@ -2,9 +2,11 @@
 import time
 import ./network { Fault, Percent, Span }
 import ./protocol { Node, ReplicaId }
-import ./replica { Config }
+import ./replica { Config, max_replica_count }
 
-// A number of replicas. The upper limit is the most that a Set can hold.
+pub type ReplicaCount = Int where 1 <= it <= max_replica_count
+
+// A minimum, before it's compared with the number of replicas.
 pub type Count = Int where 1 <= it <= 0xffff_ffff
 
 pub const default_replica_count = 3
@@ -32,14 +34,14 @@ pub data Mistake { line_number: Int, message: Text }
 type Problem { message: Text }
 
 // Without a minimum, it's 2, or 1 for a single replica. Returns none if the minimum is too large.
-pub fn config_of(replica_count: Count, minimum: Count?) -> Config? {
+pub fn config_of(replica_count: ReplicaCount, minimum: Count?) -> Config? {
   chosen = minimum else min(2, replica_count)
   if chosen > replica_count { return none }
   Config { replica_count, minimum: chosen }
 }
 
 pub fn parse(text: Str) -> Script {
-  var replica_count: Count = default_replica_count, minimum: Count? = none, minimum_line = 0
+  var replica_count: ReplicaCount = default_replica_count, minimum: Count? = none, minimum_line = 0
   var seed = default_seed, steps = List<Step>()
   for index, line in text.lines() {
     words = line.words().list()
@@ -50,7 +52,7 @@ pub fn parse(text: Str) -> Script {
         ["replicas" | "minimum" | "seed", _] if not steps.is_empty() => fail Problem {
           message: "`{code[0]}` has to come before the first step",
         }
-        ["replicas", word] => replica_count = parse_count(word)
+        ["replicas", word] => replica_count = parse_replica_count(word)
         ["minimum", word] => (minimum, minimum_line) = (parse_count(word), index + 1)
         ["seed", word] => seed = word.to_u64() else fail expected("a seed from 0 to 2^64 - 1", word)
         else => steps.push(parse_step(code, replica_count))
@@ -116,6 +118,11 @@ fn expected(what: Str, found: Str) -> Problem {
 }
 
 fn texts(words: [Str]) -> List<Text> { words.map(word => copy word) }
+
+fn parse_replica_count(word: Str) -> ReplicaCount {
+  problem = expected("a count from 1 to {max_replica_count}", word)
+  ReplicaCount.of(word.parse_digits(10) else fail problem) else fail problem
+}
 
 fn parse_count(word: Str) -> Count {
   problem = expected("a count from 1 to 2^32 - 1", word)

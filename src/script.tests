@@ -57,7 +57,7 @@ test mistake_in {
   "wait -1s"            => "1: expected a time such as 250ms or 2s, but found `-1s`"
   "wait soon"           => "1: expected a time such as 250ms or 2s, but found `soon`"
   "lose 101%"           => "1: expected a percentage from 0% to 100%, but found `101%`"
-  "replicas 0"          => "1: expected a count from 1 to 2^32 - 1, but found `0`"
+  "replicas 0"          => "1: expected a count from 1 to 1000, but found `0`"
   "replicas 1000"       => "none"
   "replicas 1001"       => "1: expected a count from 1 to 1000, but found `1001`"
   "replicas 4294967295" => "1: expected a count from 1 to 1000, but found `4294967295`"

@@ -15,6 +15,10 @@ grep -q truncates out
 "$PROGRAM" random --quiet --replicas 200 --minimum 100 > out
 expect_twins 199
 
+printf 'replicas 1000\nwrite a\nwait 100ms\nread\n' | "$PROGRAM" play - > out
+grep -qF 'reads [a] at offset 0' out
+expect_twins 999
+
 { printf 'write '; seq -s ' ' 1000000; echo 'wait 5m'; } > script
 "$PROGRAM" play --quiet script > out
 expect_twins 2
