@@ -22,6 +22,7 @@ The same script or seed always gives the same output. `--quiet` leaves out the t
        0.400s  controller  elects r2 for epoch 2, from {r1 r2 r3}
        1.422s  controller  changes the in-sync set from {r1 r2 r3} to {r2 r3}
 
+A cluster has 1 to 1000 replicas, whether it's set up by a script or by `--replicas`.
 A bad command line, or a script that can't be read or has a mistake, exits with 2 and plays nothing.
 
 ## Scripts
@@ -86,6 +87,16 @@ This line is from `tmp/main play examples/handover-outsider.txt`:
 
        1.300s  operator    can't hand over to r3: r3 isn't in the in-sync set
 
+## When too few followers keep up
+A leader that asks for a set below the minimum refuses writes. The controller *holds back* that set
+if it would drop a follower that may be alive, and the followers that may be alive make up the
+minimum. So they stay members, and can take over if the leader dies or is cut off. After a burst,
+the leader takes writes again once they've caught up, and the set needn't change at all.
+
+A follower *may be alive* until it has answered no ping from the last 200 ms, and the leader has
+answered nine later pings than it has. So a controller that was cut off takes nobody for dead on
+that account. The count starts afresh when the controller restarts.
+
 ## When a leader gives way
 A follower is *unserved* while the leader doesn't answer its fetches, or is over 20 ms slower than
 it at the controller's pings. The leader has *neglected* it once that has lasted over 500 ms
@@ -98,7 +109,8 @@ member. NOTES.md has the exact conditions. The controller can't always tell a ba
 network, so the rule has limits:
 - A leader that's up and isn't neglectful by this measure keeps its place, even if writes are
   refused. So does one that keeps enough followers, however its links behave.
-- A network that loses or delays packets may cost a healthy leader its place.
+- A network that loses or delays packets may cost a healthy leader its place. That's likely during a
+  long burst with 40 ms of jitter or more.
 - With several bad replicas, elections needn't stop.
 
 **With a minimum of 1, one bad replica can stall the stream.** A leader may then drop every follower
@@ -158,23 +170,29 @@ right is partly proved and partly only tested, as the next section says.
   that's up is elected. A leader only succeeds itself if it has answered a later ping than every
   other member.
 - When the leader's request to change the set arrives, is up to date and meets the minimum, the
-  controller records it. Only a set below the minimum is ever held back.
+  controller records it. Only a request from the leader ever changes the set.
+- One that's below the minimum is held back just as "When too few followers keep up" says. Only the
+  leader's answers count toward the nine pings, each once. If the leader withdraws the request, the
+  controller settles it at once, unless that leader has neglected a follower that's up.
 
 ## What's only tested
 - That anything gets done: a write or a send is acknowledged, a slow or dead follower is
   dropped, is readmitted once it catches up, and all logs agree after the faults end. A cluster that
   never committed would meet the claims above.
-- That a follower is dropped just when it's 1 s behind. A leader that dropped healthy followers
-  would meet the claims too.
+- That the leader asks to drop a follower just when it's 1 s behind, and withdraws too small a set
+  once enough keep up. A leader that dropped healthy followers would meet the claims too.
 - That one bad replica doesn't stall the stream, within the limits of rule 6 in NOTES.md.
   src/stalls.tests tries every minimum and every set of cuts for up to five replicas, and a range of
   delays and loads. It also tries a replica that keeps restarting, links that keep failing, and
   faults that get worse, move or lift for a moment. It plays each run again with sends, none of
   which may wait over 5 s. Some runs have handovers too, after each of which the limits begin again.
-  REVIEWS.md has two runs that these tests miss, and that break the rule.
+- That a leader that dies or stays cut off is replaced, as rule 15 says. src/takeover.tests first
+  draws bursts, backlogs of sends, faults of that leader, and crashes and isolations of the
+  controller, for three to five replicas.
 - That the controller keeps its notes right: it takes the leader to have restarted just when the
   leader says so, takes every follower to be up after its own restart, measures an unserved stretch
-  from when it began, and adds every unserved ping to the total.
+  from when it began, adds every unserved ping to the total, and does count the leader's answers
+  against a silent follower.
 - That a neglectful leader does give way, and that one that has handed over can take over again.
 - That a healthy leader's packets arrive in time for the controller to see it as healthy, so that it
   keeps its place through a whole run with dead followers or a burst, or with followers that keep

@@ -1,6 +1,6 @@
 // The controller records the leader and the in-sync set. It replaces a leader that stops answering,
 // or that's to blame for having too few followers, or when the operator names another. It changes
-// the set only when the leader asks.
+// the set only when the leader asks, and keeps in it the followers that may have to take over.
 import ./leader { max_lag }
 import ./protocol { Assignment, Event, Heartbeat, Ping, Proposal, ReplicaId, Time, tick_interval }
 
