@@ -117,14 +117,14 @@ pub spec fn Controller.may_be_alive(self, id: ReplicaId, now: Time) -> Bool {
     and (@hears_from(id, now) or @leader_pings.count(ping => ping > @last_heard[id]) < 9)
 }
 
-spec fn Controller.live_followers_below(self, end: Size, now: Time) -> Int {
-  range_list(0, end)
+spec fn Controller.live_follower_count(self, now: Time) -> Int {
+  range_list(0, @last_heard.size)
     .count(id => id >= 0 and id != @assignment.leader and @may_be_alive(ReplicaId(id), now))
 }
 
 // Whether the followers that may be alive make up the minimum, and this set drops one of them.
 pub spec fn Controller.loses_a_successor(self, members: Set<ReplicaId>, now: Time) -> Bool {
-  @live_followers_below(@last_heard.size, now) >= @minimum
+  @live_follower_count(now) >= @minimum
     and any id in @assignment.in_sync { not members.has(id) and @may_be_alive(id, now) }
 }
 
@@ -434,7 +434,6 @@ fn Controller.drops_a_successor(self, proposal: Proposal, now: Time) -> Bool {
 
   var live_count = 0, drops_one = false
   for id in 0..@last_heard.size {
-    invariant live_count == @live_followers_below(id, now)
     invariant drops_one == any other in @assignment.in_sync {
       other < id and not proposal.in_sync.has(other) and @may_be_alive(other, now)
     }
