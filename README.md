@@ -90,23 +90,40 @@ This line is from `tmp/main play examples/handover-outsider.txt`:
 ## When too few followers keep up
 A leader that asks for a set below the minimum refuses writes. The controller *holds back* that set
 if it would drop a follower that may be alive, and the followers that may be alive make up the
-minimum. So they stay members, and can take over if the leader dies or is cut off. After a burst,
-the leader takes writes again once they've caught up, and the set needn't change at all.
+minimum. So they stay members, and can take over if the leader dies or is cut off. Once enough of
+them are keeping up, as after a burst, the leader withdraws its request and takes writes again. That
+prints nothing, and the set needn't change at all.
 
 A follower *may be alive* until it has answered no ping from the last 200 ms, and the leader has
-answered nine later pings than it has. So a controller that was cut off takes nobody for dead on
-that account. The count starts afresh when the controller restarts.
+answered nine later pings than it has. The count starts afresh when the controller restarts. So a
+controller that has been down or cut off takes nobody for dead on that account, and followers that
+really are dead may be dropped later.
 
 ## When a leader gives way
-A follower is *unserved* while the leader doesn't answer its fetches, or is over 20 ms slower than
-it at the controller's pings. The leader has *neglected* it once that has lasted over 500 ms
-in one stretch, or over 500 ms in all within the last second. Each ping that the follower answered
-adds its 20 ms to that total just once, and time that it spent down or cut from the controller adds
-nothing. The total starts afresh at each election, and when the controller restarts.
+A leader that's up *gives way* to another member when all of these hold:
+- Its set is below the minimum, or it has asked for one that is. Withdrawing that request doesn't
+  save it.
+- The other replicas that answer pings make up the minimum.
+- With just those that it hasn't neglected, it would fall short.
 
-A leader that's short of the minimum because of followers that it has neglected gives way to another
-member. NOTES.md has the exact conditions. The controller can't always tell a bad leader from a bad
-network, so the rule has limits:
+A follower is *unserved* while the leader doesn't answer its fetches, or is over 20 ms slower than
+it at the controller's pings. It's *neglected* once that has lasted over 500 ms in one stretch, or
+while it comes to over 500 ms in all within the last second, even if it's being served again.
+Neglect counts against the leader until 500 ms after it ends. That total is kept like this:
+- The last second ends at the latest ping that the follower has answered. Each ping that it answered
+  as unserved adds 20 ms just once, so time spent down or cut from the controller adds nothing.
+- A ping that's answered twice is served if either answer says so. An answer that's overtaken by one
+  that says the follower is served adds nothing, and nor does a follower's first answer after a
+  restart, or after over 200 ms away.
+- The total starts afresh at each election, and when the controller restarts.
+
+Each member gets one try. A leader that gave way doesn't take over in this way again until one has
+led for 2 s and has enough followers, or the controller restarts. It can still replace a leader that
+isn't up. Once every member has had its try, the last stays, and the stream waits. A handover isn't
+giving way, and doesn't undo it: a replica that gave way can be named, but still counts as having
+given way. The 2 s start again, as at any election.
+
+The controller can't always tell a bad leader from a bad network, so the rule has limits:
 - A leader that's up and isn't neglectful by this measure keeps its place, even if writes are
   refused. So does one that keeps enough followers, however its links behave.
 - A network that loses or delays packets may cost a healthy leader its place. That's likely during a
@@ -186,7 +203,7 @@ right is partly proved and partly only tested, as the next section says.
   delays and loads. It also tries a replica that keeps restarting, links that keep failing, and
   faults that get worse, move or lift for a moment. It plays each run again with sends, none of
   which may wait over 5 s. Some runs have handovers too, after each of which the limits begin again.
-- That a leader that dies or stays cut off is replaced, as rule 15 says. src/takeover.tests first
+- That a leader that dies or stays cut off is replaced, as rule 13 says. src/takeover.tests first
   draws bursts, backlogs of sends, faults of that leader, and crashes and isolations of the
   controller, for three to five replicas.
 - That the controller keeps its notes right: it takes the leader to have restarted just when the
@@ -196,7 +213,7 @@ right is partly proved and partly only tested, as the next section says.
 - That a neglectful leader does give way, and that one that has handed over can take over again.
 - That a healthy leader's packets arrive in time for the controller to see it as healthy, so that it
   keeps its place through a whole run with dead followers or a burst, or with followers that keep
-  restarting (but see the exception to rule 10 in NOTES.md). And that elections stop under any set
+  restarting (but see the exception to rule 9 in NOTES.md). And that elections stop under any set
   of cuts between up to four replicas.
 - That the producer hears exactly once about each write, and when one is reported as unconfirmed.
 - What each turn of the producer does with its sends: the limit of 3,000, when it says that one

@@ -98,7 +98,7 @@ pub type Controller {
     if @is_leader_short { old @is_leader_short or @assignment.in_sync.size < @minimum }
   }
 
-// The claims about a healthy leader use these terms. They give the limits as NOTES.md does, and
+// The claims about a healthy leader use these terms. They give the limits as README.md does, and
 // share nothing with the code that decides.
 pub spec fn Controller.has_elected_since(self, earlier: Controller) -> Bool {
   @assignment.epoch != earlier.assignment.epoch

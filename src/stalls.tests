@@ -1,4 +1,4 @@
-// Rules 6 and 12 in NOTES.md: one bad replica can't stall the stream, whether of writes or of
+// Rules 6 and 11 in NOTES.md: one bad replica can't stall the stream, whether of writes or of
 // sends. These tests only look at what the producer hears and at the elections.
 import random
 import ./network { Span }
