@@ -209,6 +209,15 @@ test "over 1000 replicas is a mistake, and no script is played or printed" with 
   })
 }
 
+test "a minimum over 1000 is only said to be above the number of replicas" with scenarios {
+  with_tool(() => {
+    expect run_command("play -", input: "replicas 2\nminimum 1001\nwrite a\n") == CommandResult {
+      exit_code: 2,
+      stderr: "insync: line 2: the minimum is above the number of replicas, which is 2\n",
+    }
+  })
+}
+
 test "a write that times out doesn't say that its leader stopped leading" with scenarios {
   with_tool(() => {
     output = run_command("play -", input: "write a\nisolate r1\nwait 4s").stdout
