@@ -1,15 +1,9 @@
 // The controller records the leader and the in-sync set. It replaces a leader that stops answering,
 // or that's to blame for having too few followers, or when the operator names another. It changes
 // the set only when the leader asks, and keeps in it the followers that may have to take over.
+import ./controller/liveness { Liveness }
 import ./leader { max_lag }
 import ./protocol { Assignment, Event, Heartbeat, Ping, Proposal, ReplicaId, Time, tick_interval }
-
-// A replica is responsive if it has answered a ping that's no older than this.
-pub const session_timeout = 200ms
-
-// Silence alone may only mean that the controller was cut off. So a follower is presumed dead once
-// the leader has answered this many later pings, which is all of a session's but the newest.
-const pings_to_miss = 9
 
 // A follower is neglected if it has answered pings for this long without being served. That has to
 // show before the leader asks to drop it, and mustn't come about by a few lost packets. It counts
@@ -28,8 +22,7 @@ pub type Obstacle = controller_down | already_leader | not_answering | not_in_sy
 pub type Controller {
   pub readonly assignment: Assignment,  // The only field that survives a crash.
   pub readonly minimum: Size,
-  last_heard: List<Time>,
-  leader_pings: List<Time> = [],  // The last few that a leader answered, oldest first.
+  liveness: Liveness,
   last_served: List<Time>,  // The latest ping at which it had no complaint about the leader.
   unserved_pings: List<Set<Time>>,  // The recent pings at which it had one.
   last_neglected: List<Time?>,  // The latest ping by which it had gone unserved for too long.
@@ -40,10 +33,11 @@ pub type Controller {
   has_reported_no_candidate: Bool = false,
 }
   claim @assignment.in_sync.has(@assignment.leader)
-  claim @last_served.size == @last_heard.size, @last_neglected.size == @last_heard.size
-  claim @unserved_pings.size == @last_heard.size
-  claim @assignment.leader < @last_heard.size
-  claim every method { @last_heard.size == (old @last_heard).size }
+  claim @last_served.size == @liveness.replica_count(),
+    @last_neglected.size == @liveness.replica_count()
+  claim @unserved_pings.size == @liveness.replica_count()
+  claim @assignment.leader < @liveness.replica_count()
+  claim every method { @liveness.replica_count() == (old @liveness).replica_count() }
 
   // Only a member of the recorded set becomes leader, and only in a new epoch.
   claim every method { (old @assignment).in_sync.has(@assignment.leader) }
@@ -57,13 +51,9 @@ pub type Controller {
   // Only a tick or a handover holds an election, and only a heartbeat can count against the leader.
   claim every pub method except [tick, hand_over] { not @has_elected_since(old self) }
   claim every pub method except [tick, hand_over, on_heartbeat] { @has_no_new_complaint(old self) }
-  claim every pub method except [restart, on_heartbeat] { @last_heard == old @last_heard }
 
-  // A ping only counts against a silent follower once, and only by a heartbeat.
-  claim every at in 1..@leader_pings.size { @leader_pings[at - 1] < @leader_pings[at] }
-  claim every pub method except [on_heartbeat] {
-    @leader_pings == old @leader_pings or @leader_pings.is_empty()
-  }
+  // Only a heartbeat shows that a replica is alive, or counts against a silent follower.
+  claim every pub method except [restart, on_heartbeat] { @liveness == old @liveness }
 
   // Apart from what `tick` and `hand_over` say, only a restart gives any tries back.
   claim every pub method except [tick, hand_over, restart] {
@@ -74,13 +64,15 @@ pub type Controller {
   // restart. Only a heartbeat adds to it, and one that's over 500 ms is always noted as neglect.
   claim every served in @last_served { served >= @watching_since }
   claim every id, pings in @unserved_pings {
-    every ping in pings { ping > @watching_since and 0s <= @last_heard[id] - ping < 1s }
+    every ping in pings {
+      ping > @watching_since and 0s <= @liveness.last_heard[id] - ping < 1s
+    }
   }
   claim every pub method except [on_heartbeat] {
     @unserved_pings == old @unserved_pings or every pings in @unserved_pings { pings.is_empty() }
   }
   claim every id, noted in @last_neglected {
-    if @is_unserved_in_all(id) { noted == @last_heard[id] }
+    if @is_unserved_in_all(id) { noted == @liveness.last_heard[id] }
   }
 
   // Neglect is only ever noted of a follower that has just gone unserved for over 500 ms, in one
@@ -89,7 +81,7 @@ pub type Controller {
     every id, noted in @last_neglected {
       noted is none
         or noted == (old @last_neglected)[id]
-        or (noted == @last_heard[id] and (@is_unserved(id) or @is_unserved_in_all(id)))
+        or (noted == @liveness.last_heard[id] and (@is_unserved(id) or @is_unserved_in_all(id)))
     }
   }
 
@@ -104,39 +96,31 @@ pub spec fn Controller.has_elected_since(self, earlier: Controller) -> Bool {
   @assignment.epoch != earlier.assignment.epoch
 }
 
-pub spec fn Controller.hears_from(self, id: ReplicaId, now: Time) -> Bool {
-  id < @last_heard.size and now - @last_heard[id] <= 200ms
-}
-
 pub spec fn Controller.is_leader_up(self, now: Time) -> Bool {
-  not @has_leader_resigned and @hears_from(@assignment.leader, now)
-}
-
-pub spec fn Controller.may_be_alive(self, id: ReplicaId, now: Time) -> Bool {
-  id < @last_heard.size
-    and (@hears_from(id, now) or @leader_pings.count(ping => ping > @last_heard[id]) < 9)
+  not @has_leader_resigned and @liveness.hears_from(@assignment.leader, now)
 }
 
 spec fn Controller.live_follower_count(self, now: Time) -> Int {
-  range_list(0, @last_heard.size)
-    .count(id => id >= 0 and id != @assignment.leader and @may_be_alive(ReplicaId(id), now))
+  range_list(0, @liveness.replica_count()).count(
+    id => id >= 0 and id != @assignment.leader and @liveness.may_be_alive(ReplicaId(id), now)
+  )
 }
 
 // Whether the followers that may be alive make up the minimum, and this set drops one of them.
 pub spec fn Controller.loses_a_successor(self, members: Set<ReplicaId>, now: Time) -> Bool {
   @live_follower_count(now) >= @minimum
-    and any id in @assignment.in_sync { not members.has(id) and @may_be_alive(id, now) }
+    and any id in @assignment.in_sync { not members.has(id) and @liveness.may_be_alive(id, now) }
 }
 
 pub spec fn Controller.is_neglected(self, id: ReplicaId) -> Bool {
   id != @assignment.leader
-    and id < @last_heard.size
+    and id < @liveness.replica_count()
     and (@is_unserved(id)
-      or (@last_neglected[id] is some(time) and @last_heard[id] - time <= 500ms))
+      or (@last_neglected[id] is some(time) and @liveness.last_heard[id] - time <= 500ms))
 }
 
 spec fn Controller.is_unserved(self, id: ReplicaId) -> Bool {
-  id < @last_heard.size and @last_heard[id] - @last_served[id] > 500ms
+  id < @liveness.replica_count() and @liveness.last_heard[id] - @last_served[id] > 500ms
 }
 
 spec fn Controller.is_unserved_in_all(self, id: ReplicaId) -> Bool {
@@ -151,8 +135,8 @@ pub spec fn Controller.is_good_news(self, heartbeat: Heartbeat) -> Bool {
     return heartbeat.is_leading or heartbeat.epoch != @assignment.epoch
   }
 
-  not @hears_from(id, heartbeat.ping_sent_at)
-    or (heartbeat.has_reply and @last_heard[leader] >= @last_heard[id])
+  not @liveness.hears_from(id, heartbeat.ping_sent_at)
+    or (heartbeat.has_reply and @liveness.last_heard[leader] >= @liveness.last_heard[id])
 }
 
 pub spec fn Controller.has_no_new_complaint(self, earlier: Controller) -> Bool {
@@ -164,24 +148,24 @@ pub spec fn Controller.has_no_new_complaint(self, earlier: Controller) -> Bool {
 // The first reason for a running controller not to hand over to this replica.
 pub spec fn Controller.obstacle_to(self, id: ReplicaId, now: Time) -> Obstacle? {
   if id == @assignment.leader { return :already_leader }
-  if not @hears_from(id, now) { return :not_answering }
+  if not @liveness.hears_from(id, now) { return :not_answering }
   if not @assignment.in_sync.has(id) { return :not_in_sync }
   none
 }
 
 // How many replicas could still have a try at taking over from a leader that's up.
 pub spec fn Controller.tries_left(self) -> Int {
-  range_list(0, @last_heard.size).count(id => @has_try_left(id))
+  range_list(0, @liveness.replica_count()).count(id => @has_try_left(id))
 }
 
 spec fn Controller.has_try_left(self, id: Int) -> Bool {
-  0 <= id < @last_heard.size and id != @assignment.leader and not @tried.has(ReplicaId(id))
+  0 <= id < @liveness.replica_count() and id != @assignment.leader and not @tried.has(ReplicaId(id))
 }
 
 pub proof fn tries_are_limited(controller: Controller) {
-  claim 0 <= controller.tries_left() < controller.last_heard.size
+  claim 0 <= controller.tries_left() < controller.liveness.replica_count()
 
-  ids = range_list(0, controller.last_heard.size)
+  ids = range_list(0, controller.liveness.replica_count())
   count_differs_at(
     ids,
     controller.assignment.leader,
@@ -199,7 +183,7 @@ pub fn Controller.new(replica_count: Size, minimum: Size) -> Controller {
   Controller {
     assignment: Assignment { epoch: 0, leader: 0, version: 0, in_sync },
     minimum,
-    last_heard: List.filled(replica_count, 0s),
+    liveness: Liveness(replica_count, 0s),
     last_served: List.filled(replica_count, 0s),
     unserved_pings: List.filled(replica_count, Set()),
     last_neglected: List.filled(replica_count, none),
@@ -207,13 +191,12 @@ pub fn Controller.new(replica_count: Size, minimum: Size) -> Controller {
   }
 }
 
-// Gives every replica a full session in which to answer, since nothing is known of them.
 pub fn Controller.restart(edit self, now: Time) {
   claim @is_leader_up(now) and @watching_since == now and @tried.is_empty()
+  claim @liveness.leader_pings.is_empty()
 
   @watch_afresh(now)
-  @last_heard = List.filled(@last_heard.size, now)
-  @leader_pings.clear()
+  @liveness = Liveness(@liveness.replica_count(), now)
   @has_reported_no_candidate = false
   @tried.clear()
 }
@@ -226,20 +209,23 @@ pub fn Controller.tick(edit self, now: Time, edit events: List<Event>) -> Ping {
   // A leader that's up keeps its place, unless it's short of the minimum and neglects a follower
   // that's up too. Followers that are dead, or that are answered but far behind, don't count.
   claim if @has_elected_since(before) and before.is_leader_up(now) {
-    before.is_leader_short
-      and any id: ReplicaId { before.hears_from(id, now) and before.is_neglected(id) }
+    before.is_leader_short and any id: ReplicaId {
+      before.liveness.hears_from(id, now) and before.is_neglected(id)
+    }
   }
 
   // One that isn't up is replaced if a member can take over. If none can, the stream waits.
-  claim if @has_elected_since(before) { before.hears_from(@assignment.leader, now) }
+  claim if @has_elected_since(before) { before.liveness.hears_from(@assignment.leader, now) }
   claim if not @has_elected_since(before) and not before.is_leader_up(now) {
-    every id in @assignment.in_sync { not before.hears_from(id, now) }
+    every id in @assignment.in_sync { not before.liveness.hears_from(id, now) }
   }
 
   // A leader that has failed doesn't get its place back while another member is doing as well.
   claim if @has_elected_since(before) and before.assignment.epoch > 0 {
     @assignment.leader != outgoing or every id in @assignment.in_sync {
-      id == outgoing or id >= @last_heard.size or @last_heard[id] < @last_heard[outgoing]
+      id == outgoing
+        or id >= @liveness.replica_count()
+        or @liveness.last_heard[id] < @liveness.last_heard[outgoing]
     }
   }
 
@@ -261,7 +247,8 @@ pub fn Controller.tick(edit self, now: Time, edit events: List<Event>) -> Ping {
 
   // A tick adds no complaint, and a new leader isn't blamed for the last one.
   claim if @has_elected_since(before) {
-    @is_leader_up(now) and every id, heard in @last_heard { heard > now or not @is_neglected(id) }
+    @is_leader_up(now)
+      and every id, heard in @liveness.last_heard { heard > now or not @is_neglected(id) }
   } else {
     @has_no_new_complaint(before)
   }
@@ -269,7 +256,7 @@ pub fn Controller.tick(edit self, now: Time, edit events: List<Event>) -> Ping {
   claim if @has_elected_since(before) { @is_leader_short == (@assignment.in_sync.size < @minimum) }
   claim identical(@assignment.in_sync, before.assignment.in_sync)
 
-  if not @has_leader_resigned and @is_responsive(@assignment.leader, now) {
+  if not @has_leader_resigned and @liveness.is_responsive(@assignment.leader, now) {
     @has_reported_no_candidate = false
     @review_leader(now, edit events)
   } else if @replacement(now) is some(leader) {
@@ -284,7 +271,7 @@ pub fn Controller.tick(edit self, now: Time, edit events: List<Event>) -> Ping {
 
 // Elects the replica that the operator names. The replicas hear of it from the next tick's ping.
 pub fn Controller.hand_over(edit self, id: ReplicaId, now: Time, edit events: List<Event>) {
-  require id < @last_heard.size
+  require id < @liveness.replica_count()
 
   spec before = old self
   spec was = before.assignment
@@ -308,13 +295,13 @@ pub fn Controller.hand_over(edit self, id: ReplicaId, now: Time, edit events: Li
     @watching_since == now
       and @is_leader_short == (@assignment.in_sync.size < @minimum)
       and @is_leader_up(now)
-      and every other, heard in @last_heard { heard > now or not @is_neglected(other) }
+      and every other, heard in @liveness.last_heard { heard > now or not @is_neglected(other) }
   }
 
   claim @tried == before.tried
 
   if id == @assignment.leader { fail Obstacle.already_leader }
-  if not @is_responsive(id, now) { fail Obstacle.not_answering }
+  if not @liveness.is_responsive(id, now) { fail Obstacle.not_answering }
 
   // An outsider may lack records that have been read.
   if not @assignment.in_sync.has(id) { fail Obstacle.not_in_sync }
@@ -323,8 +310,8 @@ pub fn Controller.hand_over(edit self, id: ReplicaId, now: Time, edit events: Li
 
 pub fn Controller.on_heartbeat(edit self, heartbeat: Heartbeat) {
   claim if (old self).is_good_news(heartbeat) { @has_no_new_complaint(old self) }
-  claim every id, heard in old @last_heard {
-    @last_heard[id]
+  claim every id, heard in old @liveness.last_heard {
+    @liveness.last_heard[id]
       == if id == heartbeat.replica { max(heard, heartbeat.ping_sent_at) } else { heard }
   }
 
@@ -340,8 +327,8 @@ pub fn Controller.on_heartbeat(edit self, heartbeat: Heartbeat) {
     }
   }
 
-  claim every ping in @leader_pings {
-    (old @leader_pings).has(ping)
+  claim every ping in @liveness.leader_pings {
+    (old @liveness.leader_pings).has(ping)
       or (heartbeat.replica == @assignment.leader and ping == heartbeat.ping_sent_at)
   }
 
@@ -353,17 +340,12 @@ pub fn Controller.on_heartbeat(edit self, heartbeat: Heartbeat) {
     @unserved_pings[id].add(sent_at)
   }
 
-  heard = max(@last_heard[id], sent_at)
-  @last_heard[id] = heard
+  @liveness.note(heartbeat, @assignment.leader)
+  heard = @liveness.last_heard[id]
   @unserved_pings[id].retain(ping => heard - ping < outage_window)
   unserved_in_all = tick_interval * @unserved_pings[id].size
   if heard - @last_served[id] > patience or unserved_in_all > patience {
     @last_neglected[id] = heard
-  }
-
-  if id == @assignment.leader and sent_at > (@leader_pings.last() else 0s) {
-    @leader_pings.push(sent_at)
-    if @leader_pings.size > pings_to_miss { _ = @leader_pings.remove(0) }
   }
 
   // A leader that restarts has forgotten what it proposed, so it never resumes its epoch.
@@ -394,7 +376,7 @@ pub fn Controller.on_proposal(edit self, proposal: Proposal, now: Time, edit eve
   // A request that's withdrawn is settled, unless the leader has neglected a follower that's up.
   claim if is_up_to_date and proposal.is_withdrawn {
     @assignment.version == was.version + 1
-      or any id: ReplicaId { @hears_from(id, now) and @is_neglected(id) }
+      or any id: ReplicaId { @liveness.hears_from(id, now) and @is_neglected(id) }
   }
 
   claim @is_leader_short
@@ -433,12 +415,12 @@ fn Controller.drops_a_successor(self, proposal: Proposal, now: Time) -> Bool {
   claim result == @loses_a_successor(proposal.in_sync, now)
 
   var live_count = 0, drops_one = false
-  for id in 0..@last_heard.size {
+  for id in 0..@liveness.replica_count() {
     invariant drops_one == any other in @assignment.in_sync {
-      other < id and not proposal.in_sync.has(other) and @may_be_alive(other, now)
+      other < id and not proposal.in_sync.has(other) and @liveness.may_be_alive(other, now)
     }
 
-    if id == @assignment.leader or @is_presumed_dead(id, now) { continue }
+    if id == @assignment.leader or @liveness.is_presumed_dead(id, now) { continue }
     live_count += 1
     if @assignment.in_sync.has(id) and not proposal.in_sync.has(id) { drops_one = true }
   }
@@ -465,7 +447,7 @@ fn Controller.review_leader(edit self, now: Time, edit events: List<Event>) {
     @tried.add(@assignment.leader)
     @elect(successor, now, edit events)
     proof count_differs_at(
-      range_list(0, @last_heard.size),
+      range_list(0, @liveness.replica_count()),
       successor,
       id => before.has_try_left(id),
       id => @has_try_left(id),
@@ -475,7 +457,7 @@ fn Controller.review_leader(edit self, now: Time, edit events: List<Event>) {
 
 // The old leader stays in the set until the new one finds it lagging.
 fn Controller.elect(edit self, leader: ReplicaId, now: Time, edit events: List<Event>) {
-  proved require @assignment.in_sync.has(leader), leader < @last_heard.size
+  proved require @assignment.in_sync.has(leader), leader < @liveness.replica_count()
 
   @assignment = Assignment { ..@assignment, epoch: @assignment.epoch + 1, leader, version: 0 }
   @watch_afresh(now)
@@ -494,14 +476,14 @@ fn Controller.watch_afresh(edit self, now: Time) {
 // A follower is served if the leader answers it, and is about as quick to answer pings. A burst
 // affects neither. Nor is the leader blamed for a follower that has been away itself.
 fn Controller.excuses_leader(self, heartbeat: Heartbeat) -> Bool {
-  is_as_quick = @last_heard[@assignment.leader] >= @last_heard[heartbeat.replica]
+  is_as_quick = @liveness.last_heard[@assignment.leader] >= @liveness.last_heard[heartbeat.replica]
   (heartbeat.has_reply and is_as_quick)
-    or not @is_responsive(heartbeat.replica, heartbeat.ping_sent_at)
+    or not @liveness.is_responsive(heartbeat.replica, heartbeat.ping_sent_at)
 }
 
 // The member that the leader has to give way to, if it's short of the minimum.
 fn Controller.due_to_take_over(self, now: Time) -> ReplicaId? {
-  claim result is none or any id: ReplicaId { @hears_from(id, now) and @is_neglected(id) }
+  claim result is none or any id: ReplicaId { @liveness.hears_from(id, now) and @is_neglected(id) }
 
   if @is_leader_to_blame(now) { @successor(now) } else { none }
 }
@@ -512,16 +494,17 @@ fn Controller.is_leader_to_blame(self, now: Time) -> Bool {
 }
 
 fn Controller.was_lately_neglected(self, id: ReplicaId) -> Bool {
-  @last_neglected[id] is some(time) and @last_heard[id] - time <= patience
+  @last_neglected[id] is some(time) and @liveness.last_heard[id] - time <= patience
 }
 
 // Who follows a leader that isn't up. One that has restarted may well do so again, so it loses a
 // tie. Before the first election, nobody has led.
 fn Controller.replacement(self, now: Time) -> ReplicaId? {
-  best = try @candidate(now, except: Set())
+  best = try @liveness.latest_to_answer(@assignment.in_sync, except: Set(), now: now)
   if best != @assignment.leader or @assignment.epoch == 0 { return best }
-  other = @candidate(now, except: Set.of([best])) else return best
-  if @last_heard[other] == @last_heard[best] { other } else { best }
+  other = @liveness.latest_to_answer(@assignment.in_sync, except: Set.of([best]), now: now)
+    else return best
+  if @liveness.last_heard[other] == @liveness.last_heard[best] { other } else { best }
 }
 
 // A member that could take over, and make up the minimum without the leader.
@@ -529,53 +512,15 @@ fn Controller.successor(self, now: Time) -> ReplicaId? {
   claim if result is some(id) { @assignment.in_sync.has(id) and @has_try_left(id) }
 
   if @responsive_followers(now).size < @minimum { return none }
-  @candidate(now, except: @tried.union(Set.of([@assignment.leader])))
+  @liveness.latest_to_answer(
+    @assignment.in_sync,
+    except: @tried.union(Set.of([@assignment.leader])),
+    now: now,
+  )
 }
 
 // These needn't be in the set.
 fn Controller.responsive_followers(self, now: Time) -> List<ReplicaId> {
-  ids = List.filled_by(@last_heard.size, id => ReplicaId(id))
-  ids.filter(id => id != @assignment.leader and @is_responsive(id, now))
-}
-
-fn Controller.is_presumed_dead(self, id: ReplicaId, now: Time) -> Bool {
-  claim result == not @may_be_alive(id, now)
-
-  not @is_responsive(id, now)
-    and @leader_pings.count(ping => ping > @last_heard[id]) >= pings_to_miss
-}
-
-fn Controller.is_responsive(self, id: ReplicaId, now: Time) -> Bool {
-  now - @last_heard[id] <= session_timeout
-}
-
-// The responsive member of the set that answered last. The lowest number wins a tie.
-fn Controller.candidate(self, now: Time, except: Set<ReplicaId>) -> ReplicaId? {
-  claim if result is some(id) {
-    @assignment.in_sync.has(id) and not except.has(id) and @hears_from(id, now)
-  } else {
-    every id in @assignment.in_sync { except.has(id) or not @hears_from(id, now) }
-  }
-
-  claim if result is some(id) {
-    every other in @assignment.in_sync {
-      except.has(other) or other >= @last_heard.size or @last_heard[other] <= @last_heard[id]
-    }
-  }
-
-  var best: ReplicaId? = none
-  for id, heard in @last_heard {
-    invariant every other in @assignment.in_sync {
-      other >= id
-        or except.has(other)
-        or not @hears_from(other, now)
-        or (best is some(chosen) and @last_heard[other] <= @last_heard[chosen])
-    }
-
-    if not @assignment.in_sync.has(id) or except.has(id) or not @is_responsive(id, now) { continue }
-    if best is some(other) and @last_heard[other] >= heard { continue }
-    best = id
-  }
-
-  best
+  ids = List.filled_by(@liveness.replica_count(), id => ReplicaId(id))
+  ids.filter(id => id != @assignment.leader and @liveness.is_responsive(id, now))
 }
