@@ -2,16 +2,9 @@
 // or that's to blame for having too few followers, or when the operator names another. It changes
 // the set only when the leader asks, and keeps in it the followers that may have to take over.
 import ./controller/liveness { Liveness }
+import ./controller/neglect { Neglect, Verdict }
 import ./leader { max_lag }
-import ./protocol { Assignment, Event, Heartbeat, Ping, Proposal, ReplicaId, Time, tick_interval }
-
-// A follower is neglected if it has answered pings for this long without being served. That has to
-// show before the leader asks to drop it, and mustn't come about by a few lost packets. It counts
-// for as long again once it's over, since the follower may still be dropped for it.
-const patience = max_lag / 2
-
-// Short outages add up over this long, since they put a follower behind as surely as one long one.
-const outage_window = max_lag
+import ./protocol { Assignment, Event, Heartbeat, Ping, Proposal, ReplicaId, Time }
 
 // A leader that can't reach enough followers finds that out well within this time.
 const trial_period = max_lag * 2
@@ -23,19 +16,15 @@ pub type Controller {
   pub readonly assignment: Assignment,  // The only field that survives a crash.
   pub readonly minimum: Size,
   liveness: Liveness,
-  last_served: List<Time>,  // The latest ping at which it had no complaint about the leader.
-  unserved_pings: List<Set<Time>>,  // The recent pings at which it had one.
-  last_neglected: List<Time?>,  // The latest ping by which it had gone unserved for too long.
-  watching_since: Time = 0s,  // The latest election or restart.
+  neglect: List<Neglect>,         // By replica. The leader's own entry isn't used.
+  watching_since: Time = 0s,      // The latest election or restart.
   is_leader_short: Bool = false,  // Whether it has, or has asked for, a set below the minimum.
   tried: Set<ReplicaId> = Set(),  // The leaders that have given way since one last did well.
   has_leader_resigned: Bool,
   has_reported_no_candidate: Bool = false,
 }
   claim @assignment.in_sync.has(@assignment.leader)
-  claim @last_served.size == @liveness.replica_count(),
-    @last_neglected.size == @liveness.replica_count()
-  claim @unserved_pings.size == @liveness.replica_count()
+  claim @neglect.size == @liveness.replica_count()
   claim @assignment.leader < @liveness.replica_count()
   claim every method { @liveness.replica_count() == (old @liveness).replica_count() }
 
@@ -60,29 +49,17 @@ pub type Controller {
     @tries_left() == (old self).tries_left() and @watching_since == old @watching_since
   }
 
-  // A total only has pings from the follower's last second, and since the latest election or
-  // restart. Only a heartbeat adds to it, and one that's over 500 ms is always noted as neglect.
-  claim every served in @last_served { served >= @watching_since }
-  claim every id, pings in @unserved_pings {
-    every ping in pings {
-      ping > @watching_since and 0s <= @liveness.last_heard[id] - ping < 1s
+  // Neglect is measured from the latest election or restart, and only a heartbeat adds to it.
+  claim every id, neglect in @neglect {
+    neglect.is_current(@watching_since, @liveness.last_heard[id])
+  }
+  claim every pub method {
+    every id, neglect in @neglect {
+      neglect.is_fairly_noted((old @neglect)[id], @liveness.last_heard[id])
     }
   }
   claim every pub method except [on_heartbeat] {
-    @unserved_pings == old @unserved_pings or every pings in @unserved_pings { pings.is_empty() }
-  }
-  claim every id, noted in @last_neglected {
-    if @is_unserved_in_all(id) { noted == @liveness.last_heard[id] }
-  }
-
-  // Neglect is only ever noted of a follower that has just gone unserved for over 500 ms, in one
-  // stretch or in all within the last second.
-  claim every pub method {
-    every id, noted in @last_neglected {
-      noted is none
-        or noted == (old @last_neglected)[id]
-        or (noted == @liveness.last_heard[id] and (@is_unserved(id) or @is_unserved_in_all(id)))
-    }
+    @neglect == old @neglect or every neglect in @neglect { neglect.unserved_pings.is_empty() }
   }
 
   // A leader is only taken to be short if its set is, or if it has asked for one that is.
@@ -115,16 +92,7 @@ pub spec fn Controller.loses_a_successor(self, members: Set<ReplicaId>, now: Tim
 pub spec fn Controller.is_neglected(self, id: ReplicaId) -> Bool {
   id != @assignment.leader
     and id < @liveness.replica_count()
-    and (@is_unserved(id)
-      or (@last_neglected[id] is some(time) and @liveness.last_heard[id] - time <= 500ms))
-}
-
-spec fn Controller.is_unserved(self, id: ReplicaId) -> Bool {
-  id < @liveness.replica_count() and @liveness.last_heard[id] - @last_served[id] > 500ms
-}
-
-spec fn Controller.is_unserved_in_all(self, id: ReplicaId) -> Bool {
-  id < @unserved_pings.size and @unserved_pings[id].size * 20 > 500
+    and @neglect[id].counts_against_leader(@liveness.last_heard[id])
 }
 
 // Whether the heartbeat is from a leader that still leads, or from a follower that it has answered
@@ -184,9 +152,7 @@ pub fn Controller.new(replica_count: Size, minimum: Size) -> Controller {
     assignment: Assignment { epoch: 0, leader: 0, version: 0, in_sync },
     minimum,
     liveness: Liveness(replica_count, 0s),
-    last_served: List.filled(replica_count, 0s),
-    unserved_pings: List.filled(replica_count, Set()),
-    last_neglected: List.filled(replica_count, none),
+    neglect: List.filled(replica_count, Neglect(0s)),
     has_leader_resigned: true,
   }
 }
@@ -317,9 +283,9 @@ pub fn Controller.on_heartbeat(edit self, heartbeat: Heartbeat) {
 
   // It adds just the ping that it answers, to its sender's total, and only if that's bad news. A
   // follower that has only now come back from a crash had no fetch for the leader to answer.
-  claim every id, pings in @unserved_pings {
-    every ping in pings {
-      (old @unserved_pings)[id].has(ping)
+  claim every id, neglect in @neglect {
+    every ping in neglect.unserved_pings {
+      (old @neglect)[id].unserved_pings.has(ping)
         or (id == heartbeat.replica
           and ping == heartbeat.ping_sent_at
           and not (old self).is_good_news(heartbeat)
@@ -332,25 +298,26 @@ pub fn Controller.on_heartbeat(edit self, heartbeat: Heartbeat) {
       or (heartbeat.replica == @assignment.leader and ping == heartbeat.ping_sent_at)
   }
 
-  (id, sent_at) = (heartbeat.replica, heartbeat.ping_sent_at)
-  if @excuses_leader(heartbeat) {
-    @last_served[id] = max(@last_served[id], sent_at)
-    @unserved_pings[id].swap_remove(sent_at)  // A repeated ping can be answered both ways.
-  } else if id != @assignment.leader and not heartbeat.was_idle and sent_at > @last_served[id] {
-    @unserved_pings[id].add(sent_at)
-  }
-
+  (id, verdict) = (heartbeat.replica, @verdict_of(heartbeat))
+  if @is_resignation(heartbeat) { @has_leader_resigned = true }
   @liveness.note(heartbeat, @assignment.leader)
-  heard = @liveness.last_heard[id]
-  @unserved_pings[id].retain(ping => heard - ping < outage_window)
-  unserved_in_all = tick_interval * @unserved_pings[id].size
-  if heard - @last_served[id] > patience or unserved_in_all > patience {
-    @last_neglected[id] = heard
-  }
+  @neglect[id].note(verdict, heartbeat.ping_sent_at, @liveness.last_heard[id])
+}
 
-  // A leader that restarts has forgotten what it proposed, so it never resumes its epoch.
-  is_from_leader = id == @assignment.leader and heartbeat.epoch == @assignment.epoch
-  if is_from_leader and not heartbeat.is_leading { @has_leader_resigned = true }
+// A follower is served if the leader answers it, and is about as quick to answer pings. A burst
+// affects neither. Nor is the leader blamed for a follower that has been away itself.
+fn Controller.verdict_of(self, heartbeat: Heartbeat) -> Verdict {
+  (id, leader) = (heartbeat.replica, @assignment.leader)
+  is_served = heartbeat.has_reply and @liveness.last_heard[leader] >= @liveness.last_heard[id]
+  if is_served or not @liveness.is_responsive(id, heartbeat.ping_sent_at) { return :excused }
+  if id == leader or heartbeat.was_idle { :neither } else { :complaint }
+}
+
+// A leader that restarts has forgotten what it proposed, so it never resumes its epoch.
+fn Controller.is_resignation(self, heartbeat: Heartbeat) -> Bool {
+  heartbeat.replica == @assignment.leader
+    and heartbeat.epoch == @assignment.epoch
+    and not heartbeat.is_leading
 }
 
 // There's no reply, since the next ping carries the outcome.
@@ -466,19 +433,9 @@ fn Controller.elect(edit self, leader: ReplicaId, now: Time, edit events: List<E
 
 fn Controller.watch_afresh(edit self, now: Time) {
   @watching_since = now
-  @last_served = List.filled(@last_served.size, now)
-  @unserved_pings = List.filled(@unserved_pings.size, Set())
-  @last_neglected = List.filled(@last_neglected.size, none)
+  @neglect = List.filled(@neglect.size, Neglect(now))
   @has_leader_resigned = false
   @is_leader_short = @assignment.in_sync.size < @minimum
-}
-
-// A follower is served if the leader answers it, and is about as quick to answer pings. A burst
-// affects neither. Nor is the leader blamed for a follower that has been away itself.
-fn Controller.excuses_leader(self, heartbeat: Heartbeat) -> Bool {
-  is_as_quick = @liveness.last_heard[@assignment.leader] >= @liveness.last_heard[heartbeat.replica]
-  (heartbeat.has_reply and is_as_quick)
-    or not @liveness.is_responsive(heartbeat.replica, heartbeat.ping_sent_at)
 }
 
 // The member that the leader has to give way to, if it's short of the minimum.
@@ -494,7 +451,7 @@ fn Controller.is_leader_to_blame(self, now: Time) -> Bool {
 }
 
 fn Controller.was_lately_neglected(self, id: ReplicaId) -> Bool {
-  @last_neglected[id] is some(time) and @liveness.last_heard[id] - time <= patience
+  @neglect[id].is_recent(@liveness.last_heard[id])
 }
 
 // Who follows a leader that isn't up. One that has restarted may well do so again, so it loses a
