@@ -18,7 +18,7 @@ pub type Controller {
   liveness: Liveness,
   neglect: List<Neglect>,         // By replica. The leader's own entry isn't used.
   watching_since: Time = 0s,      // The latest election or restart.
-  is_leader_short: Bool = false,  // Whether it has, or has asked for, a set below the minimum.
+  is_holding_back: Bool = false,  // Whether it's holding back the leader's request.
   tried: Set<ReplicaId> = Set(),  // The leaders that have given way since one last did well.
   has_leader_resigned: Bool,
   has_reported_no_candidate: Bool = false,
@@ -64,7 +64,9 @@ pub type Controller {
 
   // A leader is only taken to be short if its set is, or if it has asked for one that is.
   claim every pub method except [on_proposal] {
-    if @is_leader_short { old @is_leader_short or @assignment.in_sync.size < @minimum }
+    if @is_leader_short() {
+      (old self).is_leader_short() or @assignment.in_sync.size < @minimum
+    }
   }
 
 // The claims about a healthy leader use these terms. They give the limits as README.md does, and
@@ -84,7 +86,7 @@ spec fn Controller.live_follower_count(self, now: Time) -> Int {
 }
 
 // Whether the followers that may be alive make up the minimum, and this set drops one of them.
-pub spec fn Controller.loses_a_successor(self, members: Set<ReplicaId>, now: Time) -> Bool {
+pub spec fn Controller.loses_a_standby(self, members: Set<ReplicaId>, now: Time) -> Bool {
   @live_follower_count(now) >= @minimum
     and any id in @assignment.in_sync { not members.has(id) and @liveness.may_be_alive(id, now) }
 }
@@ -175,7 +177,7 @@ pub fn Controller.tick(edit self, now: Time, edit events: List<Event>) -> Ping {
   // A leader that's up keeps its place, unless it's short of the minimum and neglects a follower
   // that's up too. Followers that are dead, or that are answered but far behind, don't count.
   claim if @has_elected_since(before) and before.is_leader_up(now) {
-    before.is_leader_short and any id: ReplicaId {
+    before.is_leader_short() and any id: ReplicaId {
       before.liveness.hears_from(id, now) and before.is_neglected(id)
     }
   }
@@ -201,11 +203,14 @@ pub fn Controller.tick(edit self, now: Time, edit events: List<Event>) -> Ping {
     if @has_elected_since(before) {
       @tries_left() == before.tries_left() - 1
     } else {
-      @tries_left() == before.tries_left() or (not @is_leader_short and now - @watching_since > 2s)
+      @tries_left() == before.tries_left()
+        or (not @is_leader_short() and now - @watching_since > 2s)
     }
   }
 
-  claim if before.is_leader_up(now) and not before.is_leader_short and now - @watching_since > 2s {
+  claim if before.is_leader_up(now)
+      and not before.is_leader_short()
+      and now - @watching_since > 2s {
     @tried.is_empty()
   }
 
@@ -219,13 +224,16 @@ pub fn Controller.tick(edit self, now: Time, edit events: List<Event>) -> Ping {
     @has_no_new_complaint(before)
   }
 
-  claim if @has_elected_since(before) { @is_leader_short == (@assignment.in_sync.size < @minimum) }
+  claim if @has_elected_since(before) {
+    @is_leader_short() == (@assignment.in_sync.size < @minimum)
+  }
+
   claim identical(@assignment.in_sync, before.assignment.in_sync)
 
   if not @has_leader_resigned and @liveness.is_responsive(@assignment.leader, now) {
     @has_reported_no_candidate = false
     @review_leader(now, edit events)
-  } else if @replacement(now) is some(leader) {
+  } else if @replacement_for_lost_leader(now) is some(leader) {
     @elect(leader, now, edit events)
   } else if not @has_reported_no_candidate {
     @has_reported_no_candidate = true
@@ -259,7 +267,7 @@ pub fn Controller.hand_over(edit self, id: ReplicaId, now: Time, edit events: Li
   // The new leader isn't blamed for the last one, and the last one hasn't given way.
   claim if succeeds {
     @watching_since == now
-      and @is_leader_short == (@assignment.in_sync.size < @minimum)
+      and @is_leader_short() == (@assignment.in_sync.size < @minimum)
       and @is_leader_up(now)
       and every other, heard in @liveness.last_heard { heard > now or not @is_neglected(other) }
   }
@@ -335,8 +343,8 @@ pub fn Controller.on_proposal(edit self, proposal: Proposal, now: Time, edit eve
   // While the followers could go on without the leader, a set below the minimum costs none of them
   // its chance to take over. No other request is held back.
   claim @assignment.in_sync.size >= @minimum
-    or not (old self).loses_a_successor(@assignment.in_sync, now)
-  claim if is_up_to_date and not (old self).loses_a_successor(proposal.in_sync, now) {
+    or not (old self).loses_a_standby(@assignment.in_sync, now)
+  claim if is_up_to_date and not (old self).loses_a_standby(proposal.in_sync, now) {
     @assignment.in_sync == proposal.in_sync
   }
 
@@ -346,9 +354,9 @@ pub fn Controller.on_proposal(edit self, proposal: Proposal, now: Time, edit eve
       or any id: ReplicaId { @liveness.hears_from(id, now) and @is_neglected(id) }
   }
 
-  claim @is_leader_short
+  claim @is_leader_short()
     == if not is_up_to_date {
-      old @is_leader_short
+      (old self).is_leader_short()
     } else if @assignment.version == was.version {
       proposal.in_sync.size < @minimum
     } else {
@@ -357,15 +365,13 @@ pub fn Controller.on_proposal(edit self, proposal: Proposal, now: Time, edit eve
 
   if not accepts(@assignment, proposal) { return }
 
-  @is_leader_short = proposal.in_sync.size < @minimum
-  if @is_leader_short and @drops_a_successor(proposal, now) {
-    if proposal.is_withdrawn { @allow_withdrawal(now) }
-    return
+  if proposal.in_sync.size < @minimum and @drops_a_standby(proposal, now) {
+    @hold_back(proposal, now)
+  } else {
+    events.push(:set_changed(@assignment.in_sync, proposal.in_sync))
+    @assignment.in_sync = proposal.in_sync
+    @settle_request()
   }
-
-  events.push(:set_changed(@assignment.in_sync, proposal.in_sync))
-  @assignment.in_sync = proposal.in_sync
-  @assignment.version += 1
 }
 
 // A proposal from a replaced leader, or about an earlier version of the set, is out of date.
@@ -375,11 +381,11 @@ pub fn accepts(assignment: Assignment, proposal: Proposal) -> Bool {
     and proposal.in_sync.has(assignment.leader)
 }
 
-// Whether a live follower would lose its place, though the live ones could go on without the
-// leader. However healthy the leader is now, it may fail before that follower is readmitted.
-fn Controller.drops_a_successor(self, proposal: Proposal, now: Time) -> Bool {
+// A standby is a live follower in the set, while the live followers could go on without the leader.
+// However healthy the leader is now, it may fail before one that's dropped is readmitted.
+fn Controller.drops_a_standby(self, proposal: Proposal, now: Time) -> Bool {
   proved require proposal.in_sync.has(@assignment.leader)
-  claim result == @loses_a_successor(proposal.in_sync, now)
+  claim result == @loses_a_standby(proposal.in_sync, now)
 
   var live_count = 0, drops_one = false
   for id in 0..@liveness.replica_count() {
@@ -395,27 +401,36 @@ fn Controller.drops_a_successor(self, proposal: Proposal, now: Time) -> Bool {
   live_count >= @minimum and drops_one
 }
 
-// The new version tells the leader that no copy of its proposal can be recorded any more. A leader
-// that's to blame is left to give way at the next tick.
-fn Controller.allow_withdrawal(edit self, now: Time) {
-  if @due_to_take_over(now) is not none { return }
+// The leader may withdraw its request, unless it has to give way at the next tick.
+fn Controller.hold_back(edit self, proposal: Proposal, now: Time) {
+  @is_holding_back = true
+  if proposal.is_withdrawn and @replacement_for_neglectful_leader(now) is none { @settle_request() }
+}
+
+// The new version tells the leader that no copy of its proposal can be recorded any more.
+fn Controller.settle_request(edit self) {
   @assignment.version += 1
-  @is_leader_short = @assignment.in_sync.size < @minimum
+  @is_holding_back = false
+}
+
+// Whether the leader has a set below the minimum, or has asked for one.
+fn Controller.is_leader_short(self) -> Bool {
+  @is_holding_back or @assignment.in_sync.size < @minimum
 }
 
 // Each member gets one try, so that elections end if none of them can do better.
 fn Controller.review_leader(edit self, now: Time, edit events: List<Event>) {
   claim if @has_elected_since(old self) { @tries_left() == (old self).tries_left() - 1 }
 
-  if not @is_leader_short {
+  if not @is_leader_short() {
     if now - @watching_since > trial_period { @tried.clear() }
-  } else if @due_to_take_over(now) is some(successor) {
+  } else if @replacement_for_neglectful_leader(now) is some(leader) {
     spec before = self
     @tried.add(@assignment.leader)
-    @elect(successor, now, edit events)
+    @elect(leader, now, edit events)
     proof count_differs_at(
       range_list(0, @liveness.replica_count()),
-      successor,
+      leader,
       id => before.has_try_left(id),
       id => @has_try_left(id),
     )
@@ -435,45 +450,29 @@ fn Controller.watch_afresh(edit self, now: Time) {
   @watching_since = now
   @neglect = List.filled(@neglect.size, Neglect(now))
   @has_leader_resigned = false
-  @is_leader_short = @assignment.in_sync.size < @minimum
+  @is_holding_back = false
 }
 
-// The member that the leader has to give way to, if it's short of the minimum.
-fn Controller.due_to_take_over(self, now: Time) -> ReplicaId? {
+// The member that a leader that's short of the minimum has to give way to, if any. The followers
+// have to make up the minimum without it, and it has to serve too few of them to do so itself.
+fn Controller.replacement_for_neglectful_leader(self, now: Time) -> ReplicaId? {
   claim result is none or any id: ReplicaId { @liveness.hears_from(id, now) and @is_neglected(id) }
+  claim if result is some(id) { @assignment.in_sync.has(id) and @has_try_left(id) }
 
-  if @is_leader_to_blame(now) { @successor(now) } else { none }
-}
-
-// Whether the leader serves too few followers to make up the minimum, however little is written.
-fn Controller.is_leader_to_blame(self, now: Time) -> Bool {
-  1 + @responsive_followers(now).count(id => not @was_lately_neglected(id)) < @minimum
-}
-
-fn Controller.was_lately_neglected(self, id: ReplicaId) -> Bool {
-  @neglect[id].is_recent(@liveness.last_heard[id])
+  followers = @responsive_followers(now)
+  served_count = followers.count(id => not @neglect[id].is_recent(@liveness.last_heard[id]))
+  if followers.size < @minimum or 1 + served_count >= @minimum { return none }
+  except = @tried.union(Set.of([@assignment.leader]))
+  @liveness.latest_to_answer(@assignment.in_sync, except, now)
 }
 
 // Who follows a leader that isn't up. One that has restarted may well do so again, so it loses a
 // tie. Before the first election, nobody has led.
-fn Controller.replacement(self, now: Time) -> ReplicaId? {
-  best = try @liveness.latest_to_answer(@assignment.in_sync, except: Set(), now: now)
+fn Controller.replacement_for_lost_leader(self, now: Time) -> ReplicaId? {
+  best = try @liveness.latest_to_answer(@assignment.in_sync, Set(), now)
   if best != @assignment.leader or @assignment.epoch == 0 { return best }
-  other = @liveness.latest_to_answer(@assignment.in_sync, except: Set.of([best]), now: now)
-    else return best
+  other = @liveness.latest_to_answer(@assignment.in_sync, Set.of([best]), now) else return best
   if @liveness.last_heard[other] == @liveness.last_heard[best] { other } else { best }
-}
-
-// A member that could take over, and make up the minimum without the leader.
-fn Controller.successor(self, now: Time) -> ReplicaId? {
-  claim if result is some(id) { @assignment.in_sync.has(id) and @has_try_left(id) }
-
-  if @responsive_followers(now).size < @minimum { return none }
-  @liveness.latest_to_answer(
-    @assignment.in_sync,
-    except: @tried.union(Set.of([@assignment.leader])),
-    now: now,
-  )
 }
 
 // These needn't be in the set.
