@@ -228,6 +228,7 @@ Indexes and counters are checked at run time.
 |-|-|
 | log, protocol | Comparing epochs, and the messages |
 | controller, replica, leader | The rules that each node follows. They do no input or output |
+| controller/ | Who is alive, who is neglected, elections, and changes to the set |
 | cluster | The nodes and the packets between them, with the claims about the whole |
 | safety/ | The proof. Read history, fence, sequence, moves, nodes and steps, in that order |
 | producer | When a write is acknowledged, and when it's given up on |
