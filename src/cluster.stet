@@ -26,7 +26,7 @@ import ./safety/steps {
   fetch_is_understood, is_answer_to, is_recorded, keeps_commits, keeps_strays, keeps_writes,
 }
 
-// Packets are numbered from 0, in the order that they were sent.
+// Packets are numbered from 0, in the order that they were posted.
 pub type PacketId = Size
 
 pub type Cluster {
@@ -34,7 +34,7 @@ pub type Cluster {
   pub readonly controller: Controller,
   pub readonly replicas: List<Replica>,
   pub readonly in_flight: Map<PacketId, Packet> = Map(),
-  pub readonly sent_count: Size = 0,
+  pub readonly packet_count: Size = 0,  // How many have ever been posted.
   history: ProofOnly<History>,
   ever_read: ProofOnly<List<Placed>> = proof_only([]),
 }
@@ -319,7 +319,7 @@ pub fn Cluster.restart(edit self, node: Node, now: Time) {
   }
 }
 
-// The operator reaches the controller directly, so this sends no packet.
+// The operator reaches the controller directly, so this posts no packet.
 pub fn Cluster.hand_over(edit self, id: ReplicaId, now: Time, edit events: List<Event>) {
   require id < @replicas.size
 
@@ -353,10 +353,10 @@ pub fn Cluster.deliver(edit self, packet_id: PacketId, now: Time, edit events: L
     (:controller, :proposal(proposal)) => @on_proposal(proposal, now, edit events)
     (:replica(id), :ping(ping)) => {
       heartbeat = @on_ping(id, ping, now, edit events)
-      @send(Packet { from: to, to: from, message: :heartbeat(heartbeat) })
+      @post(Packet { from: to, to: from, message: :heartbeat(heartbeat) })
     }
     (:replica(id), :fetch(fetch)) => if @on_fetch(id, fetch, now) is some(reply) {
-      @send(Packet { from: to, to: from, message: :fetch_reply(reply) })
+      @post(Packet { from: to, to: from, message: :fetch_reply(reply) })
     }
     (:replica(id), :fetch_reply(reply)) => @on_fetch_reply(id, reply, edit events)
     else => panic("a message was sent to the wrong kind of node")
@@ -365,12 +365,12 @@ pub fn Cluster.deliver(edit self, packet_id: PacketId, now: Time, edit events: L
 
 pub fn Cluster.discard(edit self, packet_id: PacketId) { _ = @in_flight.swap_remove(packet_id) }
 
-fn Cluster.send(edit self, take packet: Packet) {
+fn Cluster.post(edit self, take packet: Packet) {
   proved require is_true(@history, packet.message)
   claim identical(@history, old @history)
 
-  @in_flight[@sent_count] = packet
-  @sent_count += 1
+  @in_flight[@packet_count] = packet
+  @packet_count += 1
 }
 
 fn Cluster.tick_controller(edit self, now: Time, edit events: List<Event>) {
@@ -378,7 +378,7 @@ fn Cluster.tick_controller(edit self, now: Time, edit events: List<Event>) {
   ping = @controller.tick(now, edit events)
   @history = proof_only(after_election(@history, before, @controller.assignment))
   for id in 0..@replicas.size {
-    @send(Packet { from: :controller, to: :replica(id), message: :ping(ping) })
+    @post(Packet { from: :controller, to: :replica(id), message: :ping(ping) })
   }
 }
 
@@ -389,7 +389,7 @@ fn Cluster.tick_replica(edit self, id: ReplicaId, now: Time, edit events: List<E
   outgoing = @replicas[id].tick(now, edit events)
   @history = proof_only(after_tick(@history, before, @replicas[id]))
   packet = outgoing else return
-  @send(packet)
+  @post(packet)
 }
 
 fn Cluster.on_proposal(edit self, proposal: Proposal, now: Time, edit events: List<Event>) {

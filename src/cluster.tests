@@ -167,10 +167,10 @@ fn Audit.take_random_step(edit self, edit rng: random.Rng) {
     12..=17 => @write(id, Size(rng.between(1, 2)))
     18..=21 => @read(id)
     22..=69 => @tick(node)
-    else => if @cluster.sent_count > 0 {
+    else => if @cluster.packet_count > 0 {
       // Mostly a recent packet, but sometimes any that was ever sent.
-      reach = if rng.chance(0.1) { @cluster.sent_count } else { min(@cluster.sent_count, 8) }
-      @deliver(Size(@cluster.sent_count - 1 - rng.below(reach)))
+      reach = if rng.chance(0.1) { @cluster.packet_count } else { min(@cluster.packet_count, 8) }
+      @deliver(Size(@cluster.packet_count - 1 - rng.below(reach)))
     }
   }
 
@@ -183,10 +183,10 @@ fn Audit.take_random_step(edit self, edit rng: random.Rng) {
 // Every node acts, and what it sends arrives. Random steps alone seldom get as far as replacing a
 // leader and then dropping it while it sleeps.
 fn Audit.take_fair_turn(edit self, edit rng: random.Rng, nodes: [Node]) {
-  var packet_id = @cluster.sent_count
+  var packet_id = @cluster.packet_count
   @now += 100ms
   for node in nodes { @tick(node) }
-  while packet_id < @cluster.sent_count {
+  while packet_id < @cluster.packet_count {
     @deliver(packet_id)
     packet_id += 1
   }

@@ -51,7 +51,7 @@ pub fn Network.inject(edit self, fault: Fault) {
 // Ends every fault. Packets that are already on their way keep their delays.
 pub fn Network.heal(edit self) { @faults = Faults {} }
 
-pub fn Network.send(edit self, transit: Transit, now: Time) {
+pub fn Network.carry(edit self, transit: Transit, now: Time) {
   is_duplicated = @rng.below(100) < @faults.duplication
   @schedule(transit, now, is_last: not is_duplicated)
 }

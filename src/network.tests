@@ -4,7 +4,7 @@ fn arrivals(faults: [Fault], count: Size = 1, is_healed: Bool = false) -> List<A
   for fault in faults { network.inject(fault) }
   if is_healed { network.heal() }
   for packet_id in 0..count {
-    network.send(Transit { packet_id, from: :controller, to: :replica(0) }, 0s)
+    network.carry(Transit { packet_id, from: :controller, to: :replica(0) }, 0s)
   }
 
   expect network.next_arrival(1ms) is none

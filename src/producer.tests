@@ -9,9 +9,9 @@ type Bench {
 
 // Every node acts, and what it sends arrives.
 fn Bench.take_turn(edit self) {
-  var events = List<Event>(), packet_id = @cluster.sent_count
+  var events = List<Event>(), packet_id = @cluster.packet_count
   for node in [Node.controller, :replica(0), :replica(1)] { @cluster.tick(node, 0s, edit events) }
-  while packet_id < @cluster.sent_count {
+  while packet_id < @cluster.packet_count {
     @cluster.deliver(packet_id, 0s, edit events)
     packet_id += 1
   }

@@ -10,9 +10,9 @@ type Bench {
 // Each of these nodes acts, and what it sends to another of them arrives.
 fn Bench.run(edit self, nodes: [Node] = [:controller, :replica(0), :replica(1)], rounds: Size = 1) {
   for _ in 0..rounds {
-    var events = List<Event>(), packet_id = @cluster.sent_count
+    var events = List<Event>(), packet_id = @cluster.packet_count
     for node in nodes { @cluster.tick(node, 0s, edit events) }
-    while packet_id < @cluster.sent_count {
+    while packet_id < @cluster.packet_count {
       if nodes.has(@cluster.in_flight[packet_id].to) {
         @cluster.deliver(packet_id, 0s, edit events)
       }

@@ -279,14 +279,14 @@ fn Simulation.receive(edit self, arrival: Arrival) {
   if arrival.is_last { @cluster.discard(arrival.packet_id) }
 }
 
-// Hands the network what a node has just sent, and tells the producer what became of its writes.
+// Hands the network what a node has just posted, and tells the producer what became of its writes.
 fn Simulation.follow_up(edit self, events: [Event]) {
-  for packet_id in @routed_count..@cluster.sent_count {
+  for packet_id in @routed_count..@cluster.packet_count {
     packet = @cluster.in_flight[packet_id]
-    @network.send(Transit { packet_id, from: packet.from, to: packet.to }, @now)
+    @network.carry(Transit { packet_id, from: packet.from, to: packet.to }, @now)
   }
 
-  @routed_count = @cluster.sent_count
+  @routed_count = @cluster.packet_count
   for event in events {
     @note(:event(event))
     if event is :committed(id, _, _) | :leading(id, _) | :following(id, _, _) { @answer_writes(id) }
