@@ -2,7 +2,6 @@
 import ./cluster { Cluster, leaders_keep_their_logs, watermarks_are_true }
 import ./log { Epoch, Offset, Record }
 import ./protocol { ReplicaId, Time }
-import ./replica { Refusal }
 import ./safety/history { Placed }
 
 // How long after a write the producer still waits for it, if its leader has been replaced.
@@ -20,14 +19,6 @@ pub spec fn Batch.is_committed(self, cluster: Cluster) -> Bool {
   every placed: Placed {
     if @has(placed) { cluster.has_committed(placed) }
   }
-}
-
-// Why a replica didn't take a write, a send or a read.
-pub type Rejection = down | not_leader | too_few_in_sync
-
-pub table rejection_for(refusal: Refusal) -> Rejection {
-  :not_leader      => :not_leader
-  :too_few_in_sync => :too_few_in_sync
 }
 
 // What became of an unconfirmed write's leader. One that was replaced still thinks that it leads.

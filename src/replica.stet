@@ -20,7 +20,8 @@ pub data Config { replica_count: Size, minimum: Size }
 // `has_reply` says whether the leader has answered a fetch since the last ping.
 pub type Role = idle | follower(leader: ReplicaId, has_reply: Bool) | leader(Leader)
 
-pub type Refusal = not_leader | too_few_in_sync
+// Why a replica didn't take a write, a send or a read. Only its caller can know of the first.
+pub type Refusal = down | not_leader | too_few_in_sync
 
 pub type Replica {
   pub readonly id: ReplicaId,
@@ -59,6 +60,8 @@ pub fn Replica.write_sent(edit self, serial: Serial, value: Str) -> Offset {
 }
 
 fn Replica.check_takes_writes(self) {
+  claim never fails Refusal.down
+
   :leader(leader) = @role else fail Refusal.not_leader
   if not leader.takes_writes(@config.minimum) { fail Refusal.too_few_in_sync }
 }

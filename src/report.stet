@@ -1,9 +1,9 @@
 // Puts what happened, and the state of the cluster, into words.
 import ./controller { Obstacle }
 import ./log { Offset, Record }
-import ./producer { Batch, Rejection }
+import ./producer { Batch }
 import ./protocol { Event, ReplicaId, Time, Trim }
-import ./replica { Replica }
+import ./replica { Refusal, Replica }
 import ./script { Step, node_name, replica_name }
 import ./sender { News, Receipt }
 import ./simulation { Entry, Happening, Simulation }
@@ -34,11 +34,11 @@ fn describe(happening: Happening) -> (Text, Text)? {
       ("producer", "{placed(batch)} unconfirmed: {replica_name(batch.replica)} stopped leading")
     :unconfirmed(batch, :replaced) =>
       ("producer", "{placed(batch)} unconfirmed: {replica_name(batch.replica)} was replaced")
-    :write_refused(id, values, rejection) =>
-      ("producer", "[{values.join(" ")}] refused: {reason(id, rejection)}")
+    :write_refused(id, values, refusal) =>
+      ("producer", "[{values.join(" ")}] refused: {reason(id, refusal)}")
     :send(news) => describe_news(news)
     :read(batch) => ("consumer", "reads {placed(batch)} from {replica_name(batch.replica)}")
-    :read_refused(id, rejection) => ("consumer", "can't read: {reason(id, rejection)}")
+    :read_refused(id, refusal) => ("consumer", "can't read: {reason(id, refusal)}")
     :handover_refused(id, obstacle) =>
       ("operator", "can't hand over to {replica_name(id)}: {describe_obstacle(id, obstacle)}")
   }
@@ -46,7 +46,7 @@ fn describe(happening: Happening) -> (Text, Text)? {
 
 fn describe_news(news: News) -> (Text, Text) {
   match news {
-    :waits(number, id, rejection) => ("producer", "send {number} waits: {reason(id, rejection)}")
+    :waits(number, id, refusal) => ("producer", "send {number} waits: {reason(id, refusal)}")
     :already_held(id, receipt) =>
       (replica_name(id), "already holds {pieces(receipt)} for send {receipt.number}")
     :appended(id, receipt) =>
@@ -87,8 +87,8 @@ fn describe_trim(trim: Trim) -> Text {
   "truncates {records_at(trim.from, trim.removed)}: {why}"
 }
 
-fn reason(id: ReplicaId, rejection: Rejection) -> Text {
-  match rejection {
+fn reason(id: ReplicaId, refusal: Refusal) -> Text {
+  match refusal {
     :down => "{replica_name(id)} is down"
     :not_leader => "{replica_name(id)} isn't leading"
     :too_few_in_sync => "{replica_name(id)} has too few replicas in sync"

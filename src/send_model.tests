@@ -83,7 +83,7 @@ fn found(values: [Text], log: [Text]) -> Text {
 
 pub fn line_for(news: News) -> Text {
   match news {
-    :waits(number, id, rejection) => "{number} waits {id} {rejection.name}"
+    :waits(number, id, refusal) => "{number} waits {id} {refusal.name}"
     :already_held(id, receipt) => "{receipt.number} held by {id} {listed(receipt)}"
     :appended(id, receipt) => "{receipt.number} appended by {id} {listed(receipt)}"
     :acknowledged(receipt) => "{receipt.number} acknowledged {listed(receipt)}"

@@ -5,9 +5,8 @@ import ./cluster {
   watermarks_are_true,
 }
 import ./log { Epoch, Offset, Record, Serial }
-import ./producer { Rejection, rejection_for }
 import ./protocol { ReplicaId, Time }
-import ./replica { Replica }
+import ./replica { Refusal, Replica }
 import ./safety/history { Placed, holds }
 import ./safety/sequence { count_below }
 
@@ -23,7 +22,7 @@ pub data Stored { offset: Offset, record: Record }
 pub data Receipt { number: SendNumber, records: List<Stored> }
 
 pub type News =
-  | waits(SendNumber, ReplicaId, Rejection)
+  | waits(SendNumber, ReplicaId, Refusal)
   | already_held(ReplicaId, Receipt)
   | appended(ReplicaId, Receipt)
   | acknowledged(Receipt)
@@ -33,7 +32,7 @@ data Send {
   first: Serial,
   values: List<Text>,
   sent_at: Time,
-  refusal: (ReplicaId, Rejection)? = none,  // The latest that was reported since it was last taken.
+  refusal: (ReplicaId, Refusal)? = none,  // The latest that was reported since it was last taken.
 }
 
 // What a send was, as the claims remember it after it has been acknowledged.
@@ -235,7 +234,7 @@ fn Sender.offer_next(
 
   log_size = cluster.replicas[id].log.size
   receipt = send.write_to(edit cluster, id) catch refusal {
-    send.note_refusal(id, rejection_for(refusal), edit news)
+    send.note_refusal(id, refusal, edit news)
     return false
   }
 
@@ -314,10 +313,10 @@ fn Send.write_to(self, edit cluster: Cluster, id: ReplicaId) -> Receipt {
   Receipt { number: @number, records }
 }
 
-fn Send.note_refusal(edit self, id: ReplicaId, rejection: Rejection, edit news: List<News>) {
-  if @refusal == (id, rejection) { return }
-  @refusal = (id, rejection)
-  news.push(:waits(@number, id, rejection))
+fn Send.note_refusal(edit self, id: ReplicaId, refusal: Refusal, edit news: List<News>) {
+  if @refusal == (id, refusal) { return }
+  @refusal = (id, refusal)
+  news.push(:waits(@number, id, refusal))
 }
 
 // `log_size` is the size of the leader's log before the offer.

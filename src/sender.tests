@@ -28,7 +28,7 @@ fn Bench.turn(edit self, is_down: Bool = false) -> ignorable Text {
 
 fn brief(news: News) -> Text {
   match news {
-    :waits(number, id, rejection) => "{number} waits for {id}: {rejection.name}"
+    :waits(number, id, refusal) => "{number} waits for {id}: {refusal.name}"
     :already_held(_, receipt) => receipt.brief("held")
     :appended(_, receipt) => receipt.brief("appended")
     :acknowledged(receipt) => receipt.brief("acknowledged")

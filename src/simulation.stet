@@ -8,9 +8,9 @@ import ./cluster {
 import ./controller { Obstacle }
 import ./log { Offset }
 import ./network { Arrival, Network, Transit }
-import ./producer { Batch, Doubt, Producer, Rejection, rejection_for }
+import ./producer { Batch, Doubt, Producer }
 import ./protocol { Event, Node, ReplicaId, Time, tick_interval }
-import ./replica { Config }
+import ./replica { Config, Refusal }
 import ./safety/history { Placed, holds }
 import ./script { Step }
 import ./sender { News, Receipt, Sender, Sent, Stored, hand_limit }
@@ -21,10 +21,10 @@ pub type Happening =
   | appended(Batch)
   | acknowledged(Batch)
   | unconfirmed(Batch, Doubt)
-  | write_refused(ReplicaId, values: List<Text>, Rejection)
+  | write_refused(ReplicaId, values: List<Text>, Refusal)
   | send(News)
   | read(Batch)
-  | read_refused(ReplicaId, Rejection)
+  | read_refused(ReplicaId, Refusal)
   | handover_refused(ReplicaId, Obstacle)
 
 pub data Entry { at: Time, happening: Happening }
@@ -218,7 +218,7 @@ fn Simulation.write(edit self, id: ReplicaId, values: [Text]) {
   if @down.has(:replica(id)) { return @note(:write_refused(id, values, :down)) }
 
   batch = @producer.write(edit @cluster, id, values, @now) catch refusal {
-    return @note(:write_refused(id, values, rejection_for(refusal)))
+    return @note(:write_refused(id, values, refusal))
   }
 
   @note(:appended(batch))
