@@ -7,7 +7,7 @@ import ./chaos
 import ./network { Span }
 import ./replica { max_replica_count }
 import ./report
-import ./script { Count, ReplicaCount, Script }
+import ./script { Minimum, ReplicaCount, Script }
 import ./simulation { Simulation }
 
 // Plays simulated faults on a replicated event log.
@@ -24,7 +24,7 @@ data RandomOptions {
   seed: u64 = script.default_seed,  // the same seed gives the same run
   duration: Span = 10s,  // how long the faults go on, in simulated time
   replicas: ReplicaCount = script.default_replica_count,  // how many replicas there are
-  minimum: Count?,  // the smallest in-sync set that takes writes (2, or 1 for one replica)
+  minimum: Minimum?,  // the smallest in-sync set that takes writes (2, or 1 for one replica)
   sends: Bool,  // use send for each write that has no via
   print_script: Bool,  // print the script, and don't play it
 }
@@ -33,15 +33,15 @@ Options is cli.Cli { quiet as "-q --quiet", command as "COMMAND" }
 RandomOptions is cli.Cli
 
 fn main() -> u8 {
-  options = cli.read<Options>("insync") catch e { return cli.report(with_limit(e)) }
+  options = cli.read<Options>("insync") catch e { return cli.report(reword_bad_replica_count(e)) }
   match options.command {
     :play(file) => play_file(file, options.quiet)
     :random(chosen) => play_random(chosen, options.quiet)
   }
 }
 
-// For a count that's too large even for an Int, cli doesn't say what the limit is.
-fn with_limit(take error: cli.Error) -> cli.Error {
+// Every bad --replicas gets the range, which cli leaves out if the number is too large for an Int.
+fn reword_bad_replica_count(take error: cli.Error) -> cli.Error {
   if error.reason is not :invalid or "{error.name}" != "--replicas" { return error }
   cli.invalid("insync", "--replicas must be 1 to {max_replica_count}")
 }

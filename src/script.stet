@@ -6,8 +6,11 @@ import ./replica { Config, max_replica_count }
 
 pub type ReplicaCount = Int where 1 <= it <= max_replica_count
 
-// A minimum, before it's compared with the number of replicas.
-pub type Count = Int where 1 <= it <= 0xffff_ffff
+// A minimum's real limit is the number of replicas, which may be set after it, so `config_of` tests
+// that. This bound only chooses the message: a number above it is refused as soon as it's read.
+const largest_count = 0xffff_ffff
+
+pub type Minimum = Int where 1 <= it <= largest_count
 
 pub const default_replica_count = 3
 pub const default_seed: u64 = 1
@@ -34,14 +37,15 @@ pub data Mistake { line_number: Int, message: Text }
 type Problem { message: Text }
 
 // Without a minimum, it's 2, or 1 for a single replica. Returns none if the minimum is too large.
-pub fn config_of(replica_count: ReplicaCount, minimum: Count?) -> Config? {
+pub fn config_of(replica_count: ReplicaCount, minimum: Minimum?) -> Config? {
   chosen = minimum else min(2, replica_count)
   if chosen > replica_count { return none }
   Config { replica_count, minimum: chosen }
 }
 
 pub fn parse(text: Str) -> Script {
-  var replica_count: ReplicaCount = default_replica_count, minimum: Count? = none, minimum_line = 0
+  var replica_count: ReplicaCount = default_replica_count
+  var minimum: Minimum? = none, minimum_line = 0
   var seed = default_seed, steps = List<Step>()
   for index, line in text.lines() {
     words = line.words().list()
@@ -52,8 +56,12 @@ pub fn parse(text: Str) -> Script {
         ["replicas" | "minimum" | "seed", _] if not steps.is_empty() => fail Problem {
           message: "`{code[0]}` has to come before the first step",
         }
-        ["replicas", word] => replica_count = parse_replica_count(word)
-        ["minimum", word] => (minimum, minimum_line) = (parse_count(word), index + 1)
+        ["replicas", word] =>
+          replica_count = ReplicaCount(parse_count(word, max_replica_count, "{max_replica_count}"))
+        ["minimum", word] => {
+          minimum = Minimum(parse_count(word, largest_count, "2^32 - 1"))
+          minimum_line = index + 1
+        }
         ["seed", word] => seed = word.to_u64() else fail expected("a seed from 0 to 2^64 - 1", word)
         else => steps.push(parse_step(code, replica_count))
       }
@@ -119,14 +127,11 @@ fn expected(what: Str, found: Str) -> Problem {
 
 fn texts(words: [Str]) -> List<Text> { words.map(word => copy word) }
 
-fn parse_replica_count(word: Str) -> ReplicaCount {
-  problem = expected("a count from 1 to {max_replica_count}", word)
-  ReplicaCount.of(word.parse_digits(10) else fail problem) else fail problem
-}
+fn parse_count(word: Str, most: Int, most_as_text: Str) -> Int {
+  claim if succeeds { 1 <= result <= most }
 
-fn parse_count(word: Str) -> Count {
-  problem = expected("a count from 1 to 2^32 - 1", word)
-  Count.of(word.parse_digits(10) else fail problem) else fail problem
+  if word.parse_digits(10) is some(count) and 1 <= count <= most { return Int(count) }
+  fail expected("a count from 1 to {most_as_text}", word)
 }
 
 fn parse_span(word: Str) -> Span {
