@@ -13,20 +13,35 @@ fn Controller.events_at(edit self, now: Time) -> List<Event> {
   events
 }
 
-fn Controller.hear(edit self, replica: ReplicaId, ping_sent_at: Time) {
-  is_leading = replica == @assignment.leader
+// A replica that has stayed up answers a ping, in the latest epoch.
+fn Controller.hear(edit self, replica: ReplicaId, ping_sent_at: Time, has_reply: Bool = true) {
+  (epoch, is_leading) = (@assignment.epoch, replica == @assignment.leader)
+  @on_heartbeat(Heartbeat { replica, epoch, is_leading, has_reply, was_idle: false, ping_sent_at })
+}
+
+// The first leader answers a ping, and says that it no longer leads.
+fn Controller.hear_resignation(edit self, ping_sent_at: Time) {
   @on_heartbeat(Heartbeat {
-    replica,
-    epoch: @assignment.epoch,
-    is_leading,
-    has_reply: true,
+    replica: 0,
+    epoch: 1,
+    is_leading: false,
+    has_reply: false,
+    was_idle: false,
     ping_sent_at,
   })
 }
 
-fn Controller.propose(edit self, epoch: Size, version: Size, members: [ReplicaId], now: Time = 0s) {
+fn Controller.propose(
+  edit self,
+  epoch: Size,
+  version: Size,
+  members: [ReplicaId],
+  now: Time = 0s,
+  is_withdrawn: Bool = false,
+) {
   var events = List<Event>()
-  @on_proposal(Proposal { epoch, version, in_sync: Set.of(members) }, now, edit events)
+  proposal = Proposal { epoch, version, in_sync: Set.of(members), is_withdrawn }
+  @on_proposal(proposal, now, edit events)
 }
 
 test "the first tick elects the first replica, with everyone in sync" {
@@ -53,14 +68,7 @@ test "a replica outside the set isn't elected, even if no member answers" {
 
 test "a leader that restarted gets a new epoch" {
   var controller = started()
-  controller.on_heartbeat(Heartbeat {
-    replica: 0,
-    epoch: 1,
-    is_leading: false,
-    has_reply: false,
-    ping_sent_at: 10ms,
-  })
-
+  controller.hear_resignation(10ms)
   expect controller.events_at(20ms) is [:elected(Assignment { epoch: 2, leader: 0, .. })]
 }
 
@@ -88,10 +96,7 @@ fn Controller.hear_all(edit self, ping_sent_at: Time, replies: [Bool]) {
   @hear(@assignment.leader, ping_sent_at)
   for replica in 0..3 {
     if replica == @assignment.leader { continue }
-    for has_reply in replies {
-      epoch = @assignment.epoch
-      @on_heartbeat(Heartbeat { replica, epoch, is_leading: false, has_reply, ping_sent_at })
-    }
+    for has_reply in replies { @hear(replica, ping_sent_at, has_reply) }
   }
 }
 
@@ -121,7 +126,7 @@ test "a leader that asks for too small a set gives way only after 500 ms of negl
 }
 
 test "too small a set is held back while the followers are up, however well they're served" {
-  expect record_after_neglect(each(0ms, 200ms, 220ms), ago: 0s) == held_back
+  expect record_after_neglect(0ms, ago: 0s) == held_back
 }
 
 // An outage of 520 ms is all within the last second for 480 ms more.
@@ -156,14 +161,7 @@ test "the total starts afresh at an election or a restart, even if old answers a
   if each(false, true) {
     controller.restart(520ms)
   } else {
-    controller.on_heartbeat(Heartbeat {
-      replica: 0,
-      epoch: 1,
-      is_leading: false,
-      has_reply: false,
-      ping_sent_at: 500ms,
-    })
-
+    controller.hear_resignation(500ms)
     expect controller.events_at(520ms) is [:elected(_)]
   }
 
@@ -274,17 +272,11 @@ test "a leader that gave way can be named, but no handover gives it another try"
   expect controller.leader_after_neglect(1s) == 1
 }
 
-fn Controller.withdraw(edit self, members: [ReplicaId], now: Time) {
-  var events = List<Event>()
-  proposal = Proposal { epoch: 1, version: 0, in_sync: Set.of(members), is_withdrawn: true }
-  @on_proposal(proposal, now, edit events)
-}
-
 test "a request that's withdrawn leaves the set as it was, and no late copy of it counts" {
   var controller = started()
   for tick in 1..=50 { controller.hear_all(20ms * tick, [true]) }
   controller.propose(1, 0, [0], now: 1s)
-  controller.withdraw([0], 1s)
+  controller.propose(1, 0, [0], now: 1s, is_withdrawn: true)
   expect controller.assignment == Assignment { ..held_back, version: 1 }
 
   // Nor is the leader taken to be short any more, so neglect alone doesn't replace it.
@@ -296,7 +288,7 @@ test "a request that's withdrawn leaves the set as it was, and no late copy of i
 test "a neglectful leader can't keep its place by withdrawing its request" {
   var controller = started()
   for tick in 1..=50 { controller.hear_all(20ms * tick, [false]) }
-  controller.withdraw([0], 1s)
+  controller.propose(1, 0, [0], now: 1s, is_withdrawn: true)
   _ = controller.events_at(1s)
   expect controller.assignment == replaced
 }

@@ -14,7 +14,7 @@ pub type Serial = Size
 
 // `sent_count` is how many records came from sends, up to and including this one. So a write's
 // record repeats the count before it, and the sent value with serial n raises it to n + 1.
-pub data Record { epoch: Epoch, value: Text, sent_count: Size = 0 }
+pub data Record { epoch: Epoch, value: Text, sent_count: Size }
 
 // Where a log ends: how many records it has, and the epoch of the last one, or 0 if it's empty.
 pub data Tip { size: Offset, epoch: Epoch }

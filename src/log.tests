@@ -1,4 +1,6 @@
-fn log_of(epochs: [Epoch]) -> List<Record> { epochs.map(epoch => Record { epoch, value: "" }) }
+fn written(epoch: Epoch, value: Str) -> Record { Record { epoch, value, sent_count: 0 } }
+
+fn log_of(epochs: [Epoch]) -> List<Record> { epochs.map(epoch => written(epoch, "")) }
 
 // Compares epochs until the follower's log is a prefix of the leader's. Returns each size that the
 // follower cut its log to.
@@ -43,14 +45,14 @@ test "trimming leaves just the shared records" (common: List<Bool>, apart: List<
   var epoch: Epoch = 1, leader = List<Record>()
   for is_new_epoch in common {
     if is_new_epoch { epoch += 1 }
-    leader.push(Record { epoch, value: "shared" })
+    leader.push(written(epoch, "shared"))
   }
 
   var follower = copy leader, last_writer: Writer? = none
   for (writer, is_new_epoch) in apart {
     if is_new_epoch or (last_writer is some(last) and last != writer) { epoch += 1 }
     last_writer = writer
-    record = Record { epoch, value: writer.name }
+    record = written(epoch, writer.name)
     match writer {
       :leader => leader.push(record)
       :follower => follower.push(record)

@@ -21,19 +21,14 @@ pub data Heartbeat {
   replica: ReplicaId,
   epoch: Epoch,
   is_leading: Bool,
-  has_reply: Bool,         // Whether its leader has answered a fetch since the last ping.
-  was_idle: Bool = false,  // Whether it had no role until this ping, as after a restart.
+  has_reply: Bool,  // Whether its leader has answered a fetch since the last ping.
+  was_idle: Bool,   // Whether it had no role until this ping, as after a restart.
   ping_sent_at: Time,
 }
 
 // A leader's request to replace this version of the in-sync set. The controller may hold back a set
 // that's below the minimum, so the leader withdraws that once enough followers are keeping up.
-pub data Proposal {
-  epoch: Epoch,
-  version: Size,
-  in_sync: Set<ReplicaId>,
-  is_withdrawn: Bool = false,
-}
+pub data Proposal { epoch: Epoch, version: Size, in_sync: Set<ReplicaId>, is_withdrawn: Bool }
 
 // A follower's request for what comes after its tip. It also tells the leader what it holds.
 pub data Fetch { follower: ReplicaId, epoch: Epoch, tip: Tip }
@@ -64,7 +59,7 @@ pub type Event =
   | leading(ReplicaId, Epoch)
   | following(ReplicaId, leader: ReplicaId, Epoch)
   | proposed(ReplicaId, in_sync: Set<ReplicaId>)
-  | committed(ReplicaId, Epoch, watermark: Offset)
+  | committed(ReplicaId, watermark: Offset)
   | trimmed(ReplicaId, Trim)
 
 // The records that a follower removed from offset `from` on, and the leader's answer that led to

@@ -85,7 +85,7 @@ pub fn Replica.tick(edit self, now: Time, edit events: List<Event>) -> Packet? {
       committable = leader.committable(@log.size, @config.minimum, now)
       if committable > @watermark {
         @watermark = committable
-        events.push(:committed(@id, @epoch, committable))
+        events.push(:committed(@id, committable))
       }
 
       proposal = try leader.review(@watermark, @config.minimum, now, edit events)

@@ -88,7 +88,7 @@ test "a former leader trims what diverged, and then copies the rest" {
   b.assign(2, 1)
   _ = b.write("y")
   a.assign(2, 1)
-  removed: List<Record> = [Record { epoch: 1, value: "lost" }]
+  removed: List<Record> = [Record { epoch: 1, value: "lost", sent_count: 0 }]
   expect a.pull(edit b)
     == [:trimmed(0, Trim { from: 1, removed, leader_tip: Tip { size: 1, epoch: 1 } })]
   b.step()

@@ -70,7 +70,7 @@ fn describe_event(event: Event) -> (Text, Text) {
     :following(id, leader, epoch) =>
       (replica_name(id), "follows {replica_name(leader)} in epoch {epoch}")
     :proposed(id, in_sync) => (replica_name(id), "asks for the in-sync set {members(in_sync)}")
-    :committed(id, _, watermark) => (replica_name(id), "commits through offset {watermark - 1}")
+    :committed(id, watermark) => (replica_name(id), "commits through offset {watermark - 1}")
     :trimmed(id, trim) => (replica_name(id), describe_trim(trim))
   }
 }

@@ -22,8 +22,12 @@ test "the reason for an unconfirmed write agrees with the lines before it" (seed
 }
 
 fn receipt_at(offsets: [Offset]) -> Receipt {
-  records =
-    offsets.map(offset => Stored { offset, record: Record { epoch: 1, value: "v{offset}" } })
+  var records = List<Stored>()
+  for at, offset in offsets {
+    record = Record { epoch: 1, value: "v{offset}", sent_count: at + 1 }
+    records.push(Stored { offset, record })
+  }
+
   Receipt { number: 1, records }
 }
 

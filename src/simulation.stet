@@ -289,7 +289,7 @@ fn Simulation.follow_up(edit self, events: [Event]) {
   @routed_count = @cluster.packet_count
   for event in events {
     @note(:event(event))
-    if event is :committed(id, _, _) | :leading(id, _) | :following(id, _, _) { @answer_writes(id) }
+    if event is :committed(id, _) | :leading(id, _) | :following(id, _, _) { @answer_writes(id) }
   }
 }
 
