@@ -36,7 +36,6 @@ pub type Cluster {
   pub readonly in_flight: Map<PacketId, Packet> = Map(),
   pub readonly packet_count: Size = 0,  // How many have ever been posted.
   history: ProofOnly<History>,
-  ever_read: ProofOnly<List<Placed>> = proof_only([]),
 }
   claim @history.is_safe() and @history.trails.size == @replicas.size
   claim @history.minimum == @config.minimum and @controller.minimum == @config.minimum
@@ -45,10 +44,8 @@ pub type Cluster {
     replica.id == id and replica.config == @config and is_true_replica(@history, replica)
   }
   claim every _, packet in @in_flight { is_true(@history, packet.message) }
-  claim every placed in @ever_read { @has_committed(placed) }
 
-  // No read is ever forgotten, and no commit is ever undone.
-  claim every method { (old @ever_read).is_prefix_of(@ever_read) }
+  // No commit is ever undone.
   claim every method { @continues(old self) }
   claim every method except [note_send] { @sent() == (old self).sent() }
 
@@ -108,13 +105,10 @@ pub spec fn Cluster.continues(self, earlier: Cluster) -> Bool {
     and keeps_strays(earlier.history, @history)
 }
 
-// Every member of the recorded set, and so every future leader, holds each record that any consumer
-// has ever read, at the position where it was read.
-pub proof fn members_hold_what_was_read(cluster: Cluster, placed: Placed, id: ReplicaId) {
-  require cluster.ever_read.has(placed), cluster.controller.assignment.in_sync.has(id)
-  claim id < cluster.replicas.size and holds(cluster.replicas[id].log, placed)
-
-  members_hold_what_was_committed(cluster, placed, id)
+// Every method continues the state before it, so a cluster continues each of its earlier states.
+pub proof fn continuing_carries_over(first: Cluster, second: Cluster, third: Cluster) {
+  require second.continues(first), third.continues(second)
+  claim third.continues(first)
 }
 
 // Each record below a replica's watermark counts as committed, and so stays committed.
@@ -133,7 +127,8 @@ pub proof fn leaders_keep_their_logs(cluster: Cluster, id: ReplicaId) {
   }
 }
 
-// Every member of the recorded set holds each record that was ever committed.
+// Every member of the recorded set, and so every future leader, holds each record that was ever
+// committed.
 pub proof fn members_hold_what_was_committed(cluster: Cluster, placed: Placed, id: ReplicaId) {
   require cluster.has_committed(placed), cluster.controller.assignment.in_sync.has(id)
   claim id < cluster.replicas.size and holds(cluster.replicas[id].log, placed)
@@ -159,18 +154,9 @@ pub proof fn enough_hold_what_was_committed(cluster: Cluster, placed: Placed) {
 // A record that has been ruled out isn't committed, so it's never read or acknowledged.
 pub proof fn nothing_ruled_out_is_committed(cluster: Cluster, placed: Placed) {
   require cluster.has_ruled_out(placed)
-  claim not cluster.has_committed(placed), not cluster.ever_read.has(placed)
+  claim not cluster.has_committed(placed)
 
   strays_are_uncommitted(cluster.history, placed)
-}
-
-// No two reads, by any consumers at any times, find different records at one position.
-pub proof fn reads_agree(cluster: Cluster, a: Placed, b: Placed) {
-  require cluster.ever_read.has(a), cluster.ever_read.has(b), a.offset == b.offset
-  claim a.record == b.record
-
-  members_hold_what_was_read(cluster, a, cluster.controller.assignment.leader)
-  members_hold_what_was_read(cluster, b, cluster.controller.assignment.leader)
 }
 
 // However far a consumer has read, and from whichever replica, the sent values up to there are the
@@ -295,17 +281,13 @@ pub fn Cluster.write_sent(edit self, id: ReplicaId, serial: Serial, value: Str) 
 }
 
 // Returns none if that replica isn't leading.
-pub fn Cluster.read(edit self, id: ReplicaId, from: Offset) -> List<Record>? {
-  // Whatever a consumer is given counts as read.
+pub fn Cluster.read(self, id: ReplicaId, from: Offset) -> List<Record>? {
+  // A consumer is only given what has been committed.
   claim if result is some(records) {
-    every i, record in records { @ever_read.has(Placed { offset: from + i, record }) }
+    every i, record in records { @has_committed(Placed { offset: from + i, record }) }
   }
 
-  records: List<Record> = try @replicas[id].read(from)
-  spec given = range_list(0, records.size).map(i => Placed { offset: from + i, record: records[i] })
-  @ever_read = proof_only(@ever_read + given)
-
-  records
+  @replicas[id].read(from)
 }
 
 // The node comes back from a crash with only what it had on disk.

@@ -102,7 +102,29 @@ pub proof fn nothing_reported_is_lost(
   enough_hold_what_was_committed(later.cluster, placed)
 }
 
-// Nor is an acknowledged send, whose records stay at the offsets that were reported.
+// No two reads, at any times and from any replicas, find different records at one position.
+pub proof fn reads_agree(
+  earlier: Simulation,
+  later: Simulation,
+  first: Batch,
+  second: Batch,
+  a: Placed,
+  b: Placed,
+) {
+  spec leader = later.cluster.controller.assignment.leader
+
+  require earlier.stands_by(:read(first)), later.stands_by(:read(second))
+  require later.cluster.continues(earlier.cluster)
+  require first.has(a), second.has(b), a.offset == b.offset
+
+  claim a.record == b.record
+
+  // The recorded leader holds them both.
+  nothing_reported_is_lost(earlier, later, first, a, leader)
+  nothing_reported_is_lost(later, later, second, b, leader)
+}
+
+// An acknowledged send isn't lost either, and its records stay at the offsets that were reported.
 pub proof fn no_acknowledged_send_is_lost(
   earlier: Simulation,
   later: Simulation,
