@@ -134,17 +134,17 @@ pub spec fn is_true_replica(history: History, replica: Replica) -> Bool {
     }
 }
 
-pub proof fn stays_committed(before: History, after: History) {
+// What a replica knows of the others rests on three kinds of fact: that a record is committed, that
+// a follower has copied so much, and that it has matched its leader. No move undoes any of them, so
+// to show that a replica is still true, a step only has to deal with what it has changed.
+pub proof fn known_facts_last(before: History, after: History) {
   require grows(before, after)
   claim every epoch: Epoch {
     every placed: Placed {
       if before.is_committed(epoch, placed) { after.is_committed(epoch, placed) }
     }
   }
-}
 
-pub proof fn stays_copied(before: History, after: History) {
-  require grows(before, after)
   claim every id: ReplicaId {
     every epoch: Epoch {
       every size: Offset {
@@ -152,10 +152,7 @@ pub proof fn stays_copied(before: History, after: History) {
       }
     }
   }
-}
 
-pub proof fn stays_matched(before: History, after: History) {
-  require grows(before, after)
   claim every id: ReplicaId {
     every epoch: Epoch {
       if has_matched(before, id, epoch) { has_matched(after, id, epoch) }

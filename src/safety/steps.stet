@@ -1,5 +1,8 @@
 // What each of a node's methods does to the History. A function's `require` lines say what the
 // method may have done, and cluster.stet has to prove them of the real code.
+//
+// Each move in a body is argued in the same way: that it keeps the History safe, that the packets
+// and the other nodes are still true, and that what the replicas knew before it still holds.
 import /src/leader { Leader }
 import /src/log { Epoch, Offset, Record, Tip }
 import /src/protocol { Assignment, Fetch, FetchReply, Message, Proposal, ReplicaId }
@@ -13,8 +16,7 @@ import ./moves {
 }
 import ./nodes {
   bystander_stays_true, is_move_by, is_settled, is_true, is_true_assignment, is_true_fetch,
-  is_true_proposal, is_true_replica, is_true_reply, message_stays_true, reaches, stays_committed,
-  stays_copied, stays_matched,
+  is_true_proposal, is_true_replica, is_true_reply, known_facts_last, message_stays_true, reaches,
 }
 import ./sequence { count_below, follows_on, is_in_sequence, sending_keeps_sequence }
 
@@ -114,9 +116,7 @@ pub spec fn after_election(history: History, before: Assignment, after: Assignme
   next = elected(history, after.epoch, after.leader)
   electing_is_safe(history, after.epoch, after.leader)
   growth_carries_on(history, next)
-  stays_committed(history, next)
-  stays_copied(history, next)
-  stays_matched(history, next)
+  known_facts_last(history, next)
   next
 }
 
@@ -143,9 +143,7 @@ pub spec fn after_proposal(
   next = recorded(history, after.in_sync)
   recording_is_safe(history, after.in_sync)
   growth_carries_on(history, next)
-  stays_committed(history, next)
-  stays_copied(history, next)
-  stays_matched(history, next)
+  known_facts_last(history, next)
   next
 }
 
@@ -171,9 +169,7 @@ pub spec fn after_send(history: History, values: [Text]) -> History {
   }
 
   growth_carries_on(history, next)
-  stays_committed(history, next)
-  stays_copied(history, next)
-  stays_matched(history, next)
+  known_facts_last(history, next)
   next
 }
 
@@ -203,9 +199,7 @@ pub spec fn after_write(
   next = appended(history, after.epoch, record)
   appending_is_safe(history, after.epoch, record)
   move_is_step(history, next, after.id)
-  stays_committed(history, next)
-  stays_copied(history, next)
-  stays_matched(history, next)
+  known_facts_last(history, next)
   next
 }
 
@@ -257,13 +251,13 @@ pub spec fn after_ping(
   moved = entered(history, after.id, after.epoch)
   entering_is_safe(history, after.id, after.epoch)
   move_is_step(history, moved, after.id)
-  stays_committed(history, moved)
+  known_facts_last(history, moved)
   if after.role is not :leader(_) { return moved }
 
   next = started(moved, after.epoch)
   starting_is_safe(moved, after.epoch)
   move_is_step(moved, next, after.id)
-  stays_committed(moved, next)
+  known_facts_last(moved, next)
   next
 }
 
@@ -315,9 +309,7 @@ pub spec fn after_tick(history: History, before: Replica, after: Replica) -> His
   moved = committed(history, after.epoch, size, witnesses)
   committing_is_safe(history, after.epoch, size, witnesses)
   move_is_step(history, moved, after.id)
-  stays_committed(history, moved)
-  stays_copied(history, moved)
-  stays_matched(history, moved)
+  known_facts_last(history, moved)
   prove every placed: Placed {
     if placed.offset < size and holds(after.log, placed) {
       moved.is_committed_in(after.epoch, placed)
@@ -330,9 +322,7 @@ pub spec fn after_tick(history: History, before: Replica, after: Replica) -> His
   next = proposed(moved, after.epoch, members)
   proposing_is_safe(moved, after.epoch, members)
   move_is_step(moved, next, after.id)
-  stays_committed(moved, next)
-  stays_copied(moved, next)
-  stays_matched(moved, next)
+  known_facts_last(moved, next)
   next
 }
 
@@ -424,6 +414,6 @@ pub spec fn after_reply(
   next = followed(history, after.id, after.log)
   following_is_safe(history, after.id, after.log)
   move_is_step(history, next, after.id)
-  stays_committed(history, next)
+  known_facts_last(history, next)
   next
 }
