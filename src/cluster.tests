@@ -3,6 +3,7 @@
 // the real producer hears, of writes and of sends.
 import random
 import ./producer { Producer }
+import ./rounds { Move, Round }
 import ./send_model { Model, line_for }
 import ./sender { Sender }
 
@@ -128,14 +129,9 @@ fn Audit.wake(edit self, node: Node, action: fn(edit Cluster, edit List<Event>))
   }
 }
 
-fn Audit.tick(edit self, node: Node) {
-  now = @now
-  @wake(node, (edit cluster, edit events) => cluster.tick(node, now, edit events))
-}
-
-fn Audit.deliver(edit self, packet_id: PacketId) {
-  (node, now) = (@cluster.in_flight[packet_id].to, @now)
-  @wake(node, (edit cluster, edit events) => cluster.deliver(packet_id, now, edit events))
+fn Audit.play(edit self, move: Move) {
+  (node, now) = (move.node(@cluster), @now)
+  @wake(node, (edit cluster, edit events) => move.play(edit cluster, now, edit events))
 }
 
 fn Audit.hand_over(edit self, id: ReplicaId) {
@@ -166,11 +162,11 @@ fn Audit.take_random_step(edit self, edit rng: random.Rng) {
     4..=11 => @now += 20ms
     12..=17 => @write(id, Size(rng.between(1, 2)))
     18..=21 => @read(id)
-    22..=69 => @tick(node)
+    22..=69 => @play(:tick(node))
     else => if @cluster.packet_count > 0 {
       // Mostly a recent packet, but sometimes any that was ever sent.
       reach = if rng.chance(0.1) { @cluster.packet_count } else { min(@cluster.packet_count, 8) }
-      @deliver(Size(@cluster.packet_count - 1 - rng.below(reach)))
+      @play(:deliver(Size(@cluster.packet_count - 1 - rng.below(reach))))
     }
   }
 
@@ -183,13 +179,9 @@ fn Audit.take_random_step(edit self, edit rng: random.Rng) {
 // Every node acts, and what it sends arrives. Random steps alone seldom get as far as replacing a
 // leader and then dropping it while it sleeps.
 fn Audit.take_fair_turn(edit self, edit rng: random.Rng, nodes: [Node]) {
-  var packet_id = @cluster.packet_count
   @now += 100ms
-  for node in nodes { @tick(node) }
-  while packet_id < @cluster.packet_count {
-    @deliver(packet_id)
-    packet_id += 1
-  }
+  var round = Round(@cluster, nodes)
+  while round.next_move(@cluster) is some(move) { @play(move) }
 
   id = Size(rng.below(@cluster.replicas.size))
   @listen(id)

@@ -1,25 +1,10 @@
-import ./protocol { Event, Node }
-import ./replica { Config }
+import ./rounds { run_pair, started_pair }
 
-// Two replicas and a producer. The clock stands still, so the set never changes.
-type Bench {
-  cluster: Cluster = Cluster(Config { replica_count: 2, minimum: 2 }),
-  producer: Producer = Producer(2),
-}
-
-// Every node acts, and what it sends arrives.
-fn Bench.take_turn(edit self) {
-  var events = List<Event>(), packet_id = @cluster.packet_count
-  for node in [Node.controller, :replica(0), :replica(1)] { @cluster.tick(node, 0s, edit events) }
-  while packet_id < @cluster.packet_count {
-    @cluster.deliver(packet_id, 0s, edit events)
-    packet_id += 1
-  }
-}
+type Bench { cluster: Cluster = started_pair(), producer: Producer = Producer(2) }
 
 fn Bench.commit(edit self, watermark: Offset) {
   for _ in 0..10 {
-    if @cluster.replicas[0].watermark < watermark { @take_turn() }
+    if @cluster.replicas[0].watermark < watermark { run_pair(edit @cluster) }
   }
 
   expect @cluster.replicas[0].watermark == watermark
@@ -32,7 +17,6 @@ fn Bench.answer(edit self) -> Answer? {
 // A bench whose leader, replica 0, has just taken a write of this many values.
 fn written(count: Size) -> (Bench, Batch) {
   var bench = Bench {}
-  bench.take_turn()
   batch = bench.producer.write(edit bench.cluster, 0, List.filled(count, "x"), 0s)
   (bench, batch)
 }
@@ -50,10 +34,10 @@ test "the same leader's watermark in a later epoch doesn't acknowledge a write" 
   var (bench, batch) = written(1)
 
   // Replica 1 copies the write and takes over, and then replica 0 takes over from it.
-  bench.take_turn()
+  run_pair(edit bench.cluster)
   for id in 0..2 {
     bench.cluster.restart(:replica(id), 0s)
-    for _ in 0..2 { bench.take_turn() }
+    run_pair(edit bench.cluster, rounds: 2)
   }
 
   bench.commit(1)

@@ -1,26 +1,6 @@
-import ./protocol { Event, Node }
-import ./replica { Config }
+import ./rounds { run_pair, started_pair }
 
-// Two replicas and a sender. The clock stands still, so the set never changes.
-type Bench {
-  cluster: Cluster = Cluster(Config { replica_count: 2, minimum: 2 }),
-  sender: Sender = Sender(limit: 3),
-}
-
-// Each of these nodes acts, and what it sends to another of them arrives.
-fn Bench.run(edit self, nodes: [Node] = [:controller, :replica(0), :replica(1)], rounds: Size = 1) {
-  for _ in 0..rounds {
-    var events = List<Event>(), packet_id = @cluster.packet_count
-    for node in nodes { @cluster.tick(node, 0s, edit events) }
-    while packet_id < @cluster.packet_count {
-      if nodes.has(@cluster.in_flight[packet_id].to) {
-        @cluster.deliver(packet_id, 0s, edit events)
-      }
-
-      packet_id += 1
-    }
-  }
-}
+type Bench { cluster: Cluster = started_pair(), sender: Sender = Sender(limit: 3) }
 
 fn Bench.turn(edit self, is_down: Bool = false) -> ignorable Text {
   @sender.take_turn(edit @cluster, is_down, 0s).map(news => brief(news)).join("; ")
@@ -42,7 +22,6 @@ fn Receipt.brief(self, verb: Str) -> Text {
 // Replica 0 leads, and these sends are waiting.
 fn with_sends(sends: [Str]) -> Bench {
   var bench = Bench {}
-  bench.run()
   for send in sends {
     bench.sender.add(edit bench.cluster, send.words().map(word => copy word), 0s)
   }
@@ -54,7 +33,7 @@ test "a send is offered once, and acknowledged once it's committed" {
   var bench = with_sends(["a a", "a"])
   expect bench.turn() == "1 appended a0 a1; 2 appended a2"
   expect bench.turn() == ""
-  bench.run(rounds: 3)
+  run_pair(edit bench.cluster, rounds: 3)
   expect bench.turn() == "1 acknowledged a0 a1; 2 acknowledged a2"
   expect bench.turn() == ""
 }
@@ -62,9 +41,9 @@ test "a send is offered once, and acknowledged once it's committed" {
 test "a leader has no more in hand than the limit, unless it's one send" {
   var bench = with_sends(["a b", "c d", "e", "f g h i", "j"])
   expect bench.turn() == "1 appended a0 b1"
-  bench.run(rounds: 3)
+  run_pair(edit bench.cluster, rounds: 3)
   expect bench.turn() == "1 acknowledged a0 b1; 2 appended c2 d3; 3 appended e4"
-  bench.run(rounds: 3)
+  run_pair(edit bench.cluster, rounds: 3)
   expect bench.turn().ends_with("3 acknowledged e4; 4 appended f5 g6 h7 i8")
   expect bench.turn() == ""
 }
@@ -75,10 +54,10 @@ test "a refusal is reported again only once its reason changes or the send has b
   expect bench.turn(is_down: true) == ""
   bench.cluster.restart(:replica(0), 0s)
   expect bench.turn() == "1 waits for 0: not_leader"
-  bench.run()
-  bench.run([:controller])
+  run_pair(edit bench.cluster)
+  run_pair(edit bench.cluster, nodes: [:controller])
   expect bench.turn() == "1 waits for 1: not_leader"
-  bench.run()
+  run_pair(edit bench.cluster)
   expect bench.turn() == "1 appended a0; 2 appended b1"
   bench.cluster.restart(:replica(1), 0s)
   expect bench.turn() == "1 waits for 1: not_leader"
@@ -87,10 +66,10 @@ test "a refusal is reported again only once its reason changes or the send has b
 test "a leader that's down acknowledges nothing, and the next takes the send before it does" {
   var bench = with_sends(["a"])
   bench.turn()
-  bench.run(rounds: 4)
+  run_pair(edit bench.cluster, rounds: 4)
   expect bench.turn(is_down: true) == "1 waits for 0: down"
   bench.cluster.restart(:replica(0), 0s)
-  bench.run(rounds: 2)
+  run_pair(edit bench.cluster, rounds: 2)
   expect bench.turn() == "1 held a0"
   expect bench.turn() == "1 acknowledged a0"
 }
