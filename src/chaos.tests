@@ -1,20 +1,15 @@
+import ./configs { SmallCluster, two_of_three }
 import ./simulation { Happening, Simulation }
 
-type ReplicaCount = Size where 1 <= it <= 5
-
-fn config(replica_count: ReplicaCount, spare: u8) -> Config {
-  Config { replica_count, minimum: Size(replica_count - spare % replica_count) }
-}
-
-test "a random script reads back as itself" (seed: u64, replica_count: ReplicaCount, spare: u8) {
-  made = random_script(config(replica_count, spare), seed, 5s)
+test "a random script reads back as itself" (seed: u64, small: SmallCluster) {
+  made = random_script(small.config(), seed, 5s)
   expect script.parse(made.lines().join("\n")) == made
   expect script.parse(with_sends(made).lines().join("\n")) == with_sends(made)
 }
 
 test "a random script lasts as long as it's asked to, and then settles" (seed: u64, ms: u16) {
   var total = 0s
-  for step in random_script(config(3, 1), seed, Span(ms * 1ms)).steps {
+  for step in random_script(two_of_three, seed, Span(ms * 1ms)).steps {
     if step is :wait(span) { total += span }
   }
 
@@ -23,11 +18,10 @@ test "a random script lasts as long as it's asked to, and then settles" (seed: u
 
 test "after any faults, every replica is back in sync with all that was read or acknowledged" (
   seed: u64,
-  replica_count: ReplicaCount,
-  spare: u8,
+  small: SmallCluster,
 ) {
   set_time_limit(120s)
-  expect_writes_kept(random_script(config(replica_count, spare), seed, 20s))
+  expect_writes_kept(random_script(small.config(), seed, 20s))
 }
 
 fn expect_writes_kept(made: Script) {
@@ -56,11 +50,10 @@ fn expect_writes_kept(made: Script) {
 
 test "after any faults, the last read has every sent value once, in order, where it was reported" (
   seed: u64,
-  replica_count: ReplicaCount,
-  spare: u8,
+  small: SmallCluster,
 ) {
   set_time_limit(120s)
-  expect_sends_kept(with_sends(random_script(config(replica_count, spare), seed, 20s)))
+  expect_sends_kept(with_sends(random_script(small.config(), seed, 20s)))
 }
 
 fn expect_sends_kept(made: Script) {
@@ -107,22 +100,17 @@ fn with_handovers(made: Script) -> Script {
 
 test "handovers among the faults lose nothing, and leave no write or send unanswered" (
   seed: u64,
-  replica_count: ReplicaCount,
-  spare: u8,
+  small: SmallCluster,
 ) {
   set_time_limit(120s)
-  made = with_handovers(random_script(config(replica_count, spare), seed, 20s))
+  made = with_handovers(random_script(small.config(), seed, 20s))
   expect_writes_kept(made)
   expect_sends_kept(with_sends(made))
 }
 
-test "a run is the same without the handovers that were refused" (
-  seed: u64,
-  replica_count: ReplicaCount,
-  spare: u8,
-) {
+test "a run is the same without the handovers that were refused" (seed: u64, small: SmallCluster) {
   set_time_limit(120s)
-  made = with_handovers(random_script(config(replica_count, spare), seed, 10s))
+  made = with_handovers(random_script(small.config(), seed, 10s))
   var asked = Simulation(made.config, made.seed), spared = Simulation(made.config, made.seed)
   expect asked.take_entries() == spared.take_entries()
   for step in made.steps {

@@ -2,6 +2,7 @@
 // NOTES.md after every step. The audit only looks at logs, reads, the controller's record and what
 // the real producer hears, of writes and of sends.
 import random
+import ./configs { SmallCluster, two_of_three }
 import ./producer { Producer }
 import ./rounds { Move, Round }
 import ./send_model { Model, line_for }
@@ -216,15 +217,13 @@ fn attacked(seed: u32, config: Config, has_operator: Bool = false) -> Audit {
   audit
 }
 
-type ReplicaCount = Size where 1 <= it <= 5
-
-test "no order of events breaks a rule" (seed: u32, replica_count: ReplicaCount, spare: u8) {
+test "no order of events breaks a rule" (seed: u32, small: SmallCluster) {
   set_time_limit(120s)
-  _ = attacked(seed, Config { replica_count, minimum: Size(replica_count - spare % replica_count) })
+  _ = attacked(seed, small.config())
 }
 
 test "the adversary does cause elections, acknowledgments, strays, trims and retries" {
-  runs = List.filled_by(10, seed => attacked(u32(seed), Config { replica_count: 3, minimum: 2 }))
+  runs = List.filled_by(10, seed => attacked(u32(seed), two_of_three))
   expect runs.sum(audit => audit.cluster.controller.assignment.epoch) >= 100
   expect runs.sum(audit => audit.promised.size) >= 100
   expect runs.sum(audit => audit.acknowledged_count) >= 100
@@ -235,19 +234,13 @@ test "the adversary does cause elections, acknowledgments, strays, trims and ret
   }
 }
 
-test "no handover breaks a rule, whenever it comes" (
-  seed: u32,
-  replica_count: ReplicaCount,
-  spare: u8,
-) {
+test "no handover breaks a rule, whenever it comes" (seed: u32, small: SmallCluster) {
   set_time_limit(120s)
-  config = Config { replica_count, minimum: Size(replica_count - spare % replica_count) }
-  _ = attacked(seed, config, has_operator: true)
+  _ = attacked(seed, small.config(), has_operator: true)
 }
 
 test "the adversary's handovers go ahead, and meet each obstacle" {
-  config = Config { replica_count: 3, minimum: 2 }
-  runs = List.filled_by(10, seed => attacked(u32(seed), config, has_operator: true))
+  runs = List.filled_by(10, seed => attacked(u32(seed), two_of_three, has_operator: true))
   expect runs.sum(audit => audit.promised.size) >= 100
   for outcome in ["elected", "already_leader", "not_answering", "not_in_sync"] {
     expect runs.sum(audit => audit.handovers.count(it => it == outcome)) >= 10

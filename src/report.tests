@@ -1,11 +1,11 @@
 import ./chaos { random_script }
-import ./replica { Config }
+import ./configs { two_of_three }
 import ./sender { Stored }
 
 // A reader can tell who's leading from the printed lines alone.
 test "the reason for an unconfirmed write agrees with the lines before it" (seed: u64) {
   set_time_limit(120s)
-  made = random_script(Config { replica_count: 3, minimum: 2 }, seed, 30s)
+  made = random_script(two_of_three, seed, 30s)
   var running = Simulation(made.config, made.seed), leading = Set<Text>()
   for step in made.steps { running.play(step) }
   for line in running.take_entries().filter_map(entry => entry_line(entry)) {
