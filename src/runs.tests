@@ -94,6 +94,8 @@ pub fn outcome_of(steps: [Step], config: Config = two_of_three) -> Outcome {
     }
   }
 
+  expect outcome.writes.size == steps.count(step => step is :write(_, _))
+  expect outcome.sends.size == steps.count(step => step is :send(_))
   outcome
 }
 
