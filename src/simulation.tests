@@ -1,12 +1,10 @@
 import random
+import ./configs { two_of_three }
 import ./network { Span }
-
-const r1 = Node.replica(0)
-const r2 = Node.replica(1)
-const r3 = Node.replica(2)
-const r4 = Node.replica(3)
-
-const two_of_three = Config { replica_count: 3, minimum: 2 }
+import ./runs {
+  cut, cuts, isolate, r1, r2, r3, r4, repeated, replicas_except, send, slow, steady_writes, write,
+  write_many,
+}
 
 fn three_replicas() -> Simulation { Simulation(two_of_three, 1) }
 
@@ -16,12 +14,6 @@ fn Simulation.run(edit self, steps: [Step]) -> ignorable List<Happening> {
   for step in steps { @play(step) }
   @take_entries().map(entry => entry.happening)
 }
-
-fn write(value: Str) -> Step { :write([value], none) }
-
-fn write_many(count: Size) -> Step { :write(List.filled(count, "x"), none) }
-
-fn cut(a: Node, b: Node) -> Step { :fault(:cut(a, b)) }
 
 fn Simulation.epoch(self) -> Size { @cluster.controller.assignment.epoch }
 
@@ -37,6 +29,10 @@ fn Simulation.visible(edit self) -> Text {
 }
 
 fn acknowledged(happenings: [Happening]) -> Int { happenings.count(it => it is :acknowledged(_)) }
+
+fn sends_acknowledged(happenings: [Happening]) -> Int {
+  happenings.count(it => it is :send(:acknowledged(_)))
+}
 
 test "a write is copied, acknowledged and then read once" {
   var simulation = three_replicas()
@@ -60,7 +56,7 @@ test "a dead follower is dropped, and readmitted once it has caught up" {
 test "one slow replica, even the leader, holds up no write for long" {
   var simulation = three_replicas(), written_at = Map<Text, Time>(), last_acknowledged = ""
   delay = each(20, 60, 85, 89, 90, 95, 130, 200, 250, 330, 400, 490, 600, 1500, 60_000) * 1ms
-  simulation.play(:fault(:slow(each(r1, r3), Span(delay))))
+  simulation.play(slow(each(r1, r3), delay))
   for n in 0..200 {
     written_at["{n}"] = simulation.now
     simulation.play(write("{n}"))
@@ -84,7 +80,7 @@ test "one slow replica, even the leader, holds up no write for long" {
 
 test "a replica that's a little slower than the rest gets back in under steady writes" {
   var simulation = three_replicas()
-  simulation.run([:crash(r3), :wait(2s), :fault(:slow(r3, 60ms)), :restart(r3)])
+  simulation.run([:crash(r3), :wait(2s), slow(r3, 60ms), :restart(r3)])
   for n in 0..100 { simulation.run([write("{n}"), :wait(20ms)]) }
   expect simulation.members() == [0, 1, 2]
 }
@@ -100,7 +96,7 @@ test "writes are refused below the minimum, and what's committed can still be re
 
 test "a leader that was cut off never acknowledges, and trims when it returns" {
   var simulation = three_replicas()
-  simulation.run([write("a"), :wait(100ms), :fault(:isolate(r1)), :wait(300ms)])
+  simulation.run([write("a"), :wait(100ms), isolate(r1), :wait(300ms)])
   expect acknowledged(simulation.run([:write(["lost"], 0), write("b"), :wait(2s)])) == 1
   expect simulation.logs() == ["a lost", "a b", "a b"]
   expect simulation.run([:heal, :wait(200ms)]).any(it => it is :unconfirmed(_, _))
@@ -140,8 +136,8 @@ test "a burst doesn't cost a healthy leader its place" {
   var simulation = three_replicas()
   faults: List<Step> = each(
     [],
-    [:fault(:slow(r3, 80ms))],
-    [:fault(:slow(:controller, 80ms))],
+    [slow(r3, 80ms)],
+    [slow(:controller, 80ms)],
     [:fault(:jitter(20ms))],
     [:fault(:lose(10))],
     [:fault(:duplicate(100))],
@@ -166,7 +162,7 @@ test "a burst of 20,000 is acknowledged within 10 s" {
 
 test "followers that were away don't cost a healthy leader its place, whenever they return" {
   var simulation = three_replicas()
-  leave: List<Step> = each([:crash(r2), :crash(r3)], [:fault(:isolate(r2)), :fault(:isolate(r3))])
+  leave: List<Step> = each([:crash(r2), :crash(r3)], [isolate(r2), isolate(r3)])
   simulation.run(leave + [write("a"), :wait(Span(each(90..110) * 10ms)), :heal])
   for node in simulation.down.keys() { simulation.play(:restart(node)) }
   expect acknowledged(simulation.run([:wait(3s)])) == 1
@@ -182,7 +178,7 @@ test "elections stop when no leader could do better" {
 
 test "a write to a leader that's replaced and doesn't know it is unconfirmed after 3 s" {
   var simulation = three_replicas()
-  simulation.run([write("a"), :wait(10ms), :fault(each(:isolate(r1), :slow(r1, 10s))), :wait(2.9s)])
+  simulation.run([write("a"), :wait(10ms), each(isolate(r1), slow(r1, 10s)), :wait(2.9s)])
   expect simulation.run([:wait(200ms)]) is [_, :unconfirmed(_, _)]
   expect simulation.run([:wait(1m)]).all(it => it is not :acknowledged(_) | :unconfirmed(_, _))
 }
@@ -198,10 +194,9 @@ test "a leader that's cut from its followers gives way, and rejoins after the cu
 
 test "a leader that gave way can take over again when its successor goes bad" {
   var simulation = three_replicas()
-  nodes = [r1, r2, r3]
   for round in 0..5 {
-    bad = nodes[simulation.cluster.controller.assignment.leader]
-    simulation.run(nodes[..].filter(node => node != bad).map(node => cut(bad, node)) + [:wait(3s)])
+    bad = Node.replica(simulation.cluster.controller.assignment.leader)
+    simulation.run(cuts(bad, replicas_except(bad, two_of_three)) + [:wait(3s)])
     expect acknowledged(simulation.run([write("a"), :wait(100ms), :heal, :wait(200ms)])) == 1
     expect simulation.epoch() == round + 2
   }
@@ -231,28 +226,24 @@ test "a leader that's cut from its followers gives way though the controller res
 }
 
 test "a slightly slow leader under heavy writes gives way" {
-  var simulation = three_replicas(), count = 0
-  simulation.play(:fault(:slow(r1, 80ms)))
-  for _ in 1..600 {
-    count += acknowledged(simulation.run([write_many(80), :wait(50ms)]))
-  }
-
-  count += acknowledged(simulation.run([:write(List.filled(80, "last"), none), :wait(5s)]))
-  expect count >= 539
+  var simulation = three_replicas()
+  simulation.play(slow(r1, 80ms))
+  steps = steady_writes(599, 80) + [:write(List.filled(80, "last"), none), :wait(5s)]
+  expect acknowledged(simulation.run(steps)) >= 539
   expect simulation.visible().ends_with("last")
 }
 
 test "a slow leader keeps its place for as long as its followers keep up" {
   var simulation = three_replicas()
-  simulation.play(:fault(:slow(r1, 80ms)))
-  for _ in 0..100 { simulation.run([write("a"), :wait(50ms)]) }
+  simulation.play(slow(r1, 80ms))
+  simulation.run(steady_writes(100, 1))
   expect simulation.epoch() == 1 and simulation.members() == [0, 1, 2]
 }
 
 test "a follower that a bad leader dropped long ago is soon back in under the next" {
   var simulation = three_replicas()
   simulation.play(cut(r1, r2))
-  for _ in 0..600 { simulation.run([write_many(100), :wait(50ms)]) }
+  simulation.run(steady_writes(600))
   simulation.run([cut(r1, r3), :wait(3s)])
   expect acknowledged(simulation.run([write("a"), :wait(100ms)])) == 1
 }
@@ -277,7 +268,7 @@ test "elections stop, whichever links between up to four replicas are cut" {
     }
   }
 
-  for _ in 0..40 { simulation.run([write("a"), :wait(500ms)]) }
+  simulation.run(repeated(40, [write("a"), :wait(500ms)]))
   expect simulation.epoch() <= replica_count
 }
 
@@ -289,17 +280,14 @@ test "a write is unconfirmed as soon as its leader crashes or restarts" {
 
 test "a write to a replaced leader waits for exactly 3 s" {
   var simulation = three_replicas()
-  expect simulation.run([write("a"), :fault(:isolate(r1)), :wait(2999ms)])
+  expect simulation.run([write("a"), isolate(r1), :wait(2999ms)])
     .all(it => it is not :unconfirmed(_, _))
   expect simulation.run([:wait(1ms)]) is [_, :unconfirmed(_, _)]
 }
 
 test "a leader that keeps restarting gives way to a healthy member" {
-  var simulation = three_replicas(), count = 0
-  for _ in 0..100 {
-    count += acknowledged(simulation.run([:restart(r1), write("a"), :wait(50ms)]))
-  }
-
+  var simulation = three_replicas()
+  count = acknowledged(simulation.run(repeated(100, [:restart(r1), write("a"), :wait(50ms)])))
   expect count >= 95 and simulation.epoch() == 2
 }
 
@@ -341,29 +329,23 @@ test "a leader whose cut moves from one follower to the other goes on taking wri
   var simulation = three_replicas(), count = 0
   for follower in [r2, r3] {
     simulation.run([:heal, cut(r1, follower)])
-    for _ in 0..400 {
-      count += acknowledged(simulation.run([write_many(100), :wait(50ms)]))
-    }
+    count += acknowledged(simulation.run(steady_writes(400)))
   }
 
   expect count + acknowledged(simulation.run([:wait(1s)])) == 800
 }
 
 test "a follower that's too slow for the writes stays out while it isn't needed" {
-  var simulation = three_replicas(), change_count = 0
-  simulation.play(:fault(:slow(r3, 80ms)))
-  for _ in 0..200 {
-    happenings = simulation.run([write_many(100), :wait(50ms)])
-    change_count += happenings.count(it => it is :event(:set_changed(_, _)))
-  }
-
+  var simulation = three_replicas()
+  simulation.play(slow(r3, 80ms))
+  change_count = simulation.run(steady_writes(200)).count(it => it is :event(:set_changed(_, _)))
   expect change_count == 1 and simulation.members() == [0, 1]
 }
 
 test "a leader that's cut from its followers gives way though the cuts heal for a moment" {
   var simulation = three_replicas()
-  cuts = [cut(r1, r2), cut(r1, r3)]
-  simulation.run(cuts + [write_many(2000), :wait(900ms), :heal, :wait(120ms)] + cuts + [:wait(1m)])
+  simulation.run(cuts(r1, [r2, r3]) + [write_many(2000), :wait(900ms), :heal, :wait(120ms)])
+  simulation.run(cuts(r1, [r2, r3]) + [:wait(1m)])
   expect acknowledged(simulation.run([write("a"), :wait(100ms)])) == 1
 }
 
@@ -381,15 +363,9 @@ test "followers that keep restarting don't cost a healthy leader its place durin
   expect simulation.epoch() == 1
 }
 
-fn send(value: Str) -> Step { :send([value]) }
-
-fn sends_acknowledged(happenings: [Happening]) -> Int {
-  happenings.count(it => it is :send(:acknowledged(_)))
-}
-
 test "a send is read once, whenever its leader crashes or is cut off" {
   var simulation = three_replicas()
-  fault: Step = each(:crash(r1), :restart(r1), :fault(:isolate(r1)))
+  fault: Step = each(:crash(r1), :restart(r1), isolate(r1))
   steps = [send("a"), :wait(Span(each(0..20) * 2ms)), fault, send("a"), send("b"), :wait(2s)]
   expect sends_acknowledged(simulation.run(steps)) == 3
   expect simulation.visible() == "a a b"
