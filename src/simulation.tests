@@ -1,3 +1,4 @@
+// Short runs that each show one behavior, grouped by subject.
 import random
 import ./configs { two_of_three }
 import ./network { Span }
@@ -34,6 +35,8 @@ fn sends_acknowledged(happenings: [Happening]) -> Int {
   happenings.count(it => it is :send(:acknowledged(_)))
 }
 
+// Writes, reads and the network.
+
 test "a write is copied, acknowledged and then read once" {
   var simulation = three_replicas()
   simulation.run([write("a")])
@@ -43,6 +46,30 @@ test "a write is copied, acknowledged and then read once" {
   expect simulation.run([:read(none)]) is [_, :read(Batch { from: 1, records: [], .. })]
 }
 
+test "writes are refused below the minimum, and what's committed can still be read" {
+  var simulation = three_replicas()
+  simulation.run([write("a"), :wait(100ms), :crash(r2), :crash(r3), write("b"), :wait(2s)])
+  expect simulation.run([write("c")]) is [_, :write_refused(0, _, :too_few_in_sync)]
+  expect simulation.visible() == "a"
+  expect acknowledged(simulation.run([:restart(r2), :wait(200ms), write("d"), :wait(100ms)])) == 2
+  expect simulation.visible() == "a b d"
+}
+
+test "without the controller, writes go on but the set can't change" {
+  var simulation = three_replicas()
+  expect acknowledged(simulation.run([:crash(:controller), write("a"), :wait(1s)])) == 1
+  expect acknowledged(simulation.run([:crash(r3), write("b"), :wait(5s)])) == 0
+  expect acknowledged(simulation.run([:restart(:controller), :wait(100ms)])) == 1
+}
+
+test "packets don't pile up, even if they're lost or duplicated" {
+  var simulation = three_replicas()
+  simulation.run([:fault(:lose(20)), :fault(:duplicate(50)), :crash(r2), :wait(10s)])
+  expect simulation.cluster.in_flight.size <= 20
+}
+
+// Followers that are dropped and readmitted.
+
 test "a dead follower is dropped, and readmitted once it has caught up" {
   var simulation = three_replicas()
   simulation.run([:crash(r3), write("a"), :wait(900ms)])
@@ -51,6 +78,34 @@ test "a dead follower is dropped, and readmitted once it has caught up" {
   expect simulation.visible() == "a" and simulation.members() == [0, 1]
   simulation.run([:restart(r3), :wait(200ms)])
   expect simulation.members() == [0, 1, 2] and simulation.logs() == ["a", "a", "a"]
+}
+
+// A follower is behind from the last time that it was heard from before the first record that it
+// lacks was written. That's at most a tick earlier, unless it was cut off.
+test "a follower is dropped just when it's 1 s behind, under any bursts and outages" (seed: u32) {
+  set_time_limit(120s)
+  var rng = random.new(seed), simulation = Simulation(Config { replica_count: 2, minimum: 1 }, 1)
+  var due_from = List<Time>(), held = 0, heard_at = simulation.now - tick_interval, is_cut = false
+  (largest_burst, ticks_per_burst) = (rng.between(100, 5000), rng.between(1, 50))
+  for tick in 0..200 {
+    if rng.below(ticks_per_burst) == 0 {
+      count = Size(rng.between(1, largest_burst))
+      due_from.grow_by(count, heard_at)
+      simulation.play(write_many(count))
+    }
+
+    // Any second may begin with an outage of 400 ms.
+    is_cut = if tick % 50 == 0 { rng.below(2) == 0 } else { is_cut and tick % 50 < 20 }
+    simulation.play(if is_cut { cut(r1, r2) } else { :heal })
+    if not is_cut {
+      (held, heard_at) = (simulation.cluster.replicas[1].log.size, simulation.now)
+    }
+
+    is_dropped = simulation.run([:wait(tick_interval)]).any(it => it is :event(:proposed(_, _)))
+    lag = simulation.now - (due_from.get(held) else heard_at)
+    expect is_dropped == (lag > 1s)
+    if is_dropped { return }
+  }
 }
 
 test "one slow replica, even the leader, holds up no write for long" {
@@ -85,14 +140,32 @@ test "a replica that's a little slower than the rest gets back in under steady w
   expect simulation.members() == [0, 1, 2]
 }
 
-test "writes are refused below the minimum, and what's committed can still be read" {
+test "a follower that's too slow for the writes stays out while it isn't needed" {
   var simulation = three_replicas()
-  simulation.run([write("a"), :wait(100ms), :crash(r2), :crash(r3), write("b"), :wait(2s)])
-  expect simulation.run([write("c")]) is [_, :write_refused(0, _, :too_few_in_sync)]
-  expect simulation.visible() == "a"
-  expect acknowledged(simulation.run([:restart(r2), :wait(200ms), write("d"), :wait(100ms)])) == 2
-  expect simulation.visible() == "a b d"
+  simulation.play(slow(r3, 80ms))
+  change_count = simulation.run(steady_writes(200)).count(it => it is :event(:set_changed(_, _)))
+  expect change_count == 1 and simulation.members() == [0, 1]
 }
+
+test "a leader whose cut moves from one follower to the other goes on taking writes" {
+  var simulation = three_replicas(), count = 0
+  for follower in [r2, r3] {
+    simulation.run([:heal, cut(r1, follower)])
+    count += acknowledged(simulation.run(steady_writes(400)))
+  }
+
+  expect count + acknowledged(simulation.run([:wait(1s)])) == 800
+}
+
+test "a follower that a bad leader dropped long ago is soon back in under the next" {
+  var simulation = three_replicas()
+  simulation.play(cut(r1, r2))
+  simulation.run(steady_writes(600))
+  simulation.run([cut(r1, r3), :wait(3s)])
+  expect acknowledged(simulation.run([write("a"), :wait(100ms)])) == 1
+}
+
+// A leader that's lost, and the writes that it leaves unconfirmed.
 
 test "a leader that was cut off never acknowledges, and trims when it returns" {
   var simulation = three_replicas()
@@ -119,17 +192,43 @@ test "the stream waits for a member of the set, though another replica is up" {
   expect simulation.visible() == "a" and simulation.members() == [1, 2]
 }
 
-test "without the controller, writes go on but the set can't change" {
+test "a leader that keeps restarting gives way to a healthy member" {
   var simulation = three_replicas()
-  expect acknowledged(simulation.run([:crash(:controller), write("a"), :wait(1s)])) == 1
-  expect acknowledged(simulation.run([:crash(r3), write("b"), :wait(5s)])) == 0
-  expect acknowledged(simulation.run([:restart(:controller), :wait(100ms)])) == 1
+  count = acknowledged(simulation.run(repeated(100, [:restart(r1), write("a"), :wait(50ms)])))
+  expect count >= 95 and simulation.epoch() == 2
 }
 
-test "packets don't pile up, even if they're lost or duplicated" {
+test "a write is unconfirmed as soon as its leader crashes or restarts" {
   var simulation = three_replicas()
-  simulation.run([:fault(:lose(20)), :fault(:duplicate(50)), :crash(r2), :wait(10s)])
-  expect simulation.cluster.in_flight.size <= 20
+  expect simulation.run([write("a"), each(:crash(r1), :restart(r1))])
+    is [_, :appended(_), _, :unconfirmed(_, _)]
+}
+
+test "a write to a leader that's replaced and doesn't know it is unconfirmed after 3 s" {
+  var simulation = three_replicas()
+  simulation.run([write("a"), :wait(10ms), each(isolate(r1), slow(r1, 10s)), :wait(2.9s)])
+  expect simulation.run([:wait(200ms)]) is [_, :unconfirmed(_, _)]
+  expect simulation.run([:wait(1m)]).all(it => it is not :acknowledged(_) | :unconfirmed(_, _))
+}
+
+test "a write to a replaced leader waits for exactly 3 s" {
+  var simulation = three_replicas()
+  expect simulation.run([write("a"), isolate(r1), :wait(2999ms)])
+    .all(it => it is not :unconfirmed(_, _))
+  expect simulation.run([:wait(1ms)]) is [_, :unconfirmed(_, _)]
+}
+
+// Bursts.
+
+test "a burst of 20,000 is acknowledged within 10 s" {
+  var simulation = three_replicas()
+  expect acknowledged(simulation.run([write_many(20_000), :wait(10s)])) == 1
+}
+
+test "two bursts that each take under 1 s to copy put no follower out of the set" {
+  var simulation = three_replicas()
+  steps: List<Step> = [write_many(4000), :wait(500ms), write_many(2000), :wait(600ms), write("a")]
+  expect acknowledged(simulation.run(steps + [:wait(1s)])) == 3
 }
 
 test "a burst doesn't cost a healthy leader its place" {
@@ -147,6 +246,30 @@ test "a burst doesn't cost a healthy leader its place" {
   expect simulation.epoch() == 1
 }
 
+test "no mix of dead followers and a burst costs a healthy leader its place, in any small cluster" {
+  set_time_limit(120s)
+  replica_count = Size(each(2..=5))
+  var simulation = Simulation(Config { replica_count, minimum: Size(each(1..=replica_count)) }, 1)
+  dead = List.filled_by(each(0..replica_count), n => Node.replica(Size(n + 1)))
+  simulation.run(dead.map(node => Step.crash(node)) + [write_many(each(1, 8000)), :wait(3s)])
+  simulation.run(dead.map(node => Step.restart(node)) + [:wait(5s)])
+  expect simulation.epoch() == 1 and simulation.members().size == replica_count
+}
+
+// Each time, they're up for long enough to hear one reply and report it.
+test "followers that keep restarting don't cost a healthy leader its place during a burst" {
+  set_time_limit(120s)
+  var simulation = three_replicas()
+  (downtime, uptime) = (each(0ms, 10ms, 30ms, 150ms, 400ms), each(60ms, 65ms, 70ms, 90ms))
+  simulation.play(write_many(20_000))
+  for _ in 0..40 {
+    simulation.run([:crash(r2), :crash(r3), :wait(Span(downtime))])
+    simulation.run([:restart(r2), :restart(r3), :wait(Span(uptime))])
+  }
+
+  expect simulation.epoch() == 1
+}
+
 // This much jitter now and then makes any leader neglectful, so it may give way during the burst.
 test "after a burst under heavy jitter, every replica is in the set and writes go on" {
   var simulation = three_replicas()
@@ -155,33 +278,7 @@ test "after a burst under heavy jitter, every replica is in the set and writes g
   expect simulation.members() == [0, 1, 2] and simulation.epoch() <= 2
 }
 
-test "a burst of 20,000 is acknowledged within 10 s" {
-  var simulation = three_replicas()
-  expect acknowledged(simulation.run([write_many(20_000), :wait(10s)])) == 1
-}
-
-test "followers that were away don't cost a healthy leader its place, whenever they return" {
-  var simulation = three_replicas()
-  leave: List<Step> = each([:crash(r2), :crash(r3)], [isolate(r2), isolate(r3)])
-  simulation.run(leave + [write("a"), :wait(Span(each(90..110) * 10ms)), :heal])
-  for node in simulation.down.keys() { simulation.play(:restart(node)) }
-  expect acknowledged(simulation.run([:wait(3s)])) == 1
-  expect simulation.epoch() == 1
-}
-
-test "elections stop when no leader could do better" {
-  var simulation = three_replicas()
-  simulation.run([cut(r1, r2), cut(r1, r3), cut(r2, r3), :wait(10s)])
-  expect simulation.run([:wait(50s)]).all(it => it is not :event(:elected(_)))
-  expect simulation.run([write("a")]) is [_, :write_refused(_, _, :too_few_in_sync)]
-}
-
-test "a write to a leader that's replaced and doesn't know it is unconfirmed after 3 s" {
-  var simulation = three_replicas()
-  simulation.run([write("a"), :wait(10ms), each(isolate(r1), slow(r1, 10s)), :wait(2.9s)])
-  expect simulation.run([:wait(200ms)]) is [_, :unconfirmed(_, _)]
-  expect simulation.run([:wait(1m)]).all(it => it is not :acknowledged(_) | :unconfirmed(_, _))
-}
+// When a leader gives way, and when it doesn't.
 
 test "a leader that's cut from its followers gives way, and rejoins after the cuts heal" {
   var simulation = three_replicas()
@@ -192,28 +289,10 @@ test "a leader that's cut from its followers gives way, and rejoins after the cu
   expect simulation.members() == [0, 1, 2] and simulation.logs() == ["a b", "a b", "a b"]
 }
 
-test "a leader that gave way can take over again when its successor goes bad" {
+test "a leader that's cut from its followers gives way though the cuts heal for a moment" {
   var simulation = three_replicas()
-  for round in 0..5 {
-    bad = Node.replica(simulation.cluster.controller.assignment.leader)
-    simulation.run(cuts(bad, replicas_except(bad, two_of_three)) + [:wait(3s)])
-    expect acknowledged(simulation.run([write("a"), :wait(100ms), :heal, :wait(200ms)])) == 1
-    expect simulation.epoch() == round + 2
-  }
-}
-
-test "a successor that's no better gives way in its turn" {
-  var simulation = Simulation(Config { replica_count: 4, minimum: 2 }, 1)
-  simulation.run([cut(r1, r2), cut(r1, r3), cut(r1, r4), cut(r2, r3), cut(r2, r4), :wait(4s)])
-  expect acknowledged(simulation.run([write("a"), :wait(100ms)])) == 1
-  expect simulation.members() == [2, 3]
-}
-
-test "a leader gives way though its set was below the minimum before it was to blame" {
-  var simulation = Simulation(Config { replica_count: 4, minimum: 3 }, 1)
-  simulation.run([:crash(r3), :crash(r4), :wait(2s), cut(r1, r3), cut(r1, r4)])
-  expect simulation.members() == [0, 1]
-  simulation.run([:restart(r3), :restart(r4), :wait(2s)])
+  simulation.run(cuts(r1, [r2, r3]) + [write_many(2000), :wait(900ms), :heal, :wait(120ms)])
+  simulation.run(cuts(r1, [r2, r3]) + [:wait(1m)])
   expect acknowledged(simulation.run([write("a"), :wait(100ms)])) == 1
 }
 
@@ -223,6 +302,14 @@ test "a leader that's cut from its followers gives way though the controller res
   simulation.run([cut(r1, r2), cut(r1, r3), :wait(Span(each(0..20) * 100ms))])
   simulation.run([:restart(:controller), :wait(3s)])
   expect acknowledged(simulation.run([write("b"), :wait(100ms)])) == 1
+}
+
+test "a leader gives way though its set was below the minimum before it was to blame" {
+  var simulation = Simulation(Config { replica_count: 4, minimum: 3 }, 1)
+  simulation.run([:crash(r3), :crash(r4), :wait(2s), cut(r1, r3), cut(r1, r4)])
+  expect simulation.members() == [0, 1]
+  simulation.run([:restart(r3), :restart(r4), :wait(2s)])
+  expect acknowledged(simulation.run([write("a"), :wait(100ms)])) == 1
 }
 
 test "a slightly slow leader under heavy writes gives way" {
@@ -240,22 +327,37 @@ test "a slow leader keeps its place for as long as its followers keep up" {
   expect simulation.epoch() == 1 and simulation.members() == [0, 1, 2]
 }
 
-test "a follower that a bad leader dropped long ago is soon back in under the next" {
+test "followers that were away don't cost a healthy leader its place, whenever they return" {
   var simulation = three_replicas()
-  simulation.play(cut(r1, r2))
-  simulation.run(steady_writes(600))
-  simulation.run([cut(r1, r3), :wait(3s)])
-  expect acknowledged(simulation.run([write("a"), :wait(100ms)])) == 1
+  leave: List<Step> = each([:crash(r2), :crash(r3)], [isolate(r2), isolate(r3)])
+  simulation.run(leave + [write("a"), :wait(Span(each(90..110) * 10ms)), :heal])
+  for node in simulation.down.keys() { simulation.play(:restart(node)) }
+  expect acknowledged(simulation.run([:wait(3s)])) == 1
+  expect simulation.epoch() == 1
 }
 
-test "no mix of dead followers and a burst costs a healthy leader its place, in any small cluster" {
-  set_time_limit(120s)
-  replica_count = Size(each(2..=5))
-  var simulation = Simulation(Config { replica_count, minimum: Size(each(1..=replica_count)) }, 1)
-  dead = List.filled_by(each(0..replica_count), n => Node.replica(Size(n + 1)))
-  simulation.run(dead.map(node => Step.crash(node)) + [write_many(each(1, 8000)), :wait(3s)])
-  simulation.run(dead.map(node => Step.restart(node)) + [:wait(5s)])
-  expect simulation.epoch() == 1 and simulation.members().size == replica_count
+test "a successor that's no better gives way in its turn" {
+  var simulation = Simulation(Config { replica_count: 4, minimum: 2 }, 1)
+  simulation.run([cut(r1, r2), cut(r1, r3), cut(r1, r4), cut(r2, r3), cut(r2, r4), :wait(4s)])
+  expect acknowledged(simulation.run([write("a"), :wait(100ms)])) == 1
+  expect simulation.members() == [2, 3]
+}
+
+test "a leader that gave way can take over again when its successor goes bad" {
+  var simulation = three_replicas()
+  for round in 0..5 {
+    bad = Node.replica(simulation.cluster.controller.assignment.leader)
+    simulation.run(cuts(bad, replicas_except(bad, two_of_three)) + [:wait(3s)])
+    expect acknowledged(simulation.run([write("a"), :wait(100ms), :heal, :wait(200ms)])) == 1
+    expect simulation.epoch() == round + 2
+  }
+}
+
+test "elections stop when no leader could do better" {
+  var simulation = three_replicas()
+  simulation.run([cut(r1, r2), cut(r1, r3), cut(r2, r3), :wait(10s)])
+  expect simulation.run([:wait(50s)]).all(it => it is not :event(:elected(_)))
+  expect simulation.run([write("a")]) is [_, :write_refused(_, _, :too_few_in_sync)]
 }
 
 test "elections stop, whichever links between up to four replicas are cut" {
@@ -272,96 +374,7 @@ test "elections stop, whichever links between up to four replicas are cut" {
   expect simulation.epoch() <= replica_count
 }
 
-test "a write is unconfirmed as soon as its leader crashes or restarts" {
-  var simulation = three_replicas()
-  expect simulation.run([write("a"), each(:crash(r1), :restart(r1))])
-    is [_, :appended(_), _, :unconfirmed(_, _)]
-}
-
-test "a write to a replaced leader waits for exactly 3 s" {
-  var simulation = three_replicas()
-  expect simulation.run([write("a"), isolate(r1), :wait(2999ms)])
-    .all(it => it is not :unconfirmed(_, _))
-  expect simulation.run([:wait(1ms)]) is [_, :unconfirmed(_, _)]
-}
-
-test "a leader that keeps restarting gives way to a healthy member" {
-  var simulation = three_replicas()
-  count = acknowledged(simulation.run(repeated(100, [:restart(r1), write("a"), :wait(50ms)])))
-  expect count >= 95 and simulation.epoch() == 2
-}
-
-test "two bursts that each take under 1 s to copy put no follower out of the set" {
-  var simulation = three_replicas()
-  steps: List<Step> = [write_many(4000), :wait(500ms), write_many(2000), :wait(600ms), write("a")]
-  expect acknowledged(simulation.run(steps + [:wait(1s)])) == 3
-}
-
-// A follower is behind from the last time that it was heard from before the first record that it
-// lacks was written. That's at most a tick earlier, unless it was cut off.
-test "a follower is dropped just when it's 1 s behind, under any bursts and outages" (seed: u32) {
-  set_time_limit(120s)
-  var rng = random.new(seed), simulation = Simulation(Config { replica_count: 2, minimum: 1 }, 1)
-  var due_from = List<Time>(), held = 0, heard_at = simulation.now - tick_interval, is_cut = false
-  (largest_burst, ticks_per_burst) = (rng.between(100, 5000), rng.between(1, 50))
-  for tick in 0..200 {
-    if rng.below(ticks_per_burst) == 0 {
-      count = Size(rng.between(1, largest_burst))
-      due_from.grow_by(count, heard_at)
-      simulation.play(write_many(count))
-    }
-
-    // Any second may begin with an outage of 400 ms.
-    is_cut = if tick % 50 == 0 { rng.below(2) == 0 } else { is_cut and tick % 50 < 20 }
-    simulation.play(if is_cut { cut(r1, r2) } else { :heal })
-    if not is_cut {
-      (held, heard_at) = (simulation.cluster.replicas[1].log.size, simulation.now)
-    }
-
-    is_dropped = simulation.run([:wait(tick_interval)]).any(it => it is :event(:proposed(_, _)))
-    lag = simulation.now - (due_from.get(held) else heard_at)
-    expect is_dropped == (lag > 1s)
-    if is_dropped { return }
-  }
-}
-
-test "a leader whose cut moves from one follower to the other goes on taking writes" {
-  var simulation = three_replicas(), count = 0
-  for follower in [r2, r3] {
-    simulation.run([:heal, cut(r1, follower)])
-    count += acknowledged(simulation.run(steady_writes(400)))
-  }
-
-  expect count + acknowledged(simulation.run([:wait(1s)])) == 800
-}
-
-test "a follower that's too slow for the writes stays out while it isn't needed" {
-  var simulation = three_replicas()
-  simulation.play(slow(r3, 80ms))
-  change_count = simulation.run(steady_writes(200)).count(it => it is :event(:set_changed(_, _)))
-  expect change_count == 1 and simulation.members() == [0, 1]
-}
-
-test "a leader that's cut from its followers gives way though the cuts heal for a moment" {
-  var simulation = three_replicas()
-  simulation.run(cuts(r1, [r2, r3]) + [write_many(2000), :wait(900ms), :heal, :wait(120ms)])
-  simulation.run(cuts(r1, [r2, r3]) + [:wait(1m)])
-  expect acknowledged(simulation.run([write("a"), :wait(100ms)])) == 1
-}
-
-// Each time, they're up for long enough to hear one reply and report it.
-test "followers that keep restarting don't cost a healthy leader its place during a burst" {
-  set_time_limit(120s)
-  var simulation = three_replicas()
-  (downtime, uptime) = (each(0ms, 10ms, 30ms, 150ms, 400ms), each(60ms, 65ms, 70ms, 90ms))
-  simulation.play(write_many(20_000))
-  for _ in 0..40 {
-    simulation.run([:crash(r2), :crash(r3), :wait(Span(downtime))])
-    simulation.run([:restart(r2), :restart(r3), :wait(Span(uptime))])
-  }
-
-  expect simulation.epoch() == 1
-}
+// Sends.
 
 test "a send is read once, whenever its leader crashes or is cut off" {
   var simulation = three_replicas()
@@ -399,6 +412,8 @@ test "a backlog of sends puts no follower out of the set" {
   expect sends_acknowledged(happenings) == 600
   expect happenings.all(it => it is not :event(:set_changed(_, _)))
 }
+
+// Handovers.
 
 test "with a write every 20 ms, a handover before maintenance fails at most four" {
   var simulation = three_replicas(), count = 0
