@@ -1,29 +1,148 @@
 # insync
 
-A simulated event log that one bad replica can't stall. The leader waits for a changing set of
-caught-up followers, and asks a controller to drop or readmit them. If the leader is the one that's
-slow or cut off, the controller elects another member instead. Consumers see only records that the
-whole set holds, and a returning replica compares epochs to trim what diverged. The command plays
-faults in simulated time, and prints set changes, truncations and logs.
+This program simulates an event log that's copied to several servers, called *replicas*. It's for a
+team that wants a stream of events that one slow replica can't stall, and wants to see how such a
+log copes with crashes and a bad network. You give it a script of writes and faults. It plays them
+in simulated time, and prints what each server did and what its log holds at the end.
+
+One replica is the *leader*. It takes records from a *producer*, and the others, its *followers*,
+copy them. The replicas that are keeping up are the *members* of the *in-sync set*. A record is
+*committed* once they all hold it. Only then is the producer told that it's *acknowledged*, and only
+then can a *consumer* read it. If the set has fewer members than a *minimum* that you choose, writes
+are refused.
+
+A separate *controller* records who leads and who is in the set, and *pings* each replica to see
+whether it's alive. The leader asks it to drop a follower that falls behind, and to let that one
+back in once it has caught up. If the leader is the one that's dead, slow or cut off, the controller
+elects another member. Each election begins a numbered term called an *epoch*, and each record
+carries the epoch in which it was written. A replica that returns compares its epochs with the
+leader's, and *truncates* its log where the two diverge.
 
 ## Running it
-`stet build` writes the program to tmp/main.
+This script is examples/cut-off-leader.txt. It uses the default of three replicas, r1 to r3, and a
+minimum of two.
 
-    tmp/main play examples/divergence.txt           # a script; there are more in examples/
+    # r1 is cut off, takes a write that nobody copies, and trims it when it returns.
+    write a
+    wait 100ms
+    isolate r1
+    write lost
+    wait 400ms
+    write b
+    wait 1s
+    heal
+    wait 200ms
+    read
+
+Build the program, and then play the script:
+
+    stet build
+    tmp/main play examples/cut-off-leader.txt
+
+The second command prints this, where an *offset* is a record's position in the log:
+
+       0.000s  controller  elects r1 for epoch 1, from {r1 r2 r3}
+       0.002s  r1          leads in epoch 1
+       0.002s  r2          follows r1 in epoch 1
+       0.002s  r3          follows r1 in epoch 1
+       0.100s  r1          appends [a] at offset 0
+       0.140s  r1          commits through offset 0
+       0.140s  producer    [a] at offset 0 acknowledged
+       0.200s  script      >>> isolate r1
+       0.200s  r1          appends [lost] at offset 1
+       0.400s  controller  elects r2 for epoch 2, from {r1 r2 r3}
+       0.402s  r2          leads in epoch 2
+       0.402s  r3          follows r2 in epoch 2
+       0.600s  r2          appends [b] at offset 1
+       1.200s  r1          asks for the in-sync set {r1}
+       1.420s  r2          asks for the in-sync set {r2 r3}
+       1.422s  controller  changes the in-sync set from {r1 r2 r3} to {r2 r3}
+       1.460s  r2          commits through offset 1
+       1.460s  producer    [b] at offset 1 acknowledged
+       1.600s  script      >>> heal
+       1.602s  r1          follows r2 in epoch 2
+       1.602s  producer    [lost] at offset 1 unconfirmed: r1 stopped leading
+       1.624s  r1          truncates [lost] at offset 1: the leader's epoch 1 ends at offset 0
+       1.680s  r2          asks for the in-sync set {r1 r2 r3}
+       1.682s  controller  changes the in-sync set from {r2 r3} to {r1 r2 r3}
+       1.800s  consumer    reads [a b] at offsets 0-1 from r2
+
+    At 1.800s: epoch 2, leader r2, in sync {r1 r2 r3}, minimum 2
+      r1: following r2 in epoch 2, 2 records, 2 committed
+          offset 0, epoch 1: a
+          offset 1, epoch 2: b
+      r2: leading in epoch 2, 2 records, 2 committed
+          the same log as r1
+      r3: following r2 in epoch 2, 2 records, 2 committed
+          the same log as r1
+
+The controller replaced r1, and `b` was committed once r1 had been dropped from the set. When r1
+came back, it truncated `lost`, which was never acknowledged or read. All three logs end up the
+same.
+
+There are more scripts in examples/, and the program can also make one up:
+
     tmp/main random --seed 7 --duration 20s --quiet # random traffic and faults
     tmp/main random --sends                         # with `send` for each `write` that has no `via`
     tmp/main random --replicas 5 --minimum 3 --print-script | tmp/main play -
 
-The same script or seed always gives the same output. `--quiet` leaves out the traffic, so that
-`tmp/main play --quiet examples/divergence.txt` begins:
+The same script or seed always gives the same output. `--quiet` leaves out the traffic, and keeps
+the faults, elections, changes to the set, truncations and logs. A cluster has 1 to 1000 replicas. A
+bad command line, or a script that can't be read or has a mistake, exits with 2 and plays nothing.
 
-       0.000s  controller  elects r1 for epoch 1, from {r1 r2 r3}
-       0.200s  script      >>> isolate r1
-       0.400s  controller  elects r2 for epoch 2, from {r1 r2 r3}
-       1.422s  controller  changes the in-sync set from {r1 r2 r3} to {r2 r3}
+## What's proved
+The three rules in SPEC.md are proved:
+1. **Only a member of the recorded in-sync set becomes leader,** and no two replicas lead in one
+   epoch.
+2. **Writes are refused while that set is below the minimum,** and no part of a refused write is
+   stored. The exception is a replaced leader that hasn't heard the news. What it appends then is
+   never committed, acknowledged or read.
+3. **A record that any consumer has read keeps its position and its contents forever.** Every member
+   holds it from then on, and so do at least the minimum of replicas. No two reads disagree. But a
+   new leader may be unable to show such a record for a while (rule 1 in NOTES.md).
 
-A cluster has 1 to 1000 replicas, whether it's set up by a script or by `--replicas`.
-A bad command line, or a script that can't be read or has a mistake, exits with 2 and plays nothing.
+You can also rely on these:
+- A record that was committed or acknowledged is kept just as one that was read is.
+- A replica only ever loses a record that its leader doesn't have at that position.
+- Values from `send` are in each log at most once, in order, with none skipped. A send is only
+  acknowledged once all of it is committed.
+- A handover elects the replica that it names, or changes nothing and gives the first reason.
+- Short of a handover, a leader that's up is only replaced if it has restarted, or has too few
+  followers and has neglected one. One that isn't up is replaced at the controller's next tick, if a
+  member is up.
+- The set only changes when the leader asks. An up-to-date request is recorded when it arrives,
+  unless it's held back as "When too few followers keep up" says.
+
+The proofs are about the nodes' real code, for any number of replicas, however packets are lost,
+delayed, repeated or reordered, and whenever nodes restart or leadership is handed over. They assume
+that a crash keeps a node's disk, and assume nothing about clocks. They cover the reads,
+acknowledgments and handovers that the simulation reports, but not its other reports, or how any is
+printed. Who is up and who is neglected go by the controller's own notes, which are only partly
+proved to be right. Indexes and counters are checked at run time.
+
+`stet prove --list-claims` lists the exact claims. Those about records are in src/cluster.stet and
+src/simulation.stet, and those about leaders and the set are in src/controller.stet and
+src/controller/.
+
+## What's only tested
+- Nothing proves that the stream makes progress. Tests show that writes and sends are acknowledged,
+  that a follower is dropped just when it's 1 s behind and let back in once it catches up, that a
+  leader withdraws too small a set, and that all logs agree after the faults end.
+- One bad replica doesn't stall the stream, within the limits of rules 6 and 11 in NOTES.md.
+  src/stalls.tests tries every minimum and every set of cuts for up to five replicas, and a range of
+  delays, loads, restarts, changing faults and handovers.
+- A leader that dies or stays cut off is replaced whatever came before, as rule 13 says.
+  src/takeover.tests tries that for three to five replicas.
+- The controller keeps its notes of restarts, silence and neglect right, and a neglectful leader
+  does give way. One that has handed over can take over again.
+- A healthy leader keeps its place through a burst, or while its followers die or restart, within
+  the limits of rule 9. Elections stop under any cuts between up to four replicas, but with several
+  bad replicas they needn't.
+- The producer hears exactly once about each write, and is told at the right time that one is
+  unconfirmed. Its turns are as "Sends" says, and acknowledge each send once. They're compared with
+  a slow model, src/send_model.tests.
+- The network, the scripts and all that's printed are only tested, including the tally of sends and
+  what a truncation is said to have removed.
 
 ## Scripts
 A script has one step on each line, and a word that starts with `#` begins a comment. A NODE is
@@ -79,8 +198,9 @@ A handover that can't go ahead changes nothing, and isn't tried again. It prints
 reasons that applies, even with `--quiet`:
 1. `the controller is down`
 2. `r3 is already the leader`, if it's the recorded leader.
-3. `r3 isn't answering`, if it isn't *up* as "What's proved" defines that. So a replica that has
-   only just died may be elected, and is then replaced as usual.
+3. `r3 isn't answering`, if it isn't *up*. A replica is up if it has answered a ping from the last
+   200 ms, or the controller restarted within that time. So a replica that has only just died may be
+   elected, and is then replaced as usual.
 4. `r3 isn't in the in-sync set`, since it may then lack records that have been read.
 
 This line is from `tmp/main play examples/handover-outsider.txt`:
@@ -100,16 +220,16 @@ controller that has been down or cut off takes nobody for dead on that account, 
 really are dead may be dropped later.
 
 ## When a leader gives way
-A leader that's up *gives way* to another member when all of these hold:
+A leader that's up, and hasn't restarted, *gives way* to another member when all of these hold:
 - Its set is below the minimum, or it has asked for one that is. Withdrawing that request doesn't
   save it.
 - The other replicas that answer pings make up the minimum.
 - With just those that it hasn't neglected, it would fall short.
 
-A follower is *unserved* while the leader doesn't answer its fetches, or is over 20 ms slower than
-it at the controller's pings. It's *neglected* once that has lasted over 500 ms in one stretch, or
-while it comes to over 500 ms in all within the last second, even if it's being served again.
-Neglect counts against the leader until 500 ms after it ends. That total is kept like this:
+A follower is *unserved* while the leader doesn't answer its fetches of records, or is over 20 ms
+slower than it at the controller's pings. It's *neglected* once that has lasted over 500 ms in one
+stretch, or while its total within the last second is over 500 ms, even if it's being served again.
+Neglect counts against the leader until 500 ms after it ends. The total is kept like this:
 - The last second ends at the latest ping that the follower has answered. Each ping that it answered
   as unserved adds 20 ms just once, so time spent down or cut from the controller adds nothing.
 - A ping that's answered twice is served if either answer says so. An answer that's overtaken by one
@@ -134,95 +254,6 @@ The controller can't always tell a bad leader from a bad network, so the rule ha
 and go on alone. If it dies, the stream waits for it, however healthy the others are
 (examples/minimum-one.txt).
 
-## What's proved
-These hold for the nodes' real code, for any number of replicas, however packets are lost, delayed,
-repeated or reordered, and whenever nodes restart or leadership is handed over. They assume that a
-crash keeps a node's disk, and assume nothing about clocks. The claims are in src/cluster.stet,
-src/producer.stet, src/sender.stet and src/simulation.stet. They cover the reads, acknowledgments
-and handovers that the simulation reports, but not its other reports, or how any is printed.
-- A record that a consumer has read, or that the producer has heard acknowledged, stays at its
-  position, unchanged, on every member of the recorded in-sync set, from that moment on. No two
-  reads find different records at one position. But a new leader may be unable to show such a record
-  for a while.
-- At least the minimum of replicas hold it too, at that moment and ever after, even if the set
-  shrinks.
-- The same goes for every record that was ever below a replica's watermark, its count of committed
-  records. A watermark never falls.
-- Up to any offset of any replica's log, and so as far as any consumer has read, the sent values are
-  the first that were sent: each once, in order, with none skipped.
-- A send is only acknowledged with a record for each of its values, all committed. So those stay at
-  the offsets reported, as above. A leader refuses a sent value just when it would refuse a write,
-  and what's said of writes below holds for the sent values that it appends.
-- The controller only elects a member of the recorded set. No two replicas lead in one epoch, and
-  only the recorded leader leads in the latest one.
-- If none of the four reasons under "Handovers" applies, a handover elects the replica that it names
-  for the next epoch, and leaves the set as it was. Otherwise it changes nothing, and reports the
-  first one. Whether the replica is up goes by the controller's notes, as below.
-- While the recorded set is below the minimum, every replica refuses writes, except one that still
-  leads in an epoch that has been replaced (see NOTES.md). What that one appends then is never
-  committed, acknowledged or read, under any leader. No part of a refused write is stored.
-- A replica only ever loses a record that its leader doesn't have at that position, and a restart
-  loses none. When a follower hears its leader's answer about the log that it has now, it either
-  trims something, or is left with only records that the leader has.
-
-These are proved of each call of the controller, in src/controller.stet. A replica is *up* if it has
-answered a ping from the last 200 ms, or the controller restarted within that time. A leader that
-says it has restarted isn't up as the leader, but it's still a member that can be elected. The
-proofs go by the controller's own notes of who is up and who is neglected. That those notes are
-right is partly proved and partly only tested, as the next section says.
-- Short of a handover, a leader that's up is only replaced if its set is below the minimum, or it
-  has asked for one that is. It must also have neglected a follower that's up, until at most 500 ms
-  before the latest ping that this follower answered. That's *giving way*.
-- Giving way uses up a *try*, and there are fewer tries than replicas. Tries only come back when the
-  controller restarts, when a leader that isn't up is replaced, when one has led for 2 s and isn't
-  short of the minimum, or at a handover. That doesn't make elections stop: with several bad
-  replicas, tries can keep coming back.
-- A follower's answer to a ping never begins neglect, or adds to its total of unserved time, if the
-  leader has answered its fetch and is as quick at pings, or if the follower has been away. A leader
-  answers every fetch in its epoch, however far behind the follower is (src/replica.stet).
-- That total only counts pings that the follower answered, each once, from its last second and since
-  the latest election or restart. A total of over 500 ms is always noted as neglect.
-- A handover starts the measure of neglect afresh, and doesn't change who has given way.
-- If the leader isn't up and a member of the set is, the next tick holds an election. Only a replica
-  that's up is elected. A leader only succeeds itself if it has answered a later ping than every
-  other member.
-- When the leader's request to change the set arrives, is up to date and meets the minimum, the
-  controller records it. Only a request from the leader ever changes the set.
-- One that's below the minimum is held back just as "When too few followers keep up" says. Only the
-  leader's answers count toward the nine pings, each once. If the leader withdraws the request, the
-  controller settles it at once, unless that leader has neglected a follower that's up.
-
-## What's only tested
-- That anything gets done: a write or a send is acknowledged, a slow or dead follower is
-  dropped, is readmitted once it catches up, and all logs agree after the faults end. A cluster that
-  never committed would meet the claims above.
-- That the leader asks to drop a follower just when it's 1 s behind, and withdraws too small a set
-  once enough keep up. A leader that dropped healthy followers would meet the claims too.
-- That one bad replica doesn't stall the stream, within the limits of rule 6 in NOTES.md.
-  src/stalls.tests tries every minimum and every set of cuts for up to five replicas, and a range of
-  delays and loads. It also tries a replica that keeps restarting, links that keep failing, and
-  faults that get worse, move or lift for a moment. It plays each run again with sends, none of
-  which may wait over 5 s. Some runs have handovers too, after each of which the limits begin again.
-- That a leader that dies or stays cut off is replaced, as rule 13 says. src/takeover.tests first
-  draws bursts, backlogs of sends, faults of that leader, and crashes and isolations of the
-  controller, for three to five replicas.
-- That the controller keeps its notes right: it takes the leader to have restarted just when the
-  leader says so, takes every follower to be up after its own restart, measures an unserved stretch
-  from when it began, adds every unserved ping to the total, and does count the leader's answers
-  against a silent follower.
-- That a neglectful leader does give way, and that one that has handed over can take over again.
-- That a healthy leader's packets arrive in time for the controller to see it as healthy, so that it
-  keeps its place through a whole run with dead followers or a burst, or with followers that keep
-  restarting (but see the exception to rule 9 in NOTES.md). And that elections stop under any set
-  of cuts between up to four replicas.
-- That the producer hears exactly once about each write, and when one is reported as unconfirmed.
-- What each turn of the producer does with its sends: the limit of 3,000, when it says that one
-  waits, which part was already held, and that each is acknowledged once. These are compared with a
-  slow model, src/send_model.tests. The tally is only tested too.
-- The network, the scripts and the printed output, including what it says a truncation removed.
-
-Indexes and counters are checked at run time.
-
 ## The code
 | In src/ | |
 |-|-|
@@ -235,3 +266,4 @@ Indexes and counters are checked at run time.
 | sender | The producer's turns, which retry each send |
 | network, simulation | Delays and faults, time, and the consumer |
 | script, chaos, report, main | Reading and making up scripts, and printing |
+| configs, rounds, runs (.tests) | Helpers that several files of tests share |

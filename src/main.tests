@@ -3,6 +3,7 @@ import server/scenarios { CommandResult, run_command, write_file }
 
 const examples = embed "../examples/"
 const expected_outputs = embed "../test/expected/"
+const readme: [u8] = embed "../README.md"
 
 fn with_tool(scene: fn()) { scenarios.run(main, autostart: false, scene) }
 
@@ -14,6 +15,15 @@ test "each example prints what's expected" with scenarios {
     expect run_command("play script")
       == CommandResult { stdout: expected_outputs[at].1.utf8_lossy() }
   })
+}
+
+test "the README shows its example's whole script, and all that it prints" {
+  files = each(examples, expected_outputs)
+  (_, contents) = files.first_where(((name, _)) => name == "cut-off-leader.txt")
+    else panic("the example is missing")
+  text = contents.utf8_lossy()
+  indented = text.lines().map(line => if line.is_empty() { "" } else { "    {line}" })
+  expect readme.contains("\n\n{indented.join("\n")}\n\n")
 }
 
 test "a quiet run leaves out the traffic" with scenarios {
